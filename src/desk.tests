@@ -1,13 +1,22 @@
 // Helpers for the tests that run the real server, beside an empty database.
 import json
 import server/db { Schema }
-import server/scenarios { Reply, TestClient, anonymous, as_user }
+import server/scenarios {
+  Reply, TestClient, anonymous, as_user, becomes_true, checkpoint, last_as_reply,
+  mail_relay_address,
+}
 import server/test_db
+import ./access { Role }
 import ./database
 import ./main
 
 pub fn with_server(scene: fn()) {
-  settings = ["ADMIN_EMAIL={email_of("admin")}", "ADMIN_PASSWORD={password_of("admin")}"]
+  settings = [
+    "ADMIN_EMAIL={email_of("admin")}",
+    "ADMIN_PASSWORD={password_of("admin")}",
+    "SMTP={mail_relay_address("smtp")}",
+    "MAIL_FROM=alerts@county.example",
+  ]
   test_db.run(main.main, database.Migrations.steps, settings: settings.map(line => line[..]), scene)
 }
 
@@ -15,7 +24,35 @@ pub fn email_of(name: Str) -> Text { "{name}@county.example" }
 
 pub fn password_of(name: Str) -> Text { "the password of {name}" }
 
-pub fn try_log_in(name: Str, password: Str) -> Reply {
+pub fn try_sign_in(name: Str, password: Str) -> Reply {
   body = json.object().put("email", email_of(name)).put("password", password).finish()
   anonymous().post("/login", body)
+}
+
+pub fn sign_in(name: Str) -> TestClient {
+  as_user(name).with_login(try_sign_in(name, password_of(name)))
+}
+
+pub fn send_invitation(admin: TestClient, name: Str, role: Role) -> Reply {
+  admin.post("/people", json.object().put("email", email_of(name)).put("role", role.name).finish())
+}
+
+// Returns the code that `action` causes to be mailed to this person.
+pub fn mailed_code(name: Str, action: fn()) -> Text {
+  since = checkpoint()
+  action()
+  expect becomes_true(20s, () => not since.outgoing_calls("MAIL {email_of(name)}").is_empty())
+  body = last_as_reply(since.outgoing_calls("MAIL {email_of(name)}")).body
+  body.words().last() else panic("the mail is empty")
+}
+
+pub fn choose_password(code: Str, password: Str) -> Reply {
+  anonymous().post("/password", json.object().put("code", code).put("password", password).finish())
+}
+
+// Invites someone, who then chooses a password and signs in.
+pub fn hire(admin: TestClient, name: Str, role: Role) -> TestClient {
+  code = mailed_code(name, () => { expect send_invitation(admin, name, role).status() == 201 })
+  expect choose_password(code, password_of(name)).status() == 204
+  sign_in(name)
 }

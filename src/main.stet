@@ -3,21 +3,29 @@
 
 import cores
 import settings
+import smtp
 import system
 import server/account
 import server/config
 import server/db { Db }
 import server/http
+import server/mail
 import server/members
 import server/members_sql
 import server/session
 import server/session_sql
 import ./access { Role, accounts }
 import ./database
+import ./mail_settings
+import ./passwords
+import ./people
 import ./sessions
 
-fn add_routes(edit router: http.Router<Text>) {
+fn add_routes(edit router: http.Router<Text>, sender: smtp.Address) {
   sessions.add_routes(edit router)
+  passwords.add_routes(edit router)
+  people.add_routes(edit router)
+  router.background(() => passwords.mail_codes(sender))
   router.health("/healthz", () => true)
 }
 
@@ -27,8 +35,10 @@ pub fn main() {
   port = settings.port("PORT") else 8080
   http_config = http.Config { max_body: 65_536, staff_role: Int(Role.admin) }
 
-  // Check the settings first, since a migration can't be undone.
+  // Check the settings first, since a migration can't be undone. Each core makes its own relay.
   http_config.validate(host)
+  sender = mail_settings.sender()
+  _ = mail_settings.relay()
   account.reserve_hash_memory()
   session.bearer_only()
 
@@ -40,14 +50,16 @@ pub fn main() {
   with Db = opened, session.Sessions = session_sql.in_db() {
     members.add_admin_from_env("ADMIN_EMAIL", "ADMIN_PASSWORD", accounts, role: Int(Role.admin))
     cores.each(config.core_count(port), _ => {
-      http.serve(
-        host,
-        port,
-        http_config,
-        request => members_sql.identify_caller(request, accounts),
-        http.json_errors,
-        add_routes,
-      )
+      with mail.Transport = mail_settings.relay() {
+        http.serve(
+          host,
+          port,
+          http_config,
+          request => members_sql.identify_caller(request, accounts),
+          http.json_errors,
+          router => add_routes(edit router, sender),
+        )
+      }
     })
   }
 }

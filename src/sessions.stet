@@ -1,6 +1,6 @@
 // Signing in and out.
 import json { Json }
-import server/http { Anyone, NoLimit, Request, Response }
+import server/http { Anyone, NoLimit, Request, Response, SignedIn }
 import server/members
 import server/verbs { Verbs }
 import ./access { Role, accounts }
@@ -8,6 +8,7 @@ import ./access { Role, accounts }
 pub fn add_routes(edit router: http.Router<Text>) {
   // The library slows down anyone who guesses passwords, so this needs no limit of its own.
   router.with(members.slow, group => group.write("POST /login", log_in))
+  router.write("POST /logout", log_out)
 }
 
 data LoggedIn is Json { id: Text, role: Role }
@@ -16,4 +17,8 @@ fn log_in(_: Anyone<NoLimit>, request: Request) -> Response {
   members.log_in(request, members.login_in(request, "email"), accounts, (_, member) => {
     http.json(200, json.encode(LoggedIn { id: member.id, role: access.role_of(member) }))
   })
+}
+
+fn log_out(caller: SignedIn<Text>, request: Request) -> Response {
+  members.log_out(request, caller, accounts)
 }
