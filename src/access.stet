@@ -7,8 +7,8 @@ import server/members_sql
 pub type Role = author | supervisor | admin
 pub Role is Json
 
-pub fn role_of(member: members.Member) -> Role {
-  Role.all.get(member.role) else panic("only a Role's position is ever stored")
+pub fn role_at(rank: Int) -> Role {
+  Role.all.get(rank) else panic("only a Role's position is ever stored")
 }
 
 // People are named by their email addresses. A session lasts for a long shift.

@@ -56,3 +56,9 @@ pub fn hire(admin: TestClient, name: Str, role: Role) -> TestClient {
   expect choose_password(code, password_of(name)).status() == 204
   sign_in(name)
 }
+
+pub fn id_of(person: TestClient) -> Text { person.get("/me").text_at("id") }
+
+pub fn give_role(admin: TestClient, id: Str, role: Role) -> Reply {
+  admin.put("/people/{id}/role", json.object().put("role", role.name).finish())
+}

@@ -1,4 +1,4 @@
-// An admin invites the desk's authors and supervisors.
+// An admin invites the desk's authors and supervisors, and takes their roles away.
 import json { Json }
 import server/db { Tx }
 import server/http { Created, Staff }
@@ -14,6 +14,9 @@ pub fn add_routes(edit router: http.Router<Text>) {
 
   // Inviting someone again sends a new code, so a repeat has to run again.
   router.change("POST /people", invite, key: :ignored)
+  router.change("PUT /people/:id/role", set_role)
+  router.change("POST /people/:id/disable", disable)
+  router.change("POST /people/:id/enable", enable)
 }
 
 data Person is Json { id: Text, email: Text, role: Role, is_invited: Bool, is_disabled: Bool }
@@ -24,7 +27,7 @@ fn list_people(_: Staff<Text>) -> People {
     items: members_sql.list().items.map(member => Person {
       id: member.id,
       email: member.name,
-      role: access.role_of(member),
+      role: access.role_at(member.role),
       is_invited: member.invited,
       is_disabled: member.disabled,
     }),
@@ -42,4 +45,22 @@ fn invite(admin: Staff<Text>, edit tx: Tx, invitation: Invitation) -> Created<In
   member = password_reset.invite(edit tx, invitation.email, members.as_staff(admin), accounts)
   members.set_role(edit tx, member.id, Int(invitation.role), members.as_staff(admin), accounts)
   Created(Invited { id: member.id })
+}
+
+data NewRole is Json { role: DeskRole }
+
+fn set_role(admin: Staff<Text>, edit tx: Tx, id: Str, new: NewRole) {
+  members.set_role(edit tx, id, Int(new.role), members.as_staff(admin), accounts)
+  if new.role != :supervisor {
+    members.end_sessions(edit tx, id, members.as_staff(admin), accounts)
+  }
+}
+
+// For someone who has left. It ends their sessions, and their name stays on what they did.
+fn disable(admin: Staff<Text>, edit tx: Tx, id: Str) {
+  members.disable(edit tx, id, members.as_staff(admin), accounts)
+}
+
+fn enable(admin: Staff<Text>, edit tx: Tx, id: Str) {
+  members.enable(edit tx, id, members.as_staff(admin), accounts)
 }

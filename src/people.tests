@@ -1,5 +1,7 @@
 import server/scenarios { anonymous }
-import ./desk { hire, send_invitation, sign_in, with_server }
+import ./desk {
+  give_role, hire, id_of, password_of, try_sign_in, send_invitation, sign_in, with_server,
+}
 
 with scenarios
 
@@ -21,5 +23,45 @@ test "one address can't have two accounts, however it's capitalized" {
     admin = sign_in("admin")
     _ = hire(admin, "sam", :supervisor)
     expect send_invitation(admin, "SAM", :supervisor).status() == 409
+  })
+}
+
+test "taking a supervisor's role away ends all of their sessions, for good" {
+  with_server(() => {
+    admin = sign_in("admin")
+    (at_desk, at_home) = (hire(admin, "sam", :supervisor), sign_in("sam"))
+    sam_id = id_of(at_desk)
+
+    expect give_role(admin, sam_id, :author).status() == 204
+    expect at_desk.get("/me").status() == 401
+    expect sign_in("sam").get("/me").text_at("role") == "author"
+
+    // This session wasn't used while the role was gone.
+    expect give_role(admin, sam_id, :supervisor).status() == 204
+    expect at_home.get("/me").status() == 401
+  })
+}
+
+test "a disabled person is signed out, and kept out until they're enabled" {
+  with_server(() => {
+    admin = sign_in("admin")
+    sam = hire(admin, "sam", :supervisor)
+    sam_id = id_of(sam)
+
+    expect admin.post("/people/{sam_id}/disable", "").status() == 204
+    expect try_sign_in("sam", password_of("sam")).status() == 403
+    expect admin.post("/people/{sam_id}/enable", "").status() == 204
+    expect sam.get("/me").status() == 401
+    expect sign_in("sam").get("/me").text_at("role") == "supervisor"
+  })
+}
+
+test "nobody changes their own role" {
+  with_server(() => {
+    admin = sign_in("admin")
+    ann = hire(admin, "ann", :author)
+    expect give_role(ann, id_of(ann), :supervisor).status() == 403
+    expect give_role(admin, id_of(admin), :supervisor).status() == 403
+    expect give_role(admin, "nobody", :supervisor).status() == 404
   })
 }
