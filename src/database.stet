@@ -15,5 +15,15 @@ pub Migrations is db.Schema {
     session_sql.create_table,
     jobs_sql.create_calls_table,
     members_sql.create_reset_table,
+    db.step(
+      "create_subscriber_list",
+      """
+        create table subscriber_list (
+          id bigserial primary key,
+          area text not null,
+          address text not null);
+        create unique index listed_once on subscriber_list (area, lower(address))
+        """,
+    ),
   ]
 }

@@ -62,3 +62,7 @@ pub fn id_of(person: TestClient) -> Text { person.get("/me").text_at("id") }
 pub fn give_role(admin: TestClient, id: Str, role: Role) -> Reply {
   admin.put("/people/{id}/role", json.object().put("role", role.name).finish())
 }
+
+pub fn subscribe(admin: TestClient, area: Str, address: Str) -> Reply {
+  admin.post("/lists", json.object().put("area", area).put("address", address).finish())
+}

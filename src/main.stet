@@ -16,6 +16,7 @@ import server/session
 import server/session_sql
 import ./access { Role, accounts }
 import ./database
+import ./lists
 import ./mail_settings
 import ./passwords
 import ./people
@@ -25,6 +26,7 @@ fn add_routes(edit router: http.Router<Text>, sender: smtp.Address) {
   sessions.add_routes(edit router)
   passwords.add_routes(edit router)
   people.add_routes(edit router)
+  lists.add_routes(edit router)
   router.background(() => passwords.mail_codes(sender))
   router.health("/healthz", () => true)
 }
