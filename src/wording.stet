@@ -1,4 +1,6 @@
 // What people type into an alert. The limits leave out whatever mail couldn't carry unchanged.
+import json { Json }
+import sql { Row }
 import unicode
 
 // Mail turns a control character in a subject into a space, and drops the spaces at its ends.
@@ -9,3 +11,21 @@ fn is_one_line(text: Str) -> Bool {
 pub type Area = Text
   where 1 <= it.char_count() <= 100 and is_one_line(it),
     "must be one line of 1 to 100 characters, with no space at either end"
+
+pub type Headline = Text
+  where 1 <= it.char_count() <= 200 and is_one_line(it),
+    "must be one line of 1 to 200 characters, with no space at either end"
+
+// Characters that can't be seen, or that reorder others, could show an approver different words
+// than the public gets.
+fn is_plain_text(text: Str) -> Bool {
+  text.replace("\r\n", "\n").chars.all(char => char is '\n' | '\t' or not char.is_unsafe_to_print())
+}
+
+pub type Body = Text
+  where it.char_count() <= 10_000 and not unicode.trim(it).is_empty() and is_plain_text(it),
+    "must be 1 to 10,000 characters of plain text"
+
+pub data Wording { headline: Headline, area: Area, text: Body }
+pub Wording is Json
+pub Wording is Row

@@ -1,0 +1,129 @@
+// An alert with its revisions and approvals, as a plain value, and the changes that it allows.
+import maps
+import sql { Row }
+import ./wording { Wording }
+
+// Every change loads all of an alert's revisions, so their number needs a limit.
+pub const max_revisions = 100
+
+pub type RequiredApprovals = Int where it >= 1
+
+// `revision` is the latest revision's number, which is 0 only while the alert is being created.
+pub data Progress { required_approvals: RequiredApprovals, revision: Int, is_queued: Bool }
+pub Progress is Row
+
+pub data Revision { author_id: Text, wording: Wording }
+pub Revision is Row
+
+pub data Approval { revision: Int, approver_id: Text }
+pub Approval is Row
+
+// Revisions are keyed by their numbers, and approvals by their rows' ids.
+pub data Alert {
+  progress: Progress,
+  revisions: Map<Int, Revision> = Map(),
+  approvals: Map<Int, Approval> = Map(),
+}
+
+pub fn unwritten(required_approvals: RequiredApprovals) -> Alert {
+  claim result.is_valid()
+
+  Alert { progress: Progress { required_approvals, revision: 0, is_queued: false } }
+}
+
+// ## What holds for every stored alert
+
+pub fn Alert.counts(self, approval: Approval) -> Bool { approval.revision == @progress.revision }
+
+pub fn Alert.approval_count(self) -> i128 { maps.count(@approvals, approval => @counts(approval)) }
+
+// Without this, an edit could replace a revision, or begin with approvals.
+fn Alert.has_nothing_ahead(self) -> Bool {
+  @revisions.all((number, _) => number <= @progress.revision)
+    and @approvals.all((_, approval) => approval.revision <= @progress.revision)
+}
+
+fn Alert.has_different_approvers(self) -> Bool {
+  every id, approval in @approvals {
+    every other_id, other in @approvals {
+      id == other_id
+        or not @counts(approval)
+        or not @counts(other)
+        or approval.approver_id != other.approver_id
+    }
+  }
+}
+
+fn Alert.has_no_writer_approving(self) -> Bool {
+  every _, approval in @approvals {
+    every _, revision in @revisions {
+      not @counts(approval) or approval.approver_id != revision.author_id
+    }
+  }
+}
+
+pub fn Alert.is_valid(self) -> Bool {
+  @has_nothing_ahead()
+    and @has_different_approvers()
+    and @has_no_writer_approving()
+    and @progress.is_queued == (@approval_count() >= @progress.required_approvals)
+}
+
+// ## Changes
+
+pub type Refusal =
+  | already_queued
+  | no_such_revision
+  | stale_revision
+  | too_many_revisions
+  | own_text
+  | already_approved
+
+// `seen` is the revision that the author was looking at, so they can't overwrite an edit unseen.
+pub fn Alert.revise(edit self, author_id: Str, seen: Int, wording: Wording) {
+  claim succeeds
+    == (not old @progress.is_queued and seen == old @progress.revision and seen < max_revisions)
+  claim if succeeds { @progress.revision == seen + 1 }
+  claim if succeeds {
+    @revisions.get(seen + 1) is some(added)
+      and added.wording == wording
+      and added.author_id == author_id
+  }
+
+  // No approval carries over to the new text.
+  claim if succeeds and (old self).is_valid() { @approval_count() == 0 and not @progress.is_queued }
+
+  if @progress.is_queued { fail Refusal.already_queued }
+  if seen != @progress.revision { fail Refusal.stale_revision }
+  if seen >= max_revisions { fail Refusal.too_many_revisions }
+
+  @progress.revision += 1
+  @revisions[@progress.revision] = Revision { author_id, wording }
+}
+
+// An approval names its revision, so it can't land on text that the approver hasn't seen.
+pub fn Alert.approve(edit self, approver_id: Str, revision: Int) {
+  claim succeeds
+    == ((old @revisions).has(revision)
+      and revision == old @progress.revision
+      and not old @progress.is_queued
+      and (every _, earlier in old @revisions { earlier.author_id != approver_id })
+      and (every _, given in old @approvals {
+        given.revision != revision or given.approver_id != approver_id
+      }))
+
+  claim if succeeds { @approval_count() == (old self).approval_count() + 1 }
+
+  if not @revisions.has(revision) { fail Refusal.no_such_revision }
+  if revision != @progress.revision { fail Refusal.stale_revision }
+  if @progress.is_queued { fail Refusal.already_queued }
+
+  // The latest text may keep words from any earlier revision, so all of their authors wrote it.
+  if @revisions.any((_, written) => written.author_id == approver_id) { fail Refusal.own_text }
+  if @approvals.any((_, given) => @counts(given) and given.approver_id == approver_id) {
+    fail Refusal.already_approved
+  }
+
+  maps.add(edit @approvals, Approval { revision, approver_id })
+  @progress.is_queued = @approval_count() >= @progress.required_approvals
+}
