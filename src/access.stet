@@ -1,7 +1,10 @@
 // Who is calling, and what their role lets them do.
+import error
 import json { Json }
+import server/http { SignedIn }
 import server/members
 import server/members_sql
+import server/verbs { NoDatabase }
 
 // In order of rank, since the library stores a role as its position here.
 pub type Role = author | supervisor | admin
@@ -14,4 +17,15 @@ pub fn role_at(rank: Int) -> Role {
 // People are named by their email addresses. A session lasts for a long shift.
 pub const accounts = members_sql.Accounts {
   options: members.Options { names: :emails, lifetime: 24h, idle_timeout: 12h },
+}
+
+// An author or a supervisor. An admin decides who they are, and so takes no part in their work.
+pub check Writer { pub readonly id: Text }
+
+pub Writer is verbs.Caller<Text> {
+  checks = ["not admin"]
+  fn admit(take by: SignedIn<Text>, _given: (), edit _tx: NoDatabase) -> Writer {
+    if role_at(by.role) is :admin { fail error.forbidden("An admin can't write alerts.") }
+    Writer { id: by.id }
+  }
 }

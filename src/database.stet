@@ -1,5 +1,6 @@
 // The tables. To change one, add a step at the end, and never edit a step that has run.
 import server/db
+import server/db_group
 import server/idempotency_sql
 import server/jobs_sql
 import server/members_sql
@@ -15,6 +16,7 @@ pub Migrations is db.Schema {
     session_sql.create_table,
     jobs_sql.create_calls_table,
     members_sql.create_reset_table,
+    db_group.create_table,
     db.step(
       "create_subscriber_list",
       """
@@ -23,6 +25,34 @@ pub Migrations is db.Schema {
           area text not null,
           address text not null);
         create unique index listed_once on subscriber_list (area, lower(address))
+        """,
+    ),
+    db.step(
+      "create_alert",
+      """
+        create table alert (
+          id bigserial primary key,
+          required_approvals bigint not null check (required_approvals >= 1),
+          revision bigint not null,
+          is_queued boolean not null);
+        create index alert_by_status on alert (is_queued, id);
+        create table revision (
+          alert_id bigint not null references alert,
+          number bigint not null,
+          author_id text not null references st_member,
+          headline text not null,
+          area text not null,
+          text text not null,
+          written_at timestamptz not null default now(),
+          primary key (alert_id, number));
+        create table approval (
+          id bigserial primary key,
+          alert_id bigint not null,
+          revision bigint not null,
+          approver_id text not null references st_member,
+          approved_at timestamptz not null default now(),
+          foreign key (alert_id, revision) references revision);
+        create index approval_by_alert on approval (alert_id, id)
         """,
     ),
   ]

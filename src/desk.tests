@@ -66,3 +66,38 @@ pub fn give_role(admin: TestClient, id: Str, role: Role) -> Reply {
 pub fn subscribe(admin: TestClient, area: Str, address: Str) -> Reply {
   admin.post("/lists", json.object().put("area", area).put("address", address).finish())
 }
+
+pub const headline: Str = "Flood warning"
+
+pub const river_list: Str = "river@lists.example"
+
+// Runs a scene at a desk whose area Riverside has one list. The scene is given the admin.
+pub fn with_desk(scene: fn(TestClient)) {
+  with_server(() => {
+    admin = sign_in("admin")
+    expect subscribe(admin, "Riverside", river_list).status() == 201
+    scene(admin)
+  })
+}
+
+pub fn post_draft(writer: TestClient, text: Str, area: Str = "Riverside") -> Reply {
+  writer.post(
+    "/alerts",
+    json.object().put("headline", headline).put("area", area).put("text", text).finish(),
+  )
+}
+
+pub fn post_edit(
+  writer: TestClient,
+  id: Int,
+  replaced: Int,
+  text: Str,
+  area: Str = "Riverside",
+) -> Reply {
+  body = json.object()
+    .put("replaces_revision", replaced)
+    .put("headline", headline)
+    .put("area", area)
+    .put("text", text)
+  writer.post("/alerts/{id}/revisions", body.finish())
+}

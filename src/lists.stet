@@ -25,6 +25,11 @@ Lists is row_ids.Table {
 
 data SubscriberList is Json, Row { id: Id<Lists>, area: Text, address: Text }
 
+// Returns the addresses of the area's lists.
+pub fn of_area(edit tx: Tx, area: Str) -> List<Text> {
+  tx.all<Text>("select address from {Lists.rows()} where area = {area} order by id")
+}
+
 pub fn add_routes(edit router: http.Router<Text>) {
   router.read("GET /lists", show_lists)
   router.change("POST /lists", add_list)

@@ -16,6 +16,7 @@ import server/session
 import server/session_sql
 import ./access { Role, accounts }
 import ./database
+import ./drafts
 import ./lists
 import ./mail_settings
 import ./passwords
@@ -27,6 +28,7 @@ fn add_routes(edit router: http.Router<Text>, sender: smtp.Address) {
   passwords.add_routes(edit router)
   people.add_routes(edit router)
   lists.add_routes(edit router)
+  drafts.add_routes(edit router)
   router.background(() => passwords.mail_codes(sender))
   router.health("/healthz", () => true)
 }
@@ -35,7 +37,10 @@ pub fn main() {
   system.private_file_modes()
   host = settings.host("HOST") else "127.0.0.1"
   port = settings.port("PORT") else 8080
-  http_config = http.Config { max_body: 65_536, staff_role: Int(Role.admin) }
+  required_approvals = settings.int("REQUIRED_APPROVALS", min: 1) else 2
+
+  // The longest alert fits, even if JSON spends 12 bytes on each of its characters.
+  http_config = http.Config { max_body: 131_072, staff_role: Int(Role.admin) }
 
   // Check the settings first, since a migration can't be undone. Each core makes its own relay.
   http_config.validate(host)
@@ -52,7 +57,8 @@ pub fn main() {
   with Db = opened, session.Sessions = session_sql.in_db() {
     members.add_admin_from_env("ADMIN_EMAIL", "ADMIN_PASSWORD", accounts, role: Int(Role.admin))
     cores.each(config.core_count(port), _ => {
-      with mail.Transport = mail_settings.relay() {
+      policy = drafts.Policy { required_approvals }
+      with mail.Transport = mail_settings.relay(), settings.Given = settings.give(policy) {
         http.serve(
           host,
           port,

@@ -1,0 +1,92 @@
+// The only way to change an alert. The claims on `keep_rules` are proved for every change that any
+// route passes in, so a new route that could break one can't be released.
+import error
+import sql
+import server/db { Tx }
+import server/db_group
+import server/row
+import server/tables
+import ./alert { Alert, Refusal, RequiredApprovals }
+
+pub type Alerts {}
+Alerts is tables.Shared { name = "alert" }
+
+pub type Revisions {}
+Revisions is tables.Shared { name = "revision" }
+
+pub fn alerts() -> sql.Rows<Alerts> { Alerts.rows().read_only() }
+
+pub fn revisions() -> sql.Rows<Revisions> { Revisions.rows().read_only() }
+
+// Returns the id of a new alert, which the same transaction has to give its first revision.
+pub fn add(edit tx: Tx, required_approvals: RequiredApprovals) -> Int {
+  progress = alert.unwritten(required_approvals).progress
+  row.required(tx.execute_one<Int>("""
+    insert into {Alerts.rows()} (required_approvals, revision, is_queued)
+    values ({progress.required_approvals}, {progress.revision}, {progress.is_queued})
+    returning id
+    """))
+}
+
+// Locks the alert, applies `change` on behalf of the person `who`, and returns the alert as it's
+// now stored. Fails with 404 if there's no such alert.
+pub fn update(
+  edit tx: Tx,
+  id: Int,
+  who: Str,
+  change: pure fn(edit Alert, Str) fails Refusal,
+) -> Alert {
+  (_, saved) = db_group.update(
+    edit tx,
+    db_group.key(["{id}"]),
+    alert.unwritten(1),  // Only a placeholder, which the stored rows replace.
+    connect_tables,
+    Alert.is_valid,
+    stored => keep_rules(edit stored, who, change) catch refusal { fail error_for(refusal) },
+  )
+  saved
+}
+
+fn connect_tables(edit stored: Alert, edit group: db_group.Tables) {
+  group.required_row("alert (id)", edit stored.progress)
+  group.rows("revision (alert_id, number)", edit stored.revisions)
+  group.rows("approval (alert_id, id)", edit stored.approvals)
+}
+
+fn keep_rules(edit stored: Alert, who: Str, change: pure fn(edit Alert, Str) fails Refusal) {
+  spec is_saved = succeeds and (old stored).is_valid()
+  claim if is_saved { stored.is_valid() }
+
+  // Nobody lowers the bar, and nothing changes once the alert is on its way.
+  claim stored.progress.required_approvals == (old stored).progress.required_approvals
+  claim if (old stored).progress.is_queued { identical(stored, old stored) }
+
+  // The text that someone approved is never rewritten, and nor is the name of its author.
+  claim every number: Int {
+    if is_saved and (old stored).revisions.get(number) is some(revision) {
+      stored.revisions.get(number) == some(revision)
+    }
+  }
+
+  // Nobody writes in another's name.
+  claim every number, revision in stored.revisions {
+    (old stored).revisions.has(number) or revision.author_id == who
+  }
+
+  // A new table won't compile until it's listed here. Decide what its rules are then.
+  Alert { progress: _, revisions: _, approvals: _ } = stored
+  change(edit stored, who)
+}
+
+fn error_for(refusal: Refusal) -> error.Error {
+  match refusal {
+    :no_such_revision => error.not_found("The alert has no such revision.")
+    :already_queued =>
+      error.conflict("The alert is already approved and queued.", code: "{refusal}")
+    :stale_revision => error.conflict("That isn't the alert's latest revision.", code: "{refusal}")
+    :too_many_revisions =>
+      error.conflict("The alert has all the revisions it can.", code: "{refusal}")
+    :own_text => error.forbidden("You wrote or edited this alert.", code: "{refusal}")
+    :already_approved => error.conflict("You've already approved this revision.", code: "{refusal}")
+  }
+}

@@ -1,0 +1,62 @@
+// The routes that draft and edit alerts.
+import error
+import json { Json }
+import settings
+import server/db { Tx }
+import server/http { Created }
+import server/verbs { Verbs }
+import ./access { Writer }
+import ./alert { Alert, RequiredApprovals }
+import ./alert_store
+import ./lists
+import ./wording { Area, Body, Headline, Wording }
+
+pub data Policy { required_approvals: RequiredApprovals }
+
+pub fn add_routes(edit router: http.Router<Text>) {
+  router.change("POST /alerts", draft)
+  router.change("POST /alerts/:id/revisions", edit_draft)
+}
+
+data Outcome is Json {
+  id: Int,
+  revision: Int,
+  approvals: Int,
+  required_approvals: Int,
+  is_queued: Bool,
+}
+
+fn outcome(id: Int, saved: Alert) -> Outcome {
+  Outcome {
+    id,
+    revision: saved.progress.revision,
+    approvals: Int(saved.approval_count()),
+    required_approvals: saved.progress.required_approvals,
+    is_queued: saved.progress.is_queued,
+  }
+}
+
+fn draft(writer: Writer, edit tx: Tx, wording: Wording) -> Created<Outcome> {
+  id = alert_store.add(edit tx, settings.Given<Policy>.get().required_approvals)
+  Created(add_revision(edit tx, writer, id, 0, wording))
+}
+
+data Edit is Json { replaces_revision: Int, headline: Headline, area: Area, text: Body }
+
+fn edit_draft(writer: Writer, edit tx: Tx, id: Int, sent: Edit) -> Created<Outcome> {
+  wording = Wording { headline: sent.headline, area: sent.area, text: sent.text }
+  Created(add_revision(edit tx, writer, id, sent.replaces_revision, wording))
+}
+
+fn add_revision(edit tx: Tx, writer: Writer, id: Int, seen: Int, wording: Wording) -> Outcome {
+  saved =
+    alert_store.update(edit tx, id, writer.id, (stored, who) => stored.revise(who, seen, wording))
+
+  // Catch a misspelled area now, since mending it later would void the approvals.
+  if lists.of_area(edit tx, wording.area).is_empty() { fail no_lists() }
+  outcome(id, saved)
+}
+
+fn no_lists() -> error.Error {
+  error.conflict("The alert's area has no subscriber lists.", code: "no_lists")
+}
