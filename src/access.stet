@@ -29,3 +29,18 @@ pub Writer is verbs.Caller<Text> {
     Writer { id: by.id }
   }
 }
+
+// This role is read before the transaction. It can't be out of date at the commit, because losing
+// it ends the session, and the library fails a write whose session has ended.
+pub check Supervisor { pub readonly id: Text }
+
+pub Supervisor is verbs.Caller<Text> {
+  checks = ["not admin", "not author"]
+  fn admit(take by: SignedIn<Text>, _given: (), edit _tx: NoDatabase) -> Supervisor {
+    if role_at(by.role) is not :supervisor {
+      fail error.forbidden("Only a supervisor can do that.")
+    }
+
+    Supervisor { id: by.id }
+  }
+}

@@ -68,7 +68,20 @@ fn keep_rules(edit stored: Alert, who: Str, change: pure fn(edit Alert, Str) fai
     }
   }
 
-  // Nobody writes in another's name.
+  // An approval stays on the record, for the person and the revision that it was given for.
+  claim every id: Int {
+    if (old stored).approvals.get(id) is some(given) {
+      stored.approvals.get(id) is some(kept)
+        and kept.approver_id == given.approver_id
+        and kept.revision == given.revision
+    }
+  }
+
+  // Nobody writes or approves in another's name.
+  claim every id, approval in stored.approvals {
+    (old stored).approvals.has(id) or approval.approver_id == who
+  }
+
   claim every number, revision in stored.revisions {
     (old stored).revisions.has(number) or revision.author_id == who
   }

@@ -101,3 +101,21 @@ pub fn post_edit(
     .put("text", text)
   writer.post("/alerts/{id}/revisions", body.finish())
 }
+
+pub fn post_approval(supervisor: TestClient, id: Int, revision: Int) -> Reply {
+  supervisor.post("/alerts/{id}/revisions/{revision}/approvals", "")
+}
+
+pub data Team { admin: TestClient, ann: TestClient, sam: TestClient, sue: TestClient }
+
+// Like `with_desk`, with the author Ann and the supervisors Sam and Sue.
+pub fn with_team(scene: fn(Team)) {
+  with_desk(admin => {
+    scene(Team {
+      admin,
+      ann: hire(admin, "ann", :author),
+      sam: hire(admin, "sam", :supervisor),
+      sue: hire(admin, "sue", :supervisor),
+    })
+  })
+}

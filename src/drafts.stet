@@ -1,11 +1,11 @@
-// The routes that draft and edit alerts.
+// The routes that draft, edit and approve alerts.
 import error
 import json { Json }
 import settings
 import server/db { Tx }
 import server/http { Created }
 import server/verbs { Verbs }
-import ./access { Writer }
+import ./access { Supervisor, Writer }
 import ./alert { Alert, RequiredApprovals }
 import ./alert_store
 import ./lists
@@ -16,6 +16,7 @@ pub data Policy { required_approvals: RequiredApprovals }
 pub fn add_routes(edit router: http.Router<Text>) {
   router.change("POST /alerts", draft)
   router.change("POST /alerts/:id/revisions", edit_draft)
+  router.change("POST /alerts/:id/revisions/:number/approvals", approve)
 }
 
 data Outcome is Json {
@@ -55,6 +56,12 @@ fn add_revision(edit tx: Tx, writer: Writer, id: Int, seen: Int, wording: Wordin
   // Catch a misspelled area now, since mending it later would void the approvals.
   if lists.of_area(edit tx, wording.area).is_empty() { fail no_lists() }
   outcome(id, saved)
+}
+
+fn approve(supervisor: Supervisor, edit tx: Tx, id: Int, number: Int) -> Created<Outcome> {
+  saved =
+    alert_store.update(edit tx, id, supervisor.id, (stored, who) => stored.approve(who, number))
+  Created(outcome(id, saved))
 }
 
 fn no_lists() -> error.Error {

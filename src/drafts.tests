@@ -1,7 +1,7 @@
 import tasks
-import server/scenarios { anonymous }
+import server/scenarios { anonymous, kill, start }
 import server/test_db
-import ./desk { hire, post_draft, post_edit, with_desk }
+import ./desk { hire, post_approval, post_draft, post_edit, sign_in, with_desk, with_team }
 
 with scenarios
 
@@ -44,5 +44,55 @@ test "a draft that's sent again under its key is saved once" {
   with_desk(admin => {
     ann = hire(admin, "ann", :author).with_header("idempotency-key", "first")
     expect post_draft(ann, "Leave now.").int_at("id") == post_draft(ann, "Leave now.").int_at("id")
+  })
+}
+
+test "it takes two different supervisors to queue an alert" {
+  with_team(team => {
+    id = post_draft(team.ann, "Leave now.").int_at("id")
+    expect post_approval(team.sam, id, 1).json_at("is_queued") == "false"
+
+    at_home = sign_in("sam")
+    expect post_approval(at_home, id, 1).text_at("code") == "already_approved"
+    expect post_approval(hire(team.admin, "abe", :author), id, 1).status() == 403
+    expect post_approval(team.admin, id, 1).status() == 403
+    expect post_approval(anonymous(), id, 1).status() == 401
+    expect post_approval(team.sue, id, 2).status() == 404
+
+    expect post_approval(team.sue, id, 1).json_at("is_queued") == "true"
+    expect post_edit(team.ann, id, 1, "Stay home.").text_at("code") == "already_queued"
+  })
+}
+
+test "a supervisor's edit voids the approvals, and bars them from approving" {
+  with_team(team => {
+    id = post_draft(team.ann, "Leave now.").int_at("id")
+    expect post_approval(team.sam, id, 1).int_at("approvals") == 1
+    expect post_edit(team.sue, id, 1, "Stay home.").int_at("approvals") == 0
+
+    expect post_approval(team.sam, id, 1).text_at("code") == "stale_revision"
+    expect post_approval(team.sue, id, 2).text_at("code") == "own_text"
+    expect post_approval(team.sam, id, 2).int_at("approvals") == 1
+  })
+}
+
+test "an approval from the desk and from home at once counts once" {
+  with_team(team => {
+    (id, sessions) = (post_draft(team.ann, "Leave now.").int_at("id"), [team.sam, sign_in("sam")])
+    statuses =
+      simulate(only: [], () => tasks.map_index(2, i => post_approval(sessions[i], id, 1).status()))
+    expect statuses.sorted() == [201, 409]
+    expect test_db.rows("select is_queued::text from alert") == [["false"]]
+  })
+}
+
+test "an alert keeps the number of approvals that was required when it was drafted" {
+  with_team(team => {
+    earlier = post_draft(team.ann, "Leave now.").int_at("id")
+    kill()
+    start(["REQUIRED_APPROVALS=1"])
+    later = post_draft(team.ann, "Stay home.").int_at("id")
+    expect post_approval(team.sam, earlier, 1).json_at("is_queued") == "false"
+    expect post_approval(team.sam, later, 1).json_at("is_queued") == "true"
   })
 }
