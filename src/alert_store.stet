@@ -14,9 +14,14 @@ Alerts is tables.Shared { name = "alert" }
 pub type Revisions {}
 Revisions is tables.Shared { name = "revision" }
 
+pub type Approvals {}
+Approvals is tables.Shared { name = "approval" }
+
 pub fn alerts() -> sql.Rows<Alerts> { Alerts.rows().read_only() }
 
 pub fn revisions() -> sql.Rows<Revisions> { Revisions.rows().read_only() }
+
+pub fn approvals() -> sql.Rows<Approvals> { Approvals.rows().read_only() }
 
 // Returns the id of a new alert, which the same transaction has to give its first revision.
 pub fn add(edit tx: Tx, required_approvals: RequiredApprovals) -> Int {

@@ -17,6 +17,7 @@ import server/session_sql
 import ./access { Role, accounts }
 import ./database
 import ./drafts
+import ./history
 import ./lists
 import ./mail_settings
 import ./passwords
@@ -29,6 +30,7 @@ fn add_routes(edit router: http.Router<Text>, sender: smtp.Address) {
   people.add_routes(edit router)
   lists.add_routes(edit router)
   drafts.add_routes(edit router)
+  history.add_routes(edit router)
   router.background(() => passwords.mail_codes(sender))
   router.health("/healthz", () => true)
 }

@@ -1,0 +1,86 @@
+// The routes that show alerts, and who wrote and approved each revision.
+import error
+import json { Json }
+import sql { Row }
+import server/db { Page, Tx }
+import server/http { SignedIn }
+import server/members_sql
+import server/owned
+import server/verbs { Verbs }
+import ./alert_store
+
+pub fn add_routes(edit router: http.Router<Text>) {
+  router.read("GET /alerts", list_alerts)
+  router.query("GET /alerts/:id", show_alert)
+}
+
+// An alert, with its latest revision's headline and area.
+data Summary is Json, Row {
+  id: Int,
+  revision: Int,
+  headline: Text,
+  area: Text,
+  required_approvals: Int,
+  is_queued: Bool,
+}
+
+fn summaries() -> sql.Rows<Summary> {
+  """
+    select alert.id, alert.revision, latest.headline, latest.area, alert.required_approvals,
+      alert.is_queued
+    from {alert_store.alerts()}
+    join {alert_store.revisions()} latest
+      on latest.alert_id = alert.id and latest.number = alert.revision
+    """
+}
+
+data Filter is http.Query { is_queued: Bool? = none }
+
+fn list_alerts(_: SignedIn<Text>, filter: Filter, paging: owned.Wanted<100>) -> Page<Summary> {
+  var rows = summaries()
+  if filter.is_queued is some(is_queued) { rows = rows.where("is_queued = {is_queued}") }
+  db.page<Summary>(rows, "id desc", paging.page())
+}
+
+data RevisionView is Json, Row {
+  number: Int,
+  headline: Text,
+  area: Text,
+  text: Text,
+  author: Text,
+  written_at: Moment,
+}
+
+data ApprovalView is Json, Row { revision: Int, approver: Text, approved_at: Moment, counts: Bool }
+
+data AlertView is Json {
+  id: Int,
+  revision: Int,
+  required_approvals: Int,
+  is_queued: Bool,
+  revisions: List<RevisionView>,
+  approvals: List<ApprovalView>,
+}
+
+fn show_alert(_: SignedIn<Text>, edit tx: Tx, id: Int) -> AlertView {
+  summary = error.found(tx.one<Summary>("select * from {summaries()} summary where id = {id}"))
+  AlertView {
+    id,
+    revision: summary.revision,
+    required_approvals: summary.required_approvals,
+    is_queued: summary.is_queued,
+    revisions: tx.all<RevisionView>("""
+      select number, headline, area, text, person.name as author, written_at
+      from {alert_store.revisions()}
+      join {members_sql.member_names()} person on person.id = revision.author_id
+      where alert_id = {id} order by number
+      """),
+    approvals: tx.all<ApprovalView>("""
+      select approval.revision, person.name as approver, approved_at,
+        approval.revision = {summary.revision} as counts
+      from {alert_store.approvals()}
+      join {members_sql.member_names()} person on person.id = approval.approver_id
+      where alert_id = {id} order by approval.id
+      """),
+  }
+}

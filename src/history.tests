@@ -1,0 +1,45 @@
+import server/scenarios { anonymous }
+import ./desk { email_of, hire, post_approval, post_draft, post_edit, with_team }
+
+with scenarios
+
+test "everyone at the desk sees who wrote and who approved each revision" {
+  with_team(team => {
+    id = post_draft(team.ann, "Leave now.").int_at("id")
+    _ = post_approval(team.sam, id, 1)
+    _ = post_edit(team.sam, id, 1, "Stay home.")
+    _ = post_approval(team.sue, id, 2)
+
+    for reader in [team.admin, team.sam, hire(team.admin, "abe", :author)] {
+      shown = reader.get("/alerts/{id}")
+      expect shown.int_at("revisions.size") == 2 and shown.int_at("approvals.size") == 2
+      for index, (author, text) in [("ann", "Leave now."), ("sam", "Stay home.")] {
+        expect shown.text_at("revisions.{index}.author") == email_of(author)
+        expect shown.text_at("revisions.{index}.text") == text
+      }
+
+      for index, (approver, counts) in [("sam", "false"), ("sue", "true")] {
+        expect shown.text_at("approvals.{index}.approver") == email_of(approver)
+        expect shown.int_at("approvals.{index}.revision") == index + 1
+        expect shown.json_at("approvals.{index}.counts") == counts
+      }
+    }
+
+    expect team.ann.get("/alerts/{id + 1}").status() == 404
+    expect anonymous().get("/alerts/{id}").status() == 401
+    expect anonymous().get("/alerts").status() == 401
+  })
+}
+
+test "alerts are listed newest first, and can be narrowed to the drafts" {
+  with_team(team => {
+    ids = ["One", "Two", "Three"].map(text => post_draft(team.ann, text).int_at("id"))
+    for supervisor in [team.sam, team.sue] { _ = post_approval(supervisor, ids[1], 1) }
+    expect team.sam.get("/alerts").int_at("items.size") == 3
+
+    first = team.sam.get("/alerts?is_queued=false&limit=1")
+    second = team.sam.get("/alerts?is_queued=false&after={first.text_at("next")}")
+    expect first.int_at("items.0.id") == ids[2]
+    expect second.int_at("items.size") == 1 and second.int_at("items.0.id") == ids[0]
+  })
+}
