@@ -15,7 +15,7 @@ pub Progress is Row
 pub data Revision { author_id: Text, wording: Wording }
 pub Revision is Row
 
-pub data Approval { revision: Int, approver_id: Text }
+pub data Approval { revision: Int, approver_id: Text, is_withdrawn: Bool = false }
 pub Approval is Row
 
 // Revisions are keyed by their numbers, and approvals by their rows' ids.
@@ -33,7 +33,9 @@ pub fn unwritten(required_approvals: RequiredApprovals) -> Alert {
 
 // ## What holds for every stored alert
 
-pub fn Alert.counts(self, approval: Approval) -> Bool { approval.revision == @progress.revision }
+pub fn Alert.counts(self, approval: Approval) -> Bool {
+  approval.revision == @progress.revision and not approval.is_withdrawn
+}
 
 pub fn Alert.approval_count(self) -> i128 { maps.count(@approvals, approval => @counts(approval)) }
 
@@ -109,7 +111,7 @@ pub fn Alert.approve(edit self, approver_id: Str, revision: Int) {
       and not old @progress.is_queued
       and (every _, earlier in old @revisions { earlier.author_id != approver_id })
       and (every _, given in old @approvals {
-        given.revision != revision or given.approver_id != approver_id
+        given.revision != revision or given.is_withdrawn or given.approver_id != approver_id
       }))
 
   claim if succeeds { @approval_count() == (old self).approval_count() + 1 }
@@ -126,4 +128,24 @@ pub fn Alert.approve(edit self, approver_id: Str, revision: Int) {
 
   maps.add(edit @approvals, Approval { revision, approver_id })
   @progress.is_queued = @approval_count() >= @progress.required_approvals
+}
+
+// Stops a person's approval of a draft from counting, when they're no longer a supervisor.
+pub fn Alert.withdraw(edit self, approver_id: Str) {
+  claim succeeds == not old @progress.is_queued
+  claim if succeeds {
+    every _, approval in @approvals { approval.approver_id != approver_id or not @counts(approval) }
+  }
+
+  // Everyone else's approvals are left alone.
+  claim every id, approval in old @approvals {
+    approval.approver_id == approver_id or @approvals.get(id) == some(approval)
+  }
+
+  if @progress.is_queued { fail Refusal.already_queued }
+  for _, edit approval in @approvals {
+    if approval.approver_id == approver_id and approval.revision == @progress.revision {
+      approval.is_withdrawn = true
+    }
+  }
 }

@@ -39,7 +39,7 @@ test "someone who wrote an earlier revision can't approve a later one" {
 }
 
 type Person = ann | sam | sue | sid
-type Step = edits(Person) | approves(Person)
+type Step = edits(Person) | approves(Person) | loses_role(Person)
 
 // The model keeps two sets, straight from the spec's words.
 test "any steps queue an alert exactly when the spec says" (steps: List<Step>) {
@@ -55,6 +55,10 @@ test "any steps queue an alert exactly when the spec says" (steps: List<Step>) {
       :approves(person) => {
         alert.approve(person.name, alert.progress.revision) catch _ {}
         if not writers.has(person) { approvers.add(person) }
+      }
+      :loses_role(person) => {
+        alert.withdraw(person.name)
+        approvers.retain(approver => approver != person)
       }
     }
 

@@ -52,6 +52,18 @@ pub fn update(
   saved
 }
 
+// Withdraws a person's approvals of all the alerts that are still drafts.
+pub fn withdraw_approvals(edit tx: Tx, admin_id: Str, approver_id: Str) {
+  ids = tx.all<Int>("""
+    select alert.id from {alerts()}
+    join {approvals()} on approval.alert_id = alert.id and approval.revision = alert.revision
+    where not is_queued and not is_withdrawn and approver_id = {approver_id} order by alert.id
+    """)
+  for id in ids {
+    _ = update(edit tx, id, admin_id, (stored, _) => stored.withdraw(approver_id))
+  }
+}
+
 fn connect_tables(edit stored: Alert, edit group: db_group.Tables) {
   group.required_row("alert (id)", edit stored.progress)
   group.rows("revision (alert_id, number)", edit stored.revisions)

@@ -55,5 +55,9 @@ pub Migrations is db.Schema {
         create index approval_by_alert on approval (alert_id, id)
         """,
     ),
+    db.step(
+      "add_approval_is_withdrawn",
+      "alter table approval add column is_withdrawn boolean not null default false",
+    ),
   ]
 }

@@ -51,7 +51,13 @@ data RevisionView is Json, Row {
   written_at: Moment,
 }
 
-data ApprovalView is Json, Row { revision: Int, approver: Text, approved_at: Moment, counts: Bool }
+data ApprovalView is Json, Row {
+  revision: Int,
+  approver: Text,
+  approved_at: Moment,
+  is_withdrawn: Bool,
+  counts: Bool,
+}
 
 data AlertView is Json {
   id: Int,
@@ -76,8 +82,8 @@ fn show_alert(_: SignedIn<Text>, edit tx: Tx, id: Int) -> AlertView {
       where alert_id = {id} order by number
       """),
     approvals: tx.all<ApprovalView>("""
-      select approval.revision, person.name as approver, approved_at,
-        approval.revision = {summary.revision} as counts
+      select approval.revision, person.name as approver, approved_at, is_withdrawn,
+        approval.revision = {summary.revision} and not is_withdrawn as counts
       from {alert_store.approvals()}
       join {members_sql.member_names()} person on person.id = approval.approver_id
       where alert_id = {id} order by approval.id

@@ -8,6 +8,7 @@ import server/password_reset
 import server/row_ids
 import server/verbs { Verbs }
 import ./access { Role, accounts }
+import ./alert_store
 
 pub fn add_routes(edit router: http.Router<Text>) {
   router.read("GET /people", list_people)
@@ -53,12 +54,14 @@ fn set_role(admin: Staff<Text>, edit tx: Tx, id: Str, new: NewRole) {
   members.set_role(edit tx, id, Int(new.role), members.as_staff(admin), accounts)
   if new.role != :supervisor {
     members.end_sessions(edit tx, id, members.as_staff(admin), accounts)
+    alert_store.withdraw_approvals(edit tx, admin.id, id)
   }
 }
 
 // For someone who has left. It ends their sessions, and their name stays on what they did.
 fn disable(admin: Staff<Text>, edit tx: Tx, id: Str) {
   members.disable(edit tx, id, members.as_staff(admin), accounts)
+  alert_store.withdraw_approvals(edit tx, admin.id, id)
 }
 
 fn enable(admin: Staff<Text>, edit tx: Tx, id: Str) {

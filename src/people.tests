@@ -1,6 +1,8 @@
+import tasks
 import server/scenarios { anonymous }
 import ./desk {
-  give_role, hire, id_of, password_of, try_sign_in, send_invitation, sign_in, with_server,
+  give_role, post_approval, post_draft, with_team, hire, id_of, password_of, try_sign_in,
+  send_invitation, sign_in, with_server,
 }
 
 with scenarios
@@ -63,5 +65,43 @@ test "nobody changes their own role" {
     expect give_role(ann, id_of(ann), :supervisor).status() == 403
     expect give_role(admin, id_of(admin), :supervisor).status() == 403
     expect give_role(admin, "nobody", :supervisor).status() == 404
+  })
+}
+
+test "a former supervisor's approvals stop counting, unless the alert is already queued" {
+  with_team(team => {
+    (queued, draft) =
+      (post_draft(team.ann, "One").int_at("id"), post_draft(team.ann, "Two").int_at("id"))
+    for id in [queued, draft] { _ = post_approval(team.sam, id, 1) }
+    _ = post_approval(team.sue, queued, 1)
+
+    sam_id = id_of(team.sam)
+    removal = if each(true, false) {
+      give_role(team.admin, sam_id, :author)
+    } else {
+      team.admin.post("/people/{sam_id}/disable", "")
+    }
+
+    expect removal.status() == 204
+    expect team.ann.get("/alerts/{queued}").json_at("approvals.0.counts") == "true"
+    expect team.ann.get("/alerts/{draft}").json_at("approvals.0.counts") == "false"
+    expect post_approval(team.sue, draft, 1).json_at("is_queued") == "false"
+
+    // Getting the role back doesn't revive the approval, but he can give another.
+    _ = team.admin.post("/people/{sam_id}/enable", "")
+    _ = give_role(team.admin, sam_id, :supervisor)
+    expect post_approval(sign_in("sam"), draft, 1).json_at("is_queued") == "true"
+  })
+}
+
+test "an approval that races with the loss of its giver's role never counts afterward" {
+  with_team(team => {
+    (id, sam_id) = (post_draft(team.ann, "Leave now.").int_at("id"), id_of(team.sam))
+    (approval, removal) = simulate(only: [], () => {
+      tasks.all(() => post_approval(team.sam, id, 1), () => give_role(team.admin, sam_id, :author))
+    })
+
+    expect removal.status() == 204 and approval.status() is 201 | 401
+    expect post_approval(team.sue, id, 1).int_at("approvals") == 1
   })
 }
