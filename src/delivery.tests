@@ -1,0 +1,28 @@
+const start = Moment.epoch()
+
+fn after(events: [Event]) -> Delivery {
+  var delivery = Delivery { status: :waiting, tries: 0, due_at: start }
+  for event in events { _ = delivery.apply(event, start) }
+  delivery
+}
+
+expect after([:begin_try, :hand_over(1), :end_try(1, :accepted)])
+  == Delivery { status: :sent, tries: 1, due_at: none }
+
+test "a mail that the relay put off is tried again, no sooner than it asked" {
+  expect after([:begin_try, :end_try(1, :deferred(0s))]).due_at == start + 5s
+
+  var delivery = after([:begin_try, :hand_over(1), :end_try(1, :deferred(5m))])
+  expect delivery.due_at == start + 5m
+  expect delivery.apply(:begin_try, start) and delivery.apply(:hand_over(2), start)
+}
+
+test "a try that's cut short is repeated only if it hadn't handed the mail over" {
+  expect after([:begin_try, :begin_try, :hand_over(2)]).status is :sending
+  expect after([:begin_try, :hand_over(1), :begin_try, :hand_over(2)]).status is :unknown
+}
+
+test "a try that has been replaced can neither send nor undo its successor's mark" {
+  expect after([:begin_try, :begin_try, :hand_over(1)]).status is :waiting
+  expect after([:begin_try, :begin_try, :hand_over(2), :end_try(1, :rejected)]).status is :sending
+}
