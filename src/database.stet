@@ -1,6 +1,7 @@
 // The tables. To change one, add a step at the end, and never edit a step that has run.
 import server/db
 import server/db_group
+import server/db_rules
 import server/idempotency_sql
 import server/jobs_sql
 import server/members_sql
@@ -58,6 +59,31 @@ pub Migrations is db.Schema {
     db.step(
       "add_approval_is_withdrawn",
       "alter table approval add column is_withdrawn boolean not null default false",
+    ),
+    db.step(
+      "create_delivery",
+      """
+        create table delivery (
+          id bigserial primary key,
+          alert_id bigint not null,
+          revision bigint not null,
+          address text not null,
+          status text not null default 'waiting',
+          tries bigint not null default 0,
+          due_at timestamptz default now(),
+          foreign key (alert_id, revision) references revision);
+        create unique index delivered_once on delivery (alert_id, lower(address));
+        create index delivery_by_due_at on delivery (due_at, id) where due_at is not null
+        """,
+    ),
+    db_rules.on_insert(
+      "only_approved_is_delivered",
+      "delivery",
+      """
+        exists (
+          select 1 from alert
+          where alert.id = new.alert_id and alert.is_queued and alert.revision = new.revision)
+        """,
     ),
   ]
 }

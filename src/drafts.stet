@@ -9,6 +9,7 @@ import ./access { Supervisor, Writer }
 import ./alert { Alert, RequiredApprovals }
 import ./alert_store
 import ./lists
+import ./outbox
 import ./wording { Area, Body, Headline, Wording }
 
 pub data Policy { required_approvals: RequiredApprovals }
@@ -54,16 +55,27 @@ fn add_revision(edit tx: Tx, writer: Writer, id: Int, seen: Int, wording: Wordin
     alert_store.update(edit tx, id, writer.id, (stored, who) => stored.revise(who, seen, wording))
 
   // Catch a misspelled area now, since mending it later would void the approvals.
-  if lists.of_area(edit tx, wording.area).is_empty() { fail no_lists() }
+  _ = recipients(edit tx, wording.area)
   outcome(id, saved)
 }
 
 fn approve(supervisor: Supervisor, edit tx: Tx, id: Int, number: Int) -> Created<Outcome> {
   saved =
     alert_store.update(edit tx, id, supervisor.id, (stored, who) => stored.approve(who, number))
+  if saved.progress.is_queued {
+    approved = saved.revisions.get(number) else panic("only a stored revision can be approved")
+    outbox.add(edit tx, id, number, recipients(edit tx, approved.wording.area))
+  }
+
   Created(outcome(id, saved))
 }
 
-fn no_lists() -> error.Error {
-  error.conflict("The alert's area has no subscriber lists.", code: "no_lists")
+// Fails if there are none, so that no alert seems to be on its way when it's going to nobody.
+fn recipients(edit tx: Tx, area: Str) -> List<Text> {
+  addresses = lists.of_area(edit tx, area)
+  if addresses.is_empty() {
+    fail error.conflict("The alert's area has no subscriber lists.", code: "no_lists")
+  }
+
+  addresses
 }

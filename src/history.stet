@@ -8,6 +8,8 @@ import server/members_sql
 import server/owned
 import server/verbs { Verbs }
 import ./alert_store
+import ./delivery { Status }
+import ./outbox
 
 pub fn add_routes(edit router: http.Router<Text>) {
   router.read("GET /alerts", list_alerts)
@@ -59,6 +61,8 @@ data ApprovalView is Json, Row {
   counts: Bool,
 }
 
+data DeliveryView is Json, Row { address: Text, status: Status, tries: Int }
+
 data AlertView is Json {
   id: Int,
   revision: Int,
@@ -66,6 +70,7 @@ data AlertView is Json {
   is_queued: Bool,
   revisions: List<RevisionView>,
   approvals: List<ApprovalView>,
+  deliveries: List<DeliveryView>,
 }
 
 fn show_alert(_: SignedIn<Text>, edit tx: Tx, id: Int) -> AlertView {
@@ -88,5 +93,8 @@ fn show_alert(_: SignedIn<Text>, edit tx: Tx, id: Int) -> AlertView {
       join {members_sql.member_names()} person on person.id = approval.approver_id
       where alert_id = {id} order by approval.id
       """),
+    deliveries: tx.all<DeliveryView>(
+      "select address, status, tries from {outbox.deliveries()} where alert_id = {id} order by id"
+    ),
   }
 }

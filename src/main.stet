@@ -20,11 +20,14 @@ import ./drafts
 import ./history
 import ./lists
 import ./mail_settings
+import ./mailer
 import ./passwords
 import ./people
 import ./sessions
 
-fn add_routes(edit router: http.Router<Text>, sender: smtp.Address) {
+fn add_routes(edit router: http.Router<Text>, relay: mail.Relay, sender: smtp.Address) {
+  from relay
+
   sessions.add_routes(edit router)
   passwords.add_routes(edit router)
   people.add_routes(edit router)
@@ -32,6 +35,7 @@ fn add_routes(edit router: http.Router<Text>, sender: smtp.Address) {
   drafts.add_routes(edit router)
   history.add_routes(edit router)
   router.background(() => passwords.mail_codes(sender))
+  router.background(() => mailer.run(relay, sender))
   router.health("/healthz", () => true)
 }
 
@@ -44,7 +48,7 @@ pub fn main() {
   // The longest alert fits, even if JSON spends 12 bytes on each of its characters.
   http_config = http.Config { max_body: 131_072, staff_role: Int(Role.admin) }
 
-  // Check the settings first, since a migration can't be undone. Each core makes its own relay.
+  // Check the settings first, since a migration can't be undone. Each core makes its own relays.
   http_config.validate(host)
   sender = mail_settings.sender()
   _ = mail_settings.relay()
@@ -59,6 +63,7 @@ pub fn main() {
   with Db = opened, session.Sessions = session_sql.in_db() {
     members.add_admin_from_env("ADMIN_EMAIL", "ADMIN_PASSWORD", accounts, role: Int(Role.admin))
     cores.each(config.core_count(port), _ => {
+      relay = mail_settings.relay()
       policy = drafts.Policy { required_approvals }
       with mail.Transport = mail_settings.relay(), settings.Given = settings.give(policy) {
         http.serve(
@@ -67,7 +72,7 @@ pub fn main() {
           http_config,
           request => members_sql.identify_caller(request, accounts),
           http.json_errors,
-          router => add_routes(edit router, sender),
+          router => add_routes(edit router, relay, sender),
         )
       }
     })

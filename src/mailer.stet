@@ -1,0 +1,96 @@
+// Mails the deliveries that are due. delivery.stet explains why none goes twice.
+import error
+import smtp
+import server/db { Tx }
+import server/jobs
+import server/jobs_sql
+import server/mail
+import server/row
+import ./alert_store
+import ./delivery { Outcome }
+import ./outbox { Entry }
+import ./wording { Wording }
+
+// One try at one delivery.
+data Try { delivery_id: Int, number: Int, address: smtp.Address, wording: Wording }
+
+data Report { try_number: Int, outcome: Outcome }
+
+// Runs until the server stops.
+pub fn run(relay: mail.Relay, sender: smtp.Address) {
+  jobs_sql.run_due(
+    "deliveries",
+    () => outbox.unsettled(),
+    "due_at",
+    once_per: "id",
+    begin,
+    job => send(relay, sender, job.idempotency_key, job.value),
+    save,
+    // Relays limit how many connections one client may have.
+    jobs.Options { max_concurrent: 8 },
+  )
+}
+
+// A try that was cut short needs no special care, since the status says how far it got.
+fn begin(edit tx: Tx, entry: Entry, _was_cut_short: Bool) -> Try? {
+  _ = outbox.apply(edit tx, entry.id, :begin_try)
+  if entry.delivery.status is not :waiting { return none }
+
+  Try {
+    delivery_id: entry.id,
+    number: entry.delivery.tries + 1,
+    address: smtp.Address.parse(entry.address)
+      else panic("a list's address is checked as it's added"),
+    wording: row.required(tx.one<Wording>("""
+      select headline, area, text from {alert_store.revisions()}
+      where alert_id = {entry.alert_id} and number = {entry.revision}
+      """)),
+  }
+}
+
+fn send(relay: mail.Relay, sender: smtp.Address, key: Str, this: Try) -> Report {
+  // The mail says what the revision says and nothing else, and goes to this list alone.
+  claim before mail.try_send_smtp_if(_, _, sent, _, _, _) {
+    sent.subject == this.wording.headline
+      and sent.text == this.wording.text
+      and sent.html is none
+      and sent.attachments.is_empty()
+      and sent.to.size == 1
+      and sent.to[0].address == this.address
+      and sent.cc.is_empty()
+      and sent.bcc.is_empty()
+  }
+
+  message = smtp.Mail {
+    sender: smtp.Mailbox { name: "", address: sender },
+    to: [smtp.Mailbox { name: "", address: this.address }],
+    subject: this.wording.headline,
+    text: this.wording.text,
+  }
+
+  // The relay discards the mail unless `confirm` has committed and returned true.
+  verdict = mail.try_send_smtp_if(relay, key, message, confirm: () => {
+    db.transaction(tx => outbox.apply(edit tx, this.delivery_id, :hand_over(this.number)))
+  })
+
+  if verdict is :retry(e) | :busy(e) | :give_up(e, _) | :outcome_unknown(e) {
+    Log.line("try {this.number} at delivery {this.delivery_id} wasn't confirmed: {e}")
+  }
+
+  Report { try_number: this.number, outcome: outcome_of(verdict) }
+}
+
+// With one recipient, the relay has kept nothing if the verdict is to retry or to give up.
+fn outcome_of(verdict: error.Verdict<Text>) -> Outcome {
+  match verdict {
+    :done(_) => :accepted
+    :retry(e) | :busy(e) => :deferred(e.wait())
+    :give_up(_, _) => :rejected
+    :outcome_unknown(_) => :unknown
+  }
+}
+
+fn save(edit tx: Tx, found: Entry?, report: Report) {
+  entry = found else panic("a delivery is never deleted")
+  _ = outbox.apply(edit tx, entry.id, :end_try(report.try_number, report.outcome))
+}

@@ -1,0 +1,105 @@
+import tasks
+import server/scenarios { becomes_true, checkpoint, last_as_reply, set_peer, wait }
+import ./desk {
+  Team, headline, post_approval, post_draft, post_edit, river_list, subscribe, with_team,
+}
+
+with scenarios
+
+fn queue_alert(team: Team) -> Int {
+  id = post_draft(team.ann, "Leave now.").int_at("id")
+  for supervisor in [team.sam, team.sue] { expect post_approval(supervisor, id, 1).status() == 201 }
+  id
+}
+
+fn status_of(team: Team, id: Int) -> Text {
+  team.ann.get("/alerts/{id}").text_at("deliveries.0.status")
+}
+
+test "the approved revision is mailed once to each of its area's lists, and no sooner" {
+  with_team(team => {
+    hill_lists = ["hill@lists.example", "schools@lists.example"]
+    for address in hill_lists { _ = subscribe(team.admin, "Hilltop", address) }
+    since = checkpoint()
+
+    id = post_draft(team.ann, "Leave now.").int_at("id")
+    _ = post_approval(team.sam, id, 1)
+    text = "Hierva el agua, señora.\n.\n..Boil it for 1 minute. \n"
+    _ = post_edit(team.ann, id, 1, text, area: "Hilltop")
+    _ = post_approval(team.sue, id, 2)
+    wait(10s)
+    expect since.outgoing_calls("MAIL").is_empty()
+
+    _ = post_approval(team.sam, id, 2)
+    wait(1m)
+    expect since.outgoing_calls("MAIL").size == 2 and status_of(team, id) == "sent"
+    for address in hill_lists {
+      received = last_as_reply(since.outgoing_calls("MAIL {address}"))
+      expect received.header("subject") == headline
+      expect received.body.replace("\r\n", "\n") == text
+    }
+  })
+}
+
+test "an alert isn't queued while its area has no lists" {
+  with_team(team => {
+    id = post_draft(team.ann, "Leave now.").int_at("id")
+    _ = post_approval(team.sam, id, 1)
+    _ = team.admin.delete("/lists/1")
+    expect post_approval(team.sue, id, 1).text_at("code") == "no_lists"
+
+    _ = subscribe(team.admin, "Riverside", river_list)
+    expect post_approval(team.sue, id, 1).json_at("is_queued") == "true"
+  })
+}
+
+test "an alert waits out a relay's outage" {
+  with_team(team => {
+    since = checkpoint()
+    set_peer("smtp", :down)
+    id = queue_alert(team)
+    wait(1m)
+    expect status_of(team, id) == "waiting"
+
+    set_peer("smtp", :ok)
+    expect becomes_true(2m, () => status_of(team, id) == "sent")
+    expect since.outgoing_calls("MAIL").size == 1
+  })
+}
+
+test "when an edit races with the last approval, unapproved text is never mailed" {
+  with_team(team => {
+    (id, since) = (post_draft(team.ann, "Leave now.").int_at("id"), checkpoint())
+    _ = post_approval(team.sam, id, 1)
+    (approval, revision) = simulate(only: [], () => {
+      tasks.all(
+        () => post_approval(team.sue, id, 1),
+        () => post_edit(team.ann, id, 1, "Stay home."),
+      )
+    })
+
+    wait(2s)
+    mailed = since.outgoing_calls("MAIL").map(call => copy call.body.trim())
+    expect [approval.status(), revision.status()].sorted() == [201, 409]
+    expect mailed == if approval.status() == 201 { ["Leave now."] } else { [] }
+  })
+}
+
+test "whatever fails, a list gets an alert at most once, and its status is honest" {
+  set_time_limit(5m)
+  with_team(team => {
+    (id, since) = (post_draft(team.ann, "Leave now.").int_at("id"), checkpoint())
+    _ = post_approval(team.sam, id, 1)
+    simulate(() => {
+      _ = post_approval(team.sue, id, 1)
+      wait(1s)  // The mail goes out in this time.
+    })
+
+    // The approval may have been cut off, so Sue sends it again.
+    _ = post_approval(team.sue, id, 1)
+    expect becomes_true(20m, () => status_of(team, id) is "sent" | "unknown")
+    wait(30s)
+    copies = since.outgoing_calls("MAIL").size
+    expect copies == 1 or (copies == 0 and status_of(team, id) == "unknown")
+  })
+}
