@@ -85,5 +85,12 @@ pub Migrations is db.Schema {
           where alert.id = new.alert_id and alert.is_queued and alert.revision = new.revision)
         """,
     ),
+    db.step(
+      "add_delivery_list_id",
+      """
+        alter table delivery add column list_id bigint references subscriber_list on delete set null;
+        create index delivery_by_list on delivery (list_id)
+        """,
+    ),
   ]
 }

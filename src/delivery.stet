@@ -6,7 +6,7 @@
 import json { Json }
 import sql { Row }
 
-pub type Status = waiting | sending | sent | unknown | refused
+pub type Status = waiting | sending | sent | unknown | refused | canceled
 pub Status is Json
 pub Status is Row
 
@@ -17,7 +17,16 @@ pub Delivery is Row
 // How a try ended. A deferred mail wasn't accepted, and is tried again after at least that long.
 pub type Outcome = accepted | deferred(Duration) | rejected | unknown
 
-pub type Event = begin_try | hand_over(try_number: Int) | end_try(try_number: Int, outcome: Outcome)
+pub type Event =
+  | begin_try
+  | hand_over(try_number: Int)
+  | end_try(try_number: Int, outcome: Outcome)
+  | cancel
+  | retry
+
+spec fn Delivery.is_scheduled(self) -> Bool {
+  @status is not :waiting | :sending or @due_at is not none
+}
 
 // Returns false if the event doesn't apply. For `hand_over`, the mail must then be abandoned.
 pub fn Delivery.apply(edit self, event: Event, now: Moment) -> Bool {
@@ -42,7 +51,7 @@ pub fn Delivery.apply(edit self, event: Event, now: Moment) -> Bool {
   claim if @status is :sent { old @status is :sent or event is :end_try(_, :accepted) }
 
   // A mail that has yet to go is never forgotten.
-  claim if old @due_at is not none and @status is :waiting | :sending { @due_at is not none }
+  claim if (old self).is_scheduled() { @is_scheduled() }
 
   match (@status, event) {
     (:waiting, :begin_try) => @tries += 1
@@ -51,6 +60,8 @@ pub fn Delivery.apply(edit self, event: Event, now: Moment) -> Bool {
     (:sending, :begin_try) => @settle(:unknown)
     (:waiting, :hand_over(number)) if number == @tries => @status = :sending
     (:waiting | :sending, :end_try(number, outcome)) if number == @tries => @end_try(outcome, now)
+    (:waiting, :cancel) => @settle(:canceled)
+    (:refused, :retry) => @wait_until(now)
     else => return false
   }
 
@@ -62,11 +73,13 @@ fn Delivery.end_try(edit self, outcome: Outcome, now: Moment) {
     :accepted => @settle(:sent)
     :rejected => @settle(:refused)
     :unknown => @settle(:unknown)
-    :deferred(asked) => {
-      @status = :waiting
-      @due_at = now + max(asked, wait_after(@tries))
-    }
+    :deferred(asked) => @wait_until(now + max(asked, wait_after(@tries)))
   }
+}
+
+fn Delivery.wait_until(edit self, due_at: Moment) {
+  @status = :waiting
+  @due_at = due_at
 }
 
 fn Delivery.settle(edit self, status: Status) {

@@ -26,3 +26,10 @@ test "a try that has been replaced can neither send nor undo its successor's mar
   expect after([:begin_try, :begin_try, :hand_over(1)]).status is :waiting
   expect after([:begin_try, :begin_try, :hand_over(2), :end_try(1, :rejected)]).status is :sending
 }
+
+test "only a refused mail can be retried, and only a waiting one canceled" {
+  expect after([:begin_try, :hand_over(1), :end_try(1, :rejected), :retry]).due_at == start
+  expect after([:begin_try, :hand_over(1), :end_try(1, :unknown), :retry]).status is :unknown
+  expect after([:begin_try, :hand_over(1), :cancel]).status is :sending
+  expect after([:begin_try, :cancel, :hand_over(1)]).status is :canceled
+}

@@ -55,7 +55,7 @@ fn add_revision(edit tx: Tx, writer: Writer, id: Int, seen: Int, wording: Wordin
     alert_store.update(edit tx, id, writer.id, (stored, who) => stored.revise(who, seen, wording))
 
   // Catch a misspelled area now, since mending it later would void the approvals.
-  _ = recipients(edit tx, wording.area)
+  check_has_lists(edit tx, wording.area)
   outcome(id, saved)
 }
 
@@ -64,18 +64,16 @@ fn approve(supervisor: Supervisor, edit tx: Tx, id: Int, number: Int) -> Created
     alert_store.update(edit tx, id, supervisor.id, (stored, who) => stored.approve(who, number))
   if saved.progress.is_queued {
     approved = saved.revisions.get(number) else panic("only a stored revision can be approved")
-    outbox.add(edit tx, id, number, recipients(edit tx, approved.wording.area))
+    check_has_lists(edit tx, approved.wording.area)
+    outbox.add(edit tx, id, number, approved.wording.area)
   }
 
   Created(outcome(id, saved))
 }
 
-// Fails if there are none, so that no alert seems to be on its way when it's going to nobody.
-fn recipients(edit tx: Tx, area: Str) -> List<Text> {
-  addresses = lists.of_area(edit tx, area)
-  if addresses.is_empty() {
+// No alert may seem to be on its way when it's going to nobody.
+fn check_has_lists(edit tx: Tx, area: Str) {
+  if tx.one<Int>("select id from {lists.of_area(area)} limit 1") is none {
     fail error.conflict("The alert's area has no subscriber lists.", code: "no_lists")
   }
-
-  addresses
 }

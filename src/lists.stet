@@ -11,7 +11,7 @@ import server/tables
 import server/verbs { Verbs }
 import ./wording { Area }
 
-type Lists {}
+pub type Lists {}
 
 Lists is tables.Shared {
   name = "subscriber_list"
@@ -25,10 +25,7 @@ Lists is row_ids.Table {
 
 data SubscriberList is Json, Row { id: Id<Lists>, area: Text, address: Text }
 
-// Returns the addresses of the area's lists.
-pub fn of_area(edit tx: Tx, area: Str) -> List<Text> {
-  tx.all<Text>("select address from {Lists.rows()} where area = {area} order by id")
-}
+pub fn of_area(area: Str) -> sql.Rows<Lists> { Lists.rows().where("area = {area}").read_only() }
 
 pub fn add_routes(edit router: http.Router<Text>) {
   router.read("GET /lists", show_lists)

@@ -1,11 +1,15 @@
 // Mails the deliveries that are due. delivery.stet explains why none goes twice.
 import error
+import json { Json }
 import smtp
 import server/db { Tx }
+import server/http
 import server/jobs
 import server/jobs_sql
 import server/mail
 import server/row
+import server/verbs { Verbs }
+import ./access { Supervisor }
 import ./alert_store
 import ./delivery { Outcome }
 import ./outbox { Entry }
@@ -15,6 +19,25 @@ import ./wording { Wording }
 data Try { delivery_id: Int, number: Int, address: smtp.Address, wording: Wording }
 
 data Report { try_number: Int, outcome: Outcome }
+
+pub fn add_routes(edit router: http.Router<Text>) {
+  router.change("POST /alerts/:id/retry", retry_refused)
+}
+
+data Retried is Json { retried: Int }
+
+// A relay that's over its sending limit may refuse a mail as if for good.
+fn retry_refused(_: Supervisor, edit tx: Tx, id: Int) -> Retried {
+  _ = error.found(tx.one<Int>("select id from {alert_store.alerts()} where id = {id}"))
+  var retried = 0
+  for delivery_id in tx.all<Int>(
+    "select id from {outbox.deliveries()} where alert_id = {id} and status = 'refused' order by id"
+  ) {
+    if outbox.apply(edit tx, delivery_id, :retry) { retried += 1 }
+  }
+
+  Retried { retried }
+}
 
 // Runs until the server stops.
 pub fn run(relay: mail.Relay, sender: smtp.Address) {
@@ -33,6 +56,7 @@ pub fn run(relay: mail.Relay, sender: smtp.Address) {
 
 // A try that was cut short needs no special care, since the status says how far it got.
 fn begin(edit tx: Tx, entry: Entry, _was_cut_short: Bool) -> Try? {
+  if entry.list_id is none and outbox.apply(edit tx, entry.id, :cancel) { return none }
   _ = outbox.apply(edit tx, entry.id, :begin_try)
   if entry.delivery.status is not :waiting { return none }
 

@@ -1,5 +1,5 @@
 import tasks
-import server/scenarios { becomes_true, checkpoint, last_as_reply, set_peer, wait }
+import server/scenarios { becomes_true, checkpoint, kill, last_as_reply, set_peer, start, wait }
 import ./desk {
   Team, headline, post_approval, post_draft, post_edit, river_list, subscribe, with_team,
 }
@@ -101,5 +101,58 @@ test "whatever fails, a list gets an alert at most once, and its status is hones
     wait(30s)
     copies = since.outgoing_calls("MAIL").size
     expect copies == 1 or (copies == 0 and status_of(team, id) == "unknown")
+  })
+}
+
+test "a list that's removed doesn't get the alerts that were waiting for it" {
+  with_team(team => {
+    _ = subscribe(team.admin, "Riverside", "schools@lists.example")
+    since = checkpoint()
+    set_peer("smtp", :down)
+    id = queue_alert(team)
+    expect team.admin.delete("/lists/1").status() == 204
+
+    wait(1s)
+    set_peer("smtp", :ok)
+    wait(2m)
+    expect status_of(team, id) == "canceled"
+    expect since.outgoing_calls("MAIL").size == 1
+    expect since.outgoing_calls("MAIL schools@lists.example").size == 1
+  })
+}
+
+test "a supervisor can retry a refused mail, but not one that was sent" {
+  with_team(team => {
+    set_peer("smtp", :status(552))
+    id = queue_alert(team)
+    expect becomes_true(1m, () => status_of(team, id) == "refused")
+
+    set_peer("smtp", :ok)
+    since = checkpoint()
+    expect team.ann.post("/alerts/{id}/retry", "").status() == 403
+    expect team.sam.post("/alerts/{id + 1}/retry", "").status() == 404
+    expect team.sam.post("/alerts/{id}/retry", "").int_at("retried") == 1
+    expect becomes_true(1m, () => status_of(team, id) == "sent")
+
+    expect team.sam.post("/alerts/{id}/retry", "").int_at("retried") == 0
+    wait(10s)
+    expect since.outgoing_calls("MAIL").size == 1
+  })
+}
+
+test "a mail that the relay took but never confirmed isn't sent again" {
+  with_team(team => {
+    since = checkpoint()
+    set_peer("smtp", :slow(5s))
+    id = queue_alert(team)
+    expect becomes_true(1m, () => status_of(team, id) == "sending")
+    wait(1s)
+    kill()
+    start([])
+
+    expect becomes_true(1m, () => status_of(team, id) == "unknown")
+    expect team.sam.post("/alerts/{id}/retry", "").int_at("retried") == 0
+    wait(1m)
+    expect since.outgoing_calls("MAIL").size == 1
   })
 }

@@ -34,6 +34,7 @@ fn add_routes(edit router: http.Router<Text>, relay: mail.Relay, sender: smtp.Ad
   lists.add_routes(edit router)
   drafts.add_routes(edit router)
   history.add_routes(edit router)
+  mailer.add_routes(edit router)
   router.background(() => passwords.mail_codes(sender))
   router.background(() => mailer.run(relay, sender))
   router.health("/healthz", () => true)

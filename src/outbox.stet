@@ -3,6 +3,7 @@ import sql { Row }
 import server/db { Tx }
 import server/tables
 import ./delivery { Delivery, Event }
+import ./lists
 
 pub type Deliveries {}
 
@@ -11,7 +12,16 @@ Deliveries is tables.Shared {
   fixed = ["alert_id", "revision", "address"]
 }
 
-pub data Entry { id: Int, alert_id: Int, revision: Int, address: Text, delivery: Delivery }
+// `list_id` is none once the list has been removed.
+pub data Entry {
+  id: Int,
+  alert_id: Int,
+  revision: Int,
+  list_id: Int?,
+  address: Text,
+  delivery: Delivery,
+}
+
 pub Entry is Row
 
 pub fn deliveries() -> sql.Rows<Deliveries> { Deliveries.rows().read_only() }
@@ -22,10 +32,10 @@ pub fn unsettled() -> sql.Writable<Deliveries, sql.Everyone> {
 }
 
 // Call this in the transaction that queues the alert. The database refuses any other revision.
-pub fn add(edit tx: Tx, alert_id: Int, revision: Int, addresses: [Text]) {
+pub fn add(edit tx: Tx, alert_id: Int, revision: Int, area: Str) {
   tx.execute("""
-    insert into {Deliveries.rows()} (alert_id, revision, address)
-    select {alert_id}, {revision}, address from unnest({addresses}::text[]) as address
+    insert into {Deliveries.rows()} (alert_id, revision, list_id, address)
+    select {alert_id}, {revision}, id, address from {lists.of_area(area)} order by id
     """)
 }
 
