@@ -4,3 +4,14 @@ stet 55 sha384:26ddffcae810c9e652173bd82c143449b901fbec22662ef3d37be99e9c436ea6b
 limits src/main.stet
   may listen on ($HOST or 127.0.0.1):($PORT or 8080)
   may connect to $DATABASE_URL, $SMTP
+
+  // A statement can only reach a table through the module that keeps its rules.
+  only src/alert_store, src/lists, src/outbox may use server/tables
+  only src/alert_store may use db.unchecked
+  only src/history may use members_sql.member_names
+  nobody may use other opt-outs
+
+  // An alert is only queued by its last approval, and only mailed from the queue.
+  only src/drafts may use src/outbox.add
+  only src/mailer may use src/outbox.apply, src/outbox.unsettled
+  only src/main, src/mail_settings, src/mailer may use server/mail

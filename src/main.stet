@@ -15,15 +15,27 @@ import server/members_sql
 import server/session
 import server/session_sql
 import ./access { Role, accounts }
+import ./alert_store
 import ./database
 import ./drafts
 import ./history
 import ./lists
 import ./mail_settings
 import ./mailer
+import ./outbox
 import ./passwords
 import ./people
 import ./sessions
+
+// Only these functions write to the desk's tables, so no route can go around their rules.
+claim never uses Db.write except [
+  alert_store.add,
+  alert_store.update,
+  lists.add_list,
+  lists.remove_list,
+  outbox.add,
+  outbox.apply,
+]
 
 fn add_routes(edit router: http.Router<Text>, relay: mail.Relay, sender: smtp.Address) {
   from relay
