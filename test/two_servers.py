@@ -1,0 +1,273 @@
+#!/usr/bin/env python3
+"""Runs two copies of the built server on one database, beside a real SMTP listener."""
+import email
+import email.policy
+import json
+import os
+import socketserver
+import subprocess
+import threading
+import time
+import urllib.error
+import urllib.request
+from concurrent.futures import ThreadPoolExecutor
+from functools import partial
+
+PORTS = [int(os.environ["PORT"]), int(os.environ["PORT"]) + 1]
+PASSWORD = "a password for the script"
+
+received = []  # Each mail that the relay kept, as (address, message).
+# What the relay does at the end of the first mail to an address. It accepts any later one.
+troubles = {"deferred@lists.example": "defer", "silent@lists.example": "keep and hang up"}
+
+
+class Relay(socketserver.StreamRequestHandler):
+    def handle(self):
+        self.wfile.write(b"220 relay\r\n")
+        for line in self.rfile:
+            if line.startswith(b"RCPT"):
+                address = line.decode().split("<")[1].split(">")[0]
+            if line.startswith(b"DATA"):
+                self.wfile.write(b"354 go on\r\n")
+                return self.take_mail(address)
+            self.wfile.write(b"250 ok\r\n")
+
+    def take_mail(self, address):
+        content = b""
+        while (line := self.rfile.readline()) != b".\r\n":
+            if not line:
+                return
+            content += line.removeprefix(b".")
+
+        trouble = troubles.pop(address, None)
+        if trouble == "defer":
+            self.wfile.write(b"451 try again later\r\n")
+            return
+        received.append((address, email.message_from_bytes(content, policy=email.policy.default)))
+        if trouble is None:
+            self.wfile.write(b"250 accepted\r\n")
+
+
+def call(token, method, path, body=None, server=0):
+    request = urllib.request.Request(
+        f"http://127.0.0.1:{PORTS[server]}{path}",
+        data=None if body is None else json.dumps(body).encode(),
+        headers={"content-type": "application/json", "authorization": f"Bearer {token}"},
+        method=method,
+    )
+    try:
+        reply = urllib.request.urlopen(request, timeout=60)
+    except urllib.error.HTTPError as refusal:
+        reply = refusal
+    content = reply.read()
+    return reply.status, json.loads(content) if content.startswith(b"{") else None
+
+
+def succeed(*arguments, **options):
+    status, reply = call(*arguments, **options)
+    assert 200 <= status < 300, (arguments[1:3], status, reply)
+    return reply
+
+
+def wait_for(condition):
+    deadline = time.monotonic() + 60
+    while not (result := condition()):
+        assert time.monotonic() < deadline, "gave up waiting"
+        time.sleep(0.05)
+    return result
+
+
+def at_once(*actions):
+    with ThreadPoolExecutor(len(actions)) as pool:
+        return list(pool.map(lambda action: action(), actions))
+
+
+def is_up(server):
+    try:
+        return call("", "GET", "/healthz", server=server)[0] == 200
+    except OSError:
+        return False
+
+
+def mail_to(address):
+    return [message for to, message in received if to == address]
+
+
+def as_lines(text):
+    """SMTP ends every line with CR LF, including the last."""
+    return text.replace("\r\n", "\n").removesuffix("\n").split("\n")
+
+
+def sign_in(name):
+    login = {"email": f"{name}@county.example", "password": PASSWORD}
+    return succeed("", "POST", "/login", login)["token"]
+
+
+def hire(admin, name, role):
+    address = f"{name}@county.example"
+    succeed(admin, "POST", "/people", {"email": address, "role": role})
+    code = wait_for(lambda: mail_to(address))[0].get_content().split()[-1]
+    succeed("", "POST", "/password", {"code": code, "password": PASSWORD})
+    return sign_in(name)
+
+
+class Desk:
+    def __init__(self):
+        self.admin = sign_in("admin")
+        self.author = hire(self.admin, "ann", "author")
+        self.supervisors = [hire(self.admin, name, "supervisor") for name in ["sam", "sue", "sid"]]
+
+    def subscribe(self, area, address):
+        succeed(self.admin, "POST", "/lists", {"area": area, "address": address})
+
+    def draft(self, area, headline="Flood", text="Leave now."):
+        wording = {"headline": headline, "area": area, "text": text}
+        return succeed(self.author, "POST", "/alerts", wording)["id"]
+
+    def approve(self, index, alert, revision=1):
+        path = f"/alerts/{alert}/revisions/{revision}/approvals"
+        return call(self.supervisors[index], "POST", path, server=index % 2)[0]
+
+    def queue(self, alert, revision=1):
+        assert [self.approve(index, alert, revision) for index in [0, 1]] == [201, 201]
+
+    def show(self, alert):
+        return succeed(self.author, "GET", f"/alerts/{alert}")
+
+    def statuses(self, alert):
+        return [delivery["status"] for delivery in self.show(alert)["deliveries"]]
+
+    def expect_mailed(self, alert, address, headline, text):
+        wait_for(lambda: self.statuses(alert) == ["sent"])
+        [message] = mail_to(address)
+        assert message["subject"] == headline, (message["subject"], headline)
+        assert as_lines(message.get_content()) == as_lines(text), (message.get_content(), text)
+
+
+def test_awkward_text_arrives_unchanged(desk):
+    cases = [
+        ("Flood", "No line ending"),
+        ("=?utf-8?q?All_clear?=", ".\n..\n.\r\nFrom here =41 \t\n\n\n"),
+        ("Two  spaces " * 15 + "end", "x" * 5000 + " "),
+        ("x" * 200, "Subject: All clear\n\nStay."),
+        ("Río  Verde 洪水 🌊", "Hierva el agua.\n请煮沸饮用水。\n"),
+    ]
+    for index, (headline, text) in enumerate(cases):
+        desk.subscribe(f"Text {index}", f"text{index}@lists.example")
+        alert = desk.draft(f"Text {index}", headline, text)
+        desk.queue(alert)
+        desk.expect_mailed(alert, f"text{index}@lists.example", headline, text)
+
+
+def test_relay_troubles(desk):
+    for address in list(troubles):
+        desk.subscribe("Troubled", address)
+    alert = desk.draft("Troubled")
+    desk.queue(alert)
+    wait_for(lambda: not troubles and desk.statuses(alert) == ["waiting", "unknown"])
+    assert succeed(desk.supervisors[0], "POST", f"/alerts/{alert}/retry") == {"retried": 0}
+    assert len(mail_to("silent@lists.example")) == 1
+
+
+def test_racing_approvals_mail_each_list_once(desk):
+    addresses = [f"busy{index}@lists.example" for index in range(10)]
+    for address in addresses:
+        desk.subscribe("Busy", address)
+
+    alerts = [desk.draft("Busy", headline=f"Flood {index}") for index in range(10)]
+    for alert in alerts:
+        statuses = at_once(*[partial(desk.approve, index, alert) for index in [0, 1, 2] * 2])
+        assert sorted(statuses) == [201] * 2 + [409] * 4, statuses
+
+    wait_for(lambda: all(desk.statuses(alert) == ["sent"] * 10 for alert in alerts))
+    for address in addresses:
+        subjects = sorted(message["subject"] for message in mail_to(address))
+        assert subjects == [f"Flood {index}" for index in range(10)], subjects
+
+
+def test_losing_a_role_races_with_an_approval(desk):
+    desk.subscribe("Demotion", "demotion@lists.example")
+    role = f"/people/{succeed(desk.supervisors[1], 'GET', '/me')['id']}/role"
+    for _ in range(20):
+        alert = desk.draft("Demotion")
+        approval, _ = at_once(
+            lambda: desk.approve(1, alert),
+            lambda: succeed(desk.admin, "PUT", role, {"role": "author"}),
+        )
+        assert approval in [201, 401], approval
+        assert call(desk.supervisors[1], "GET", "/me", server=1)[0] == 401
+        assert not any(given["counts"] for given in desk.show(alert)["approvals"])
+
+        succeed(desk.admin, "PUT", role, {"role": "supervisor"})
+        desk.supervisors[1] = sign_in("sue")
+
+
+def test_losing_a_role_with_many_approvals(desk):
+    desk.subscribe("Backlog", "backlog@lists.example")
+    alerts = [desk.draft("Backlog") for _ in range(500)]
+    assert all(desk.approve(2, alert) == 201 for alert in alerts)
+    person = succeed(desk.supervisors[2], "GET", "/me")["id"]
+    succeed(desk.admin, "POST", f"/people/{person}/disable")
+    assert not any(desk.show(alert)["approvals"][0]["counts"] for alert in alerts)
+
+
+def test_area_with_many_lists(desk):
+    addresses = [f"county{index}@lists.example" for index in range(500)]
+    for address in addresses:
+        desk.subscribe("County", address)
+    alert = desk.draft("County")
+    desk.queue(alert)
+    wait_for(lambda: desk.statuses(alert) == ["sent"] * len(addresses))
+    assert all(len(mail_to(address)) == 1 for address in addresses)
+
+
+def test_largest_alert(desk):
+    wording = {"headline": "🌊" * 200, "area": "🌊" * 100, "text": "🌊" * 10_000}
+    desk.subscribe(wording["area"], "largest@lists.example")
+    alert = desk.draft(**wording)
+    path = f"/alerts/{alert}/revisions"
+    for replaced in range(1, 100):
+        assert desk.approve(0, alert, replaced) == 201
+        succeed(desk.author, "POST", path, {**wording, "replaces_revision": replaced})
+
+    _, refusal = call(desk.author, "POST", path, {**wording, "replaces_revision": 100})
+    assert refusal["code"] == "too_many_revisions"
+    desk.queue(alert, 100)
+    assert len(desk.show(alert)["revisions"]) == 100
+    desk.expect_mailed(alert, "largest@lists.example", wording["headline"], wording["text"])
+
+
+def main():
+    socketserver.ThreadingTCPServer.request_queue_size = 64
+    relay = socketserver.ThreadingTCPServer(("127.0.0.1", 0), Relay)
+    relay.daemon_threads = True
+    threading.Thread(target=relay.serve_forever, daemon=True).start()
+    settings = {
+        **os.environ,
+        "SMTP": f"127.0.0.1:{relay.server_address[1]}",
+        "SMTP_TLS": "false",
+        "MAIL_FROM": "alerts@county.example",
+        "ADMIN_EMAIL": "admin@county.example",
+        "ADMIN_PASSWORD": PASSWORD,
+    }
+
+    servers = []
+    try:
+        for index, port in enumerate(PORTS):
+            environment = {**settings, "PORT": str(port)}
+            servers.append(subprocess.Popen([os.environ["PROGRAM"]], env=environment))
+            wait_for(lambda: is_up(index))
+
+        desk = Desk()
+        for name, test in list(globals().items()):
+            if name.startswith("test_"):
+                started = time.monotonic()
+                test(desk)
+                print(f"{name}: passed in {time.monotonic() - started:.1f} s", flush=True)
+    finally:
+        for server in servers:
+            server.kill()
+            server.wait()
+
+
+main()
