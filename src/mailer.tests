@@ -1,5 +1,8 @@
 import tasks
-import server/scenarios { becomes_true, checkpoint, kill, last_as_reply, set_peer, start, wait }
+import server/scenarios {
+  becomes_true, checkpoint, kill, last_as_reply, mail_relay_address, move_clock, set_peer, start,
+  wait,
+}
 import ./desk {
   Team, headline, post_approval, post_draft, post_edit, river_list, subscribe, with_team,
 }
@@ -154,5 +157,29 @@ test "a mail that the relay took but never confirmed isn't sent again" {
     expect team.sam.post("/alerts/{id}/retry", "").int_at("retried") == 0
     wait(1m)
     expect since.outgoing_calls("MAIL").size == 1
+  })
+}
+
+test "a mail that the relay puts off is sent later, once" {
+  with_team(team => {
+    set_peer("smtp", :status(451))
+    id = queue_alert(team)
+    wait(10s)
+    expect status_of(team, id) == "waiting"
+
+    set_peer("smtp", :ok)
+    since = checkpoint()
+    move_clock(5m)
+    expect becomes_true(10s, () => status_of(team, id) == "sent")
+    expect since.outgoing_calls("MAIL").size == 1
+  })
+}
+
+test "an alert is mailed through a relay that needs a login" {
+  with_team(team => {
+    kill()
+    start(["SMTP_LOGIN=desk:secret@{mail_relay_address("smtp").cut(':').0}"])
+    id = queue_alert(team)
+    expect becomes_true(10s, () => status_of(team, id) == "sent")
   })
 }
