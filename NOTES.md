@@ -20,3 +20,28 @@
 5. No list gets the same alert twice, whatever is retried.
 6. A supervisor whose role is taken away is signed out at once.
 7. The record of who wrote and who approved each revision is never rewritten.
+
+## Other rules
+- An admin can't write or approve alerts, and can't demote or disable another admin.
+- A person is an account, one for each email address. The admin is trusted not to give one person two.
+- Someone who has left is disabled and never deleted, so their name stays on what they did.
+- Giving someone the role of author ends their sessions and any unused invitation, whatever their
+  role was. A promotion doesn't.
+- A withdrawn approval stays on show, and doesn't count again if the role comes back. Its giver can
+  then approve afresh.
+- A session lasts 24 hours, or 12 if it's left idle. An invitation lasts a week, and a code for a
+  forgotten password an hour.
+- Any author or supervisor can edit any draft. An edit that changes nothing is still a revision.
+- A queued alert can't be edited or called back. A correction is a new alert.
+- An alert has at most 100 revisions. A headline has up to 200 characters, an area 100 and a text
+  10,000. Control characters and direction marks are refused, apart from a text's tabs and line endings.
+- The mail's subject is the headline, and its body is the text, with nothing added. The area only
+  chooses the lists. Mail may turn line endings into CR LF, and add one at the end.
+- A list is one ASCII address, whose own server reaches the subscribers. Addresses that differ only
+  in case are the same list. An area's name has to match exactly.
+- A draft, an edit or a last approval is refused while its area has no lists.
+- An alert goes to the lists that its area has when it's queued. Removing a list cancels its waiting
+  mail, unless a try is already under way.
+- While the relay is down or puts a mail off, it's tried again every few minutes or sooner, with no
+  end. So an alert can arrive late.
+- Restoring a backup forgets what was sent since it was made, so those mails may go again.

@@ -1,4 +1,103 @@
 # Alert Desk Approvals
 
 An HTTP service on Postgres for a county warning desk. Authors draft alerts, supervisors approve
-them, and an alert with enough approvals is mailed to the subscriber lists for its area.
+them, and an alert with enough approvals is mailed to the subscriber lists for its area. Any number
+of copies can share the database. NOTES.md has the open questions and the finer rules.
+
+## Running it
+This builds it and serves it at http://127.0.0.1:8080, on a development database, with mail printed
+to the log. Postgres 14 or later has to be installed.
+
+    export ADMIN_EMAIL=admin@county.example ADMIN_PASSWORD='choose a long one'
+    export SMTP=log MAIL_FROM=alerts@county.example REQUIRED_APPROVALS=1
+    stet run
+
+For production, `stet release` writes the program to out/. Serve it behind TLS.
+
+| Setting | Meaning |
+|-|-|
+| `DATABASE_URL` | The Postgres database |
+| `ADMIN_EMAIL`, `ADMIN_PASSWORD` | An admin, who is added the first time that address is seen |
+| `REQUIRED_APPROVALS` | How many approvals a new alert needs. The default is 2 |
+| `MAIL_FROM` | The sender's address |
+| `SMTP` | The relay, as `HOST:PORT` |
+| `SMTP_LOGIN` | `user:password@HOST`, if the relay needs a login |
+| `SMTP_TLS` | `false` for a relay on the same machine that has no TLS |
+| `HOST`, `PORT`, `HOSTS` | Where to listen, and the names to answer to |
+
+## A first alert
+In another shell, sign in as the admin, add a list, and invite two people:
+
+    api() { curl -s "127.0.0.1:8080$2" -H "Authorization: Bearer $1" ${3:+--json "$3"}; }
+    log_in() { api '' /login "{\"email\": \"$1@county.example\", \"password\": \"$2\"}" |
+      sed 's/.*"token":"\([^"]*\)".*/\1/'; }
+
+    admin=$(log_in admin 'choose a long one')
+    api $admin /lists '{"area": "Riverside", "address": "riverside@lists.example"}'
+    api $admin /people '{"email": "ann@county.example", "role": "author"}'
+    api $admin /people '{"email": "sam@county.example", "role": "supervisor"}'
+
+Each is mailed a code. Copy those from the log into `ann_code` and `sam_code`, and go on:
+
+    api '' /password "{\"code\": \"$ann_code\", \"password\": \"chosen by ann\"}"
+    api '' /password "{\"code\": \"$sam_code\", \"password\": \"chosen by sam\"}"
+    ann=$(log_in ann 'chosen by ann') sam=$(log_in sam 'chosen by sam')
+
+    api $ann /alerts '{"headline": "Flood warning", "area": "Riverside", "text": "Leave now."}'
+    api $sam /alerts/1/revisions/1/approvals '{}'
+    api $ann /alerts/1
+
+## Routes
+Bodies are JSON. Send the token from `/login` as `Authorization: Bearer TOKEN`.
+
+| Route | Who | Body, or what it does |
+|-|-|-|
+| `POST /login` | Anyone | `email`, `password` |
+| `POST /password-codes` | Anyone | `email`. Mails a code for a forgotten password |
+| `POST /password` | Anyone | `code`, `password` |
+| `GET /healthz` | Anyone | Says whether the server is ready |
+| `GET /me`, `POST /logout` | Signed in | Shows the caller, or ends this session |
+| `GET /alerts` | Signed in | Newest first. `?is_queued=false` leaves just the drafts |
+| `GET /alerts/:id` | Signed in | Every revision, approval and delivery |
+| `GET /lists` | Signed in | The subscriber lists |
+| `POST /alerts` | Author, supervisor | `headline`, `area`, `text` |
+| `POST /alerts/:id/revisions` | Author, supervisor | The same, and `replaces_revision` |
+| `POST /alerts/:id/revisions/:number/approvals` | Supervisor | Approves that revision |
+| `POST /alerts/:id/retry` | Supervisor | Tries the refused deliveries again |
+| `POST /lists`, `DELETE /lists/:id` | Admin | `area`, `address` |
+| `GET /people`, `POST /people` | Admin | `email`, `role`, which is `author` or `supervisor` |
+| `PUT /people/:id/role` | Admin | `role` |
+| `POST /people/:id/disable`, `POST /people/:id/enable` | Admin | Shuts someone out, or lets them back |
+
+Alerts and lists come 100 at a time: pass a reply's `next` as `?after=`. To make a write to an alert
+or a list safe to repeat, send an `Idempotency-Key` header. An error has an `error` and often a
+`code`, such as `own_text`, `already_approved`, `stale_revision`, `already_queued` or `no_lists`.
+
+A delivery is `waiting`, `sending`, `sent` (the relay accepted it), `refused`, `canceled` (its list
+was removed) or `unknown` (it may have gone, so it's never sent again).
+
+## What's proved
+For every change that any route makes to an alert:
+- It's queued exactly when its latest revision has the required number of approvals, all from
+  different accounts, none of which wrote any of its revisions.
+- No revision is rewritten, no approval is erased or moved to another person or revision, and
+  nothing changes once the alert is queued.
+
+And for each step:
+- An edit adds the next revision with the given words, and leaves no approval counting.
+- A delivery allows a mail to be completed only if no earlier one may have arrived. Only the try
+  that completed it can take that back, by reporting that the relay didn't accept it.
+- The mail that's given to the mail library has the headline and text that were loaded for it, no
+  other content, and one recipient.
+
+## What's checked as it runs
+The database refuses a delivery of anything but a queued alert's approved revision, and a second
+delivery of one alert to one address.
+
+## What's only tested
+- Signing in, roles, the ending of sessions, and that each change is made in the caller's name.
+- Finding a former supervisor's approvals, to withdraw them.
+- Locking and saving, with requests that race on one server and on two.
+- Finding an area's lists, loading the approved text, and that it arrives unchanged over SMTP.
+- That the mailer asks the delivery before it completes a mail, and reads the relay's answer
+  rightly. "At most once" rests on that, so it's tested with crashes, lost replies and outages.
