@@ -1,6 +1,7 @@
 // The only way to change an alert. The claims on `keep_rules` are proved for every change that any
 // route passes in, so a new route that could break one can't be released.
 import error
+import maps
 import sql
 import server/db { Tx }
 import server/db_group
@@ -73,6 +74,27 @@ fn connect_tables(edit stored: Alert, edit group: db_group.Tables) {
 fn keep_rules(edit stored: Alert, who: Str, change: pure fn(edit Alert, Str) fails Refusal) {
   spec is_saved = succeeds and (old stored).is_valid()
   claim if is_saved { stored.is_valid() }
+
+  // No alert goes out on too few approvals, on one person's twice, or on its own writer's. These
+  // don't use alert.stet's helpers, so that a slip in one of those can't hide here too.
+  claim if is_saved and stored.progress.is_queued {
+    maps.count(
+      stored.approvals,
+      given => given.revision == stored.progress.revision and not given.is_withdrawn,
+    ) >= stored.progress.required_approvals
+  }
+
+  claim every id, given in stored.approvals {
+    if is_saved and given.revision == stored.progress.revision and not given.is_withdrawn {
+      (every _, written in stored.revisions { written.author_id != given.approver_id })
+        and every other_id, other in stored.approvals {
+          other_id == id
+            or other.approver_id != given.approver_id
+            or other.revision != stored.progress.revision
+            or other.is_withdrawn
+        }
+    }
+  }
 
   // Nobody lowers the bar, and nothing changes once the alert is on its way.
   claim stored.progress.required_approvals == (old stored).progress.required_approvals

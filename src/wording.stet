@@ -16,8 +16,8 @@ pub type Headline = Text
   where 1 <= it.char_count() <= 200 and is_one_line(it),
     "must be one line of 1 to 200 characters, with no space at either end"
 
-// Characters that can't be seen, or that reorder others, could show an approver different words
-// than the public gets.
+// A control character, or a mark that reorders text, could show an approver different words than
+// the public gets.
 fn is_plain_text(text: Str) -> Bool {
   text.replace("\r\n", "\n").chars.all(char => char is '\n' | '\t' or not char.is_unsafe_to_print())
 }
