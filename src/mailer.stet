@@ -1,4 +1,5 @@
-// Mails the deliveries that are due. delivery.stet explains why none goes twice.
+// Mails the deliveries that are due, and lets a supervisor retry those that were refused.
+// delivery.stet explains why none goes twice.
 import error
 import json { Json }
 import smtp
