@@ -183,3 +183,20 @@ test "an alert is mailed through a relay that needs a login" {
     expect becomes_true(10s, () => status_of(team, id) == "sent")
   })
 }
+
+// These faults cut the database's connections as a restarted server looks for its admin.
+test "a database fault during a restart doesn't stop the server" {
+  with_team(team => {
+    id = post_draft(team.ann, "Leave now.").int_at("id")
+    _ = post_approval(team.sam, id, 1)
+    simulate(
+      replay: "random_fault(step, 1), random_fault(step, 5), random_fault(step, 7), order(3624324000), dice(906081)",
+      () => {
+        _ = post_approval(team.sue, id, 1)
+        wait(1s)
+      },
+    )
+
+    expect becomes_true(1m, () => status_of(team, id) == "sent")
+  })
+}

@@ -1,6 +1,7 @@
 // A county warning desk, where authors draft alerts, supervisors approve them, and approved alerts
 // are mailed to subscriber lists. Any number of copies can share the database.
 
+import backoff
 import cores
 import settings
 import smtp
@@ -52,6 +53,21 @@ fn add_routes(edit router: http.Router<Text>, relay: mail.Relay, sender: smtp.Ad
   router.health("/healthz", () => true)
 }
 
+// This runs at every start, and is safe to repeat. A database that's briefly out of reach mustn't
+// stop the server.
+fn add_admin() {
+  backoff.retry(
+    () => members.add_admin_from_env(
+      "ADMIN_EMAIL",
+      "ADMIN_PASSWORD",
+      accounts,
+      role: Int(Role.admin),
+    ),
+    should_retry: e => e.status is 503 | 504,
+    max_attempts: 100,
+  )
+}
+
 pub fn main() {
   system.private_file_modes()
   host = settings.host("HOST") else "127.0.0.1"
@@ -74,7 +90,7 @@ pub fn main() {
   opened.migrate<database.Migrations>()
 
   with Db = opened, session.Sessions = session_sql.in_db() {
-    members.add_admin_from_env("ADMIN_EMAIL", "ADMIN_PASSWORD", accounts, role: Int(Role.admin))
+    add_admin()
     cores.each(config.core_count(port), _ => {
       relay = mail_settings.relay()
       policy = drafts.Policy { required_approvals }
