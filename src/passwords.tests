@@ -1,19 +1,45 @@
-import server/scenarios { anonymous }
-import ./desk { hire, sign_in, mailed_code, password_of, choose_password, try_sign_in, with_server }
+import server/scenarios { anonymous, move_clock }
+import ./desk {
+  choose_password, hire, mailed_code, password_of, send_invitation, sign_in, try_sign_in,
+  with_server,
+}
 
 with scenarios
+
+fn code_for_sam() -> Text {
+  mailed_code("sam", () => {
+    expect anonymous().post("/password-codes", `{"email":"sam@county.example"}`).status() == 202
+  })
+}
 
 test "a mailed code replaces a forgotten password once, and ends the old sessions" {
   with_server(() => {
     sam = hire(sign_in("admin"), "sam", :supervisor)
-    code = mailed_code("sam", () => {
-      expect anonymous().post("/password-codes", `{"email":"sam@county.example"}`).status() == 202
-    })
-
+    code = code_for_sam()
     expect choose_password(code, "a better password").status() == 204
     expect choose_password(code, "a thief's password").status() == 403
     expect sam.post("/logout", "").status() == 401
     expect try_sign_in("sam", password_of("sam")).status() == 401
     expect try_sign_in("sam", "a better password").status() == 200
+  })
+}
+
+test "a code for a forgotten password lasts an hour" {
+  with_server(() => {
+    _ = hire(sign_in("admin"), "sam", :supervisor)
+    code = code_for_sam()
+    (age, status) = each((1h - 1m, 204), (1h + 1m, 403))
+    move_clock(age)
+    expect choose_password(code, "a better password").status() == status
+  })
+}
+
+test "an invitation lasts a week" {
+  with_server(() => {
+    admin = sign_in("admin")
+    code = mailed_code("sam", () => { _ = send_invitation(admin, "sam", :supervisor) })
+    (age, status) = each((7 * 24h - 1m, 204), (7 * 24h + 1m, 403))
+    move_clock(age)
+    expect choose_password(code, password_of("sam")).status() == status
   })
 }
