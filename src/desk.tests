@@ -93,10 +93,11 @@ pub fn post_edit(
   replaced: Int,
   text: Str,
   area: Str = "Riverside",
+  new_headline: Str = headline,
 ) -> Reply {
   body = json.object()
     .put("replaces_revision", replaced)
-    .put("headline", headline)
+    .put("headline", new_headline)
     .put("area", area)
     .put("text", text)
   writer.post("/alerts/{id}/revisions", body.finish())

@@ -40,6 +40,23 @@ test "a draft needs a writer, and an area that has a list" {
   })
 }
 
+test "an edit is refused if its area has no lists, and then voids no approval" {
+  with_team(team => {
+    id = post_draft(team.ann, "Leave now.").int_at("id")
+    _ = post_approval(team.sam, id, 1)
+    for area in ["Rivreside", "riverside", "River%"] {
+      expect post_edit(team.ann, id, 1, "Stay home.", area).text_at("code") == "no_lists"
+    }
+
+    // The area that it already has is checked again too.
+    expect team.admin.delete("/lists/1").status() == 204
+    expect post_edit(team.ann, id, 1, "Stay home.").text_at("code") == "no_lists"
+
+    shown = team.ann.get("/alerts/{id}")
+    expect shown.int_at("revisions.size") == 1 and shown.json_at("approvals.0.counts") == "true"
+  })
+}
+
 test "a draft that's sent again under its key is saved once" {
   with_desk(admin => {
     ann = hire(admin, "ann", :author).with_header("idempotency-key", "first")

@@ -1,5 +1,5 @@
 import server/scenarios { anonymous }
-import ./desk { email_of, hire, post_approval, post_draft, post_edit, with_team }
+import ./desk { email_of, hire, post_approval, post_draft, post_edit, subscribe, with_team }
 
 with scenarios
 
@@ -41,5 +41,19 @@ test "alerts are listed newest first, and can be narrowed to the drafts" {
     second = team.sam.get("/alerts?is_queued=false&after={first.text_at("next")}")
     expect first.int_at("items.0.id") == ids[2]
     expect second.int_at("items.size") == 1 and second.int_at("items.0.id") == ids[0]
+  })
+}
+
+test "the list shows each alert's latest headline and area" {
+  with_team(team => {
+    _ = subscribe(team.admin, "Hilltop", "hill@lists.example")
+    id = post_draft(team.ann, "Leave now.").int_at("id")
+    for replaced, (headline, area) in [("Boil water", "Hilltop"), ("Road closed", "Riverside")] {
+      _ = post_edit(team.ann, id, replaced + 1, "Stay home.", area, headline)
+      listed = team.sam.get("/alerts")
+      expect listed.int_at("items.size") == 1 and listed.int_at("items.0.revision") == replaced + 2
+      expect listed.text_at("items.0.headline") == headline
+      expect listed.text_at("items.0.area") == area
+    }
   })
 }
