@@ -47,6 +47,9 @@ pub fn Delivery.apply(edit self, event: Event, now: Moment) -> Bool {
   claim if old @status is :sending | :sent | :unknown { @tries == old @tries }
   claim if old @status is :sent | :unknown { @status == old @status }
 
+  // No two tries have the same number, so one that's been replaced can't pass for its successor.
+  claim @tries == old @tries + if event is :begin_try and old @status is :waiting { 1 } else { 0 }
+
   // Nobody is told that a mail was sent unless the relay accepted it.
   claim if @status is :sent { old @status is :sent or event is :end_try(_, :accepted) }
 

@@ -57,6 +57,13 @@ pub fn run(relay: mail.Relay, sender: smtp.Address) {
 
 // A try that was cut short needs no special care, since the status says how far it got.
 fn begin(edit tx: Tx, entry: Entry, _was_cut_short: Bool) -> Try? {
+  // The try carries the number that this begin gave it, which no other try has.
+  claim if succeeds and result is some(this) {
+    this.delivery_id == entry.id
+      and this.number == entry.delivery.tries + 1
+      and outbox.apply(id: entry.id, event: :begin_try) returned _
+  }
+
   if entry.list_id is none and outbox.apply(edit tx, entry.id, :cancel) { return none }
   _ = outbox.apply(edit tx, entry.id, :begin_try)
   if entry.delivery.status is not :waiting { return none }
@@ -86,6 +93,17 @@ fn send(relay: mail.Relay, sender: smtp.Address, key: Str, this: Try) -> Report 
       and sent.bcc.is_empty()
   }
 
+  // A try sends one mail at most, and is only repeated if the library says that mail didn't arrive.
+  claim mail.try_send_smtp_if.calls.size <= 1
+  claim never uses network except [mail.try_send_smtp_if, db.Db]
+  claim result.try_number == this.number
+  claim if result.outcome is :deferred(_) | :rejected {
+    mail.try_send_smtp_if returned :retry(_) | :busy(_) | :give_up(_, _)
+  }
+
+  // It's only called sent if the relay accepted it.
+  claim if result.outcome is :accepted { mail.try_send_smtp_if returned :done(_) }
+
   message = smtp.Mail {
     sender: smtp.Mailbox { name: "", address: sender },
     to: [smtp.Mailbox { name: "", address: this.address }],
@@ -95,6 +113,13 @@ fn send(relay: mail.Relay, sender: smtp.Address, key: Str, this: Try) -> Report 
 
   // The relay discards the mail unless `confirm` has committed and returned true.
   verdict = mail.try_send_smtp_if(relay, key, message, confirm: () => {
+    // A try that has been replaced, or whose delivery was canceled, is told no and stops here.
+    claim if succeeds and result {
+      last outbox.apply(_, id, event) returned true
+        and id == this.delivery_id
+        and event == :hand_over(this.number)
+    }
+
     db.transaction(tx => outbox.apply(edit tx, this.delivery_id, :hand_over(this.number)))
   })
 
@@ -116,6 +141,11 @@ fn outcome_of(verdict: error.Verdict<Text>) -> Outcome {
 }
 
 fn save(edit tx: Tx, found: Entry?, report: Report) {
+  // A late report goes under its own try's number, so it can't undo what a later try did.
+  claim before outbox.apply(_, id, event) {
+    found is some(entry) and id == entry.id and event == :end_try(report.try_number, report.outcome)
+  }
+
   entry = found else panic("a delivery is never deleted")
   _ = outbox.apply(edit tx, entry.id, :end_try(report.try_number, report.outcome))
 }

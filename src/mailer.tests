@@ -1,8 +1,10 @@
+import system { FakeEnv }
 import tasks
 import server/scenarios {
   becomes_true, checkpoint, kill, last_as_reply, mail_relay_address, move_clock, set_peer, start,
   wait,
 }
+import server/test_db
 import ./desk {
   Team, headline, post_approval, post_draft, post_edit, river_list, subscribe, with_team,
 }
@@ -157,6 +159,50 @@ test "a mail that the relay took but never confirmed isn't sent again" {
     expect team.sam.post("/alerts/{id}/retry", "").int_at("retried") == 0
     wait(1m)
     expect since.outgoing_calls("MAIL").size == 1
+  })
+}
+
+// Begins a try at the only delivery, as a copy of the server would.
+fn begin_try() -> Try? {
+  db.transaction(tx => {
+    begin(edit tx, row.required(tx.one<Entry>("select * from {outbox.deliveries()}")), false)
+  })
+}
+
+type Meanwhile = nothing | replaced | replaced_and_sent | canceled
+
+// A server that stalls in a try loses it to another. To choose the order, the test plays both.
+test "a try that's been replaced or canceled doesn't complete its mail" {
+  with_team(team => {
+    set_peer("smtp", :down)
+    _ = queue_alert(team)
+    wait(1s)
+    kill()
+    set_peer("smtp", :ok)
+
+    env = FakeEnv { vars: Map.of_pairs([("SMTP", mail_relay_address("smtp"))]) }
+    with db.Pool = db.new_pool(), db.Db = test_db.of_scene(), Env = env {
+      (relay, since) = (mail.relay("SMTP"), checkpoint())
+      sender = smtp.Address.parse("alerts@county.example") else panic("that's an address")
+      stalled = begin_try() else panic("the delivery is waiting")
+      meanwhile = each(Meanwhile.all)
+      match meanwhile {
+        :nothing => {}
+        :replaced => expect begin_try() is not none
+        :replaced_and_sent => {
+          successor = begin_try() else panic("the delivery is still waiting")
+          expect send(relay, sender, "key", successor).outcome is :accepted
+        }
+        :canceled => {
+          db.transaction(tx => tx.execute("delete from subscriber_list"))
+          expect begin_try() is none
+        }
+      }
+
+      expect (send(relay, sender, "key", stalled).outcome is :accepted) == (meanwhile is :nothing)
+      copies = if meanwhile is :nothing | :replaced_and_sent { 1 } else { 0 }
+      expect since.outgoing_calls("MAIL").size == copies
+    }
   })
 }
 

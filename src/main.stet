@@ -38,6 +38,16 @@ claim never uses Db.write except [
   outbox.apply,
 ]
 
+// Only the last two of these send mail, so no alert can go out around its delivery's rules.
+claim never uses network except [
+  http.serve,
+  db.open_from_settings,
+  db.Database.migrate,
+  Db,
+  passwords.mail_codes,
+  mailer.send,
+]
+
 fn add_routes(edit router: http.Router<Text>, relay: mail.Relay, sender: smtp.Address) {
   from relay
 

@@ -41,6 +41,10 @@ pub fn add(edit tx: Tx, alert_id: Int, revision: Int, area: Str) {
 
 // The only way to change a delivery. Returns whether the event applied.
 pub fn apply(edit tx: Tx, id: Int, event: Event) -> Bool {
+  claim if succeeds {
+    any Delivery.apply(_, given, _) returned answer { given == event and answer == result }
+  }
+
   entry = tx.find_for_update<Entry>(Deliveries.rows(), id) else panic("a delivery is never deleted")
   var changed = copy entry
   applied = changed.delivery.apply(event, Clock.now())
