@@ -116,6 +116,32 @@ fn keep_rules(edit stored: Alert, who: Str, change: pure fn(edit Alert, Str) fai
     }
   }
 
+  // Once it's withdrawn, it stays so.
+  claim every id, given in (old stored).approvals {
+    if given.is_withdrawn { stored.approvals.get(id) == some(given) }
+  }
+
+  // New words always come as the next revision, and no approval is waiting for them.
+  spec latest = (old stored).progress.revision
+  claim every number, _ in stored.revisions {
+    if is_saved and not (old stored).revisions.has(number) {
+      number == latest + 1
+        and stored.progress.revision == number
+        and not stored.progress.is_queued
+        and every _, given in stored.approvals { given.revision < number }
+    }
+  }
+
+  claim if is_saved and stored.progress.revision != latest {
+    stored.progress.revision == latest + 1 and stored.revisions.has(latest + 1)
+  }
+
+  // An approval is never backdated, or given to words that aren't stored yet.
+  claim every id, given in stored.approvals {
+    (old stored).approvals.has(id)
+      or (given.revision == latest and (old stored).revisions.has(latest))
+  }
+
   // Nobody writes or approves in another's name.
   claim every id, approval in stored.approvals {
     (old stored).approvals.has(id) or approval.approver_id == who
