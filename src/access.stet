@@ -1,7 +1,7 @@
 // Who is calling, and what their role lets them do.
 import error
 import json { Json }
-import server/http { SignedIn }
+import server/http { SignedIn, Staff }
 import server/members
 import server/members_sql
 import server/verbs { NoDatabase }
@@ -19,28 +19,33 @@ pub const accounts = members_sql.Accounts {
   options: members.Options { names: :emails, lifetime: 24h, idle_timeout: 12h },
 }
 
+// Whoever is changing an alert. Only this module can make one, and only from a signed-in caller.
+//
+// The role is read before the transaction. It can't be too high at the commit, because losing a
+// role ends the session, and the library fails a write whose session has ended.
+pub check Actor { pub readonly id: Text, pub readonly role: Role }
+
+pub fn actor_of(admin: Staff<Text>) -> Actor { Actor { id: admin.id, role: role_at(admin.role) } }
+
 // An author or a supervisor. An admin decides who they are, and so takes no part in their work.
-pub check Writer { pub readonly id: Text }
+pub check Writer { pub readonly actor: Actor }
 
 pub Writer is verbs.Caller<Text> {
   checks = ["not admin"]
   fn admit(take by: SignedIn<Text>, _given: (), edit _tx: NoDatabase) -> Writer {
-    if role_at(by.role) is :admin { fail error.forbidden("An admin can't write alerts.") }
-    Writer { id: by.id }
+    role = role_at(by.role)
+    if role is :admin { fail error.forbidden("An admin can't write alerts.") }
+    Writer { actor: Actor { id: by.id, role } }
   }
 }
 
-// This role is read before the transaction. It can't be out of date at the commit, because losing
-// it ends the session, and the library fails a write whose session has ended.
-pub check Supervisor { pub readonly id: Text }
+pub check Supervisor { pub readonly actor: Actor }
 
 pub Supervisor is verbs.Caller<Text> {
   checks = ["not admin", "not author"]
   fn admit(take by: SignedIn<Text>, _given: (), edit _tx: NoDatabase) -> Supervisor {
-    if role_at(by.role) is not :supervisor {
-      fail error.forbidden("Only a supervisor can do that.")
-    }
-
-    Supervisor { id: by.id }
+    role = role_at(by.role)
+    if role is not :supervisor { fail error.forbidden("Only a supervisor can do that.") }
+    Supervisor { actor: Actor { id: by.id, role } }
   }
 }

@@ -1,6 +1,7 @@
 // An alert with its revisions and approvals, as a plain value, and the changes that it allows.
 import maps
 import sql { Row }
+import ./access { Actor }
 import ./wording { Wording }
 
 // Every change loads all of an alert's revisions, so their number needs a limit.
@@ -74,6 +75,7 @@ pub fn Alert.is_valid(self) -> Bool {
 // ## Changes
 
 pub type Refusal =
+  | wrong_role
   | already_queued
   | no_such_revision
   | stale_revision
@@ -82,57 +84,64 @@ pub type Refusal =
   | already_approved
 
 // `seen` is the revision that the author was looking at, so they can't overwrite an edit unseen.
-pub fn Alert.revise(edit self, author_id: Str, seen: Int, wording: Wording) {
+pub fn Alert.revise(edit self, author: Actor, seen: Int, wording: Wording) {
   claim succeeds
-    == (not old @progress.is_queued and seen == old @progress.revision and seen < max_revisions)
+    == (author.role is :author | :supervisor
+      and not old @progress.is_queued
+      and seen == old @progress.revision
+      and seen < max_revisions)
+
   claim if succeeds { @progress.revision == seen + 1 }
   claim if succeeds {
     @revisions.get(seen + 1) is some(added)
       and added.wording == wording
-      and added.author_id == author_id
+      and added.author_id == author.id
   }
 
   // No approval carries over to the new text.
   claim if succeeds and (old self).is_valid() { @approval_count() == 0 and not @progress.is_queued }
 
+  if author.role is :admin { fail Refusal.wrong_role }
   if @progress.is_queued { fail Refusal.already_queued }
   if seen != @progress.revision { fail Refusal.stale_revision }
   if seen >= max_revisions { fail Refusal.too_many_revisions }
 
   @progress.revision += 1
-  @revisions[@progress.revision] = Revision { author_id, wording }
+  @revisions[@progress.revision] = Revision { author_id: author.id, wording }
 }
 
 // An approval names its revision, so it can't land on text that the approver hasn't seen.
-pub fn Alert.approve(edit self, approver_id: Str, revision: Int) {
+pub fn Alert.approve(edit self, approver: Actor, revision: Int) {
   claim succeeds
-    == ((old @revisions).has(revision)
+    == (approver.role is :supervisor
+      and (old @revisions).has(revision)
       and revision == old @progress.revision
       and not old @progress.is_queued
-      and (every _, earlier in old @revisions { earlier.author_id != approver_id })
+      and (every _, earlier in old @revisions { earlier.author_id != approver.id })
       and (every _, given in old @approvals {
-        given.revision != revision or given.is_withdrawn or given.approver_id != approver_id
+        given.revision != revision or given.is_withdrawn or given.approver_id != approver.id
       }))
 
   claim if succeeds { @approval_count() == (old self).approval_count() + 1 }
 
+  if approver.role is not :supervisor { fail Refusal.wrong_role }
   if not @revisions.has(revision) { fail Refusal.no_such_revision }
   if revision != @progress.revision { fail Refusal.stale_revision }
   if @progress.is_queued { fail Refusal.already_queued }
 
   // The latest text may keep words from any earlier revision, so all of their authors wrote it.
-  if @revisions.any((_, written) => written.author_id == approver_id) { fail Refusal.own_text }
-  if @approvals.any((_, given) => @counts(given) and given.approver_id == approver_id) {
+  if @revisions.any((_, written) => written.author_id == approver.id) { fail Refusal.own_text }
+  if @approvals.any((_, given) => @counts(given) and given.approver_id == approver.id) {
     fail Refusal.already_approved
   }
 
-  maps.add(edit @approvals, Approval { revision, approver_id })
+  maps.add(edit @approvals, Approval { revision, approver_id: approver.id })
   @progress.is_queued = @approval_count() >= @progress.required_approvals
 }
 
 // Stops a person's approval of a draft from counting, when they're no longer a supervisor.
-pub fn Alert.withdraw(edit self, approver_id: Str) {
-  claim succeeds == not old @progress.is_queued
+pub fn Alert.withdraw(edit self, admin: Actor, approver_id: Str) {
+  claim succeeds == (admin.role is :admin and not old @progress.is_queued)
   claim if succeeds {
     every _, approval in @approvals { approval.approver_id != approver_id or not @counts(approval) }
   }
@@ -142,6 +151,7 @@ pub fn Alert.withdraw(edit self, approver_id: Str) {
     approval.approver_id == approver_id or @approvals.get(id) == some(approval)
   }
 
+  if admin.role is not :admin { fail Refusal.wrong_role }
   if @progress.is_queued { fail Refusal.already_queued }
   for _, edit approval in @approvals {
     if approval.approver_id == approver_id and approval.revision == @progress.revision {

@@ -1,41 +1,51 @@
+import ./access { acting }
+
 fn saying(text: wording.Body) -> Wording { Wording { headline: "Flood", area: "Riverside", text } }
 
 fn drafted_by(author: Str) -> Alert {
   var alert = unwritten(2)
-  alert.revise(author, 0, saying("Leave now."))
+  alert.revise(acting(author), 0, saying("Leave now."))
   alert
 }
 
 test "an alert is queued by its second approver, and then can't change" {
   var alert = drafted_by("ann")
-  alert.approve("sam", 1)
-  expect alert.approve("sam", 1) fails :already_approved
+  alert.approve(acting("sam"), 1)
+  expect alert.approve(acting("sam"), 1) fails :already_approved
   expect not alert.progress.is_queued
 
-  alert.approve("sue", 1)
+  alert.approve(acting("sue"), 1)
   expect alert.progress.is_queued
-  expect alert.approve("sid", 1) fails :already_queued
-  expect alert.revise("ann", 1, saying("Stay home.")) fails :already_queued
+  expect alert.approve(acting("sid"), 1) fails :already_queued
+  expect alert.revise(acting("ann"), 1, saying("Stay home.")) fails :already_queued
 }
 
 test "an edit voids the approvals, even if it changes nothing" {
   var alert = drafted_by("ann")
-  alert.approve("sam", 1)
-  alert.revise("ann", 1, saying(each("Leave now.", "Stay home.")))
-  expect alert.approve("sue", 1) fails :stale_revision
-  expect alert.approve("sue", each(-1, 0, 3)) fails :no_such_revision
+  alert.approve(acting("sam"), 1)
+  alert.revise(acting("ann"), 1, saying(each("Leave now.", "Stay home.")))
+  expect alert.approve(acting("sue"), 1) fails :stale_revision
+  expect alert.approve(acting("sue"), each(-1, 0, 3)) fails :no_such_revision
 
-  alert.approve("sue", 2)
+  alert.approve(acting("sue"), 2)
   expect not alert.progress.is_queued
-  alert.approve("sam", 2)
+  alert.approve(acting("sam"), 2)
   expect alert.progress.is_queued
 }
 
 test "someone who wrote an earlier revision can't approve a later one" {
   var alert = drafted_by("sam")
-  alert.revise("sue", 1, saying("Stay home."))
-  alert.revise("ann", 2, saying("Stay upstairs."))
-  expect alert.approve(each("sam", "sue", "ann"), 3) fails :own_text
+  alert.revise(acting("sue"), 1, saying("Stay home."))
+  alert.revise(acting("ann"), 2, saying("Stay upstairs."))
+  expect alert.approve(acting(each("sam", "sue", "ann")), 3) fails :own_text
+}
+
+test "each change needs its role" {
+  var alert = unwritten(1)
+  expect alert.revise(acting("admin", :admin), 0, saying("Leave now.")) fails :wrong_role
+  alert.revise(acting("ann", :author), 0, saying("Leave now."))
+  expect alert.approve(acting("abe", each(:author, :admin)), 1) fails :wrong_role
+  expect alert.withdraw(acting("abe", each(:author, :supervisor)), "sam") fails :wrong_role
 }
 
 type Person = ann | sam | sue | sid
@@ -48,16 +58,16 @@ test "any steps queue an alert exactly when the spec says" (steps: List<Step>) {
     if approvers.size == 2 { break }
     match step {
       :edits(person) => {
-        alert.revise(person.name, alert.progress.revision, saying("Stay home."))
+        alert.revise(acting(person.name), alert.progress.revision, saying("Stay home."))
         writers.add(person)
         approvers = Set()
       }
       :approves(person) => {
-        alert.approve(person.name, alert.progress.revision) catch _ {}
+        alert.approve(acting(person.name), alert.progress.revision) catch _ {}
         if not writers.has(person) { approvers.add(person) }
       }
       :loses_role(person) => {
-        alert.withdraw(person.name)
+        alert.withdraw(acting("admin", :admin), person.name)
         approvers.retain(approver => approver != person)
       }
     }

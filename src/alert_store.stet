@@ -7,6 +7,7 @@ import server/db { Tx }
 import server/db_group
 import server/row
 import server/tables
+import ./access { Actor }
 import ./alert { Alert, Refusal, RequiredApprovals }
 
 pub type Alerts {}
@@ -39,8 +40,8 @@ pub fn add(edit tx: Tx, required_approvals: RequiredApprovals) -> Int {
 pub fn update(
   edit tx: Tx,
   id: Int,
-  who: Str,
-  change: pure fn(edit Alert, Str) fails Refusal,
+  who: Actor,
+  change: pure fn(edit Alert, Actor) fails Refusal,
 ) -> Alert {
   (_, saved) = db_group.update(
     edit tx,
@@ -54,14 +55,14 @@ pub fn update(
 }
 
 // Withdraws a person's approvals of all the alerts that are still drafts.
-pub fn withdraw_approvals(edit tx: Tx, admin_id: Str, approver_id: Str) {
+pub fn withdraw_approvals(edit tx: Tx, admin: Actor, approver_id: Str) {
   ids = tx.all<Int>("""
     select alert.id from {alerts()}
     join {approvals()} on approval.alert_id = alert.id and approval.revision = alert.revision
     where not is_queued and not is_withdrawn and approver_id = {approver_id} order by alert.id
     """)
   for id in ids {
-    _ = update(edit tx, id, admin_id, (stored, _) => stored.withdraw(approver_id))
+    _ = update(edit tx, id, admin, (stored, who) => stored.withdraw(who, approver_id))
   }
 }
 
@@ -71,7 +72,7 @@ fn connect_tables(edit stored: Alert, edit group: db_group.Tables) {
   group.rows("approval (alert_id, id)", edit stored.approvals)
 }
 
-fn keep_rules(edit stored: Alert, who: Str, change: pure fn(edit Alert, Str) fails Refusal) {
+fn keep_rules(edit stored: Alert, who: Actor, change: pure fn(edit Alert, Actor) fails Refusal) {
   spec is_saved = succeeds and (old stored).is_valid()
   claim if is_saved { stored.is_valid() }
 
@@ -116,9 +117,9 @@ fn keep_rules(edit stored: Alert, who: Str, change: pure fn(edit Alert, Str) fai
     }
   }
 
-  // Once it's withdrawn, it stays so.
+  // Only an admin withdraws it, and then it stays so.
   claim every id, given in (old stored).approvals {
-    if given.is_withdrawn { stored.approvals.get(id) == some(given) }
+    if given.is_withdrawn or who.role is not :admin { stored.approvals.get(id) == some(given) }
   }
 
   // New words always come as the next revision, and no approval is waiting for them.
@@ -142,13 +143,13 @@ fn keep_rules(edit stored: Alert, who: Str, change: pure fn(edit Alert, Str) fai
       or (given.revision == latest and (old stored).revisions.has(latest))
   }
 
-  // Nobody writes or approves in another's name.
+  // Only a supervisor approves, an admin never writes, and nobody does either in another's name.
   claim every id, approval in stored.approvals {
-    (old stored).approvals.has(id) or approval.approver_id == who
+    (old stored).approvals.has(id) or (who.role is :supervisor and approval.approver_id == who.id)
   }
 
   claim every number, revision in stored.revisions {
-    (old stored).revisions.has(number) or revision.author_id == who
+    (old stored).revisions.has(number) or (who.role is not :admin and revision.author_id == who.id)
   }
 
   // A new table won't compile until it's listed here. Decide what its rules are then.
@@ -158,6 +159,7 @@ fn keep_rules(edit stored: Alert, who: Str, change: pure fn(edit Alert, Str) fai
 
 fn error_for(refusal: Refusal) -> error.Error {
   match refusal {
+    :wrong_role => error.forbidden("Your role can't do that.")
     :no_such_revision => error.not_found("The alert has no such revision.")
     :already_queued =>
       error.conflict("The alert is already approved and queued.", code: "{refusal}")

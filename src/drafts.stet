@@ -51,8 +51,12 @@ fn edit_draft(writer: Writer, edit tx: Tx, id: Int, sent: Edit) -> Created<Outco
 }
 
 fn add_revision(edit tx: Tx, writer: Writer, id: Int, seen: Int, wording: Wording) -> Outcome {
-  saved =
-    alert_store.update(edit tx, id, writer.id, (stored, who) => stored.revise(who, seen, wording))
+  saved = alert_store.update(
+    edit tx,
+    id,
+    writer.actor,
+    (stored, who) => stored.revise(who, seen, wording),
+  )
 
   // Catch a misspelled area now, since mending it later would void the approvals.
   check_has_lists(edit tx, wording.area)
@@ -61,7 +65,7 @@ fn add_revision(edit tx: Tx, writer: Writer, id: Int, seen: Int, wording: Wordin
 
 fn approve(supervisor: Supervisor, edit tx: Tx, id: Int, number: Int) -> Created<Outcome> {
   saved =
-    alert_store.update(edit tx, id, supervisor.id, (stored, who) => stored.approve(who, number))
+    alert_store.update(edit tx, id, supervisor.actor, (stored, who) => stored.approve(who, number))
   if saved.progress.is_queued {
     approved = saved.revisions.get(number) else panic("only a stored revision can be approved")
     check_has_lists(edit tx, approved.wording.area)

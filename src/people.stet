@@ -54,14 +54,14 @@ fn set_role(admin: Staff<Text>, edit tx: Tx, id: Str, new: NewRole) {
   members.set_role(edit tx, id, Int(new.role), members.as_staff(admin), accounts)
   if new.role != :supervisor {
     members.end_sessions(edit tx, id, members.as_staff(admin), accounts)
-    alert_store.withdraw_approvals(edit tx, admin.id, id)
+    alert_store.withdraw_approvals(edit tx, access.actor_of(admin), id)
   }
 }
 
 // For someone who has left. It ends their sessions, and their name stays on what they did.
 fn disable(admin: Staff<Text>, edit tx: Tx, id: Str) {
   members.disable(edit tx, id, members.as_staff(admin), accounts)
-  alert_store.withdraw_approvals(edit tx, admin.id, id)
+  alert_store.withdraw_approvals(edit tx, access.actor_of(admin), id)
 }
 
 fn enable(admin: Staff<Text>, edit tx: Tx, id: Str) {
