@@ -12,6 +12,6 @@ limits src/main.stet
   nobody may use other opt-outs
 
   // An alert is only queued by its last approval, and only mailed from the queue.
-  only src/drafts may use src/outbox.add
+  only src/alert_store may use src/outbox.add
   only src/mailer may use src/outbox.apply, src/outbox.unsettled
   only src/main, src/mail_settings, src/mailer may use server/mail

@@ -9,6 +9,7 @@ import server/row
 import server/tables
 import ./access { Actor }
 import ./alert { Alert, Refusal, RequiredApprovals }
+import ./outbox
 
 pub type Alerts {}
 Alerts is tables.Shared { name = "alert" }
@@ -36,21 +37,43 @@ pub fn add(edit tx: Tx, required_approvals: RequiredApprovals) -> Int {
 }
 
 // Locks the alert, applies `change` on behalf of the person `who`, and returns the alert as it's
-// now stored. Fails with 404 if there's no such alert.
+// now stored. If that queues it, this adds its deliveries. Fails with 404 if there's no such alert.
 pub fn update(
   edit tx: Tx,
   id: Int,
   who: Actor,
   change: pure fn(edit Alert, Actor) fails Refusal,
 ) -> Alert {
-  (_, saved) = db_group.update(
+  // What goes out is the approved revision, to its own area.
+  claim if succeeds {
+    every outbox.add(_, alert_id, number, area) returned _ {
+      result.progress.is_queued
+        and alert_id == id
+        and number == result.progress.revision
+        and result.revisions.get(number) is some(approved)
+        and area == approved.wording.area
+    }
+  }
+
+  (was_queued, saved) = db_group.update(
     edit tx,
     db_group.key(["{id}"]),
     alert.unwritten(1),  // Only a placeholder, which the stored rows replace.
     connect_tables,
     Alert.is_valid,
-    stored => keep_rules(edit stored, who, change) catch refusal { fail error_for(refusal) },
+    stored => {
+      before = stored.progress
+      keep_rules(edit stored, who, change) catch refusal { fail error_for(refusal) }
+      before.is_queued
+    },
   )
+
+  if saved.progress.is_queued and not was_queued {
+    number = saved.progress.revision
+    approved = saved.revisions.get(number) else panic("only a stored revision can be approved")
+    outbox.add(edit tx, id, number, approved.wording.area)
+  }
+
   saved
 }
 

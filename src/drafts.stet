@@ -1,5 +1,4 @@
 // The routes that draft, edit and approve alerts.
-import error
 import json { Json }
 import settings
 import server/db { Tx }
@@ -9,7 +8,6 @@ import ./access { Supervisor, Writer }
 import ./alert { Alert, RequiredApprovals }
 import ./alert_store
 import ./lists
-import ./outbox
 import ./wording { Area, Body, Headline, Wording }
 
 pub data Policy { required_approvals: RequiredApprovals }
@@ -59,25 +57,12 @@ fn add_revision(edit tx: Tx, writer: Writer, id: Int, seen: Int, wording: Wordin
   )
 
   // Catch a misspelled area now, since mending it later would void the approvals.
-  check_has_lists(edit tx, wording.area)
+  lists.check_has_lists(edit tx, wording.area)
   outcome(id, saved)
 }
 
 fn approve(supervisor: Supervisor, edit tx: Tx, id: Int, number: Int) -> Created<Outcome> {
   saved =
     alert_store.update(edit tx, id, supervisor.actor, (stored, who) => stored.approve(who, number))
-  if saved.progress.is_queued {
-    approved = saved.revisions.get(number) else panic("only a stored revision can be approved")
-    check_has_lists(edit tx, approved.wording.area)
-    outbox.add(edit tx, id, number, approved.wording.area)
-  }
-
   Created(outcome(id, saved))
-}
-
-// No alert may seem to be on its way when it's going to nobody.
-fn check_has_lists(edit tx: Tx, area: Str) {
-  if tx.one<Int>("select id from {lists.of_area(area)} limit 1") is none {
-    fail error.conflict("The alert's area has no subscriber lists.", code: "no_lists")
-  }
 }

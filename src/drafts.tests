@@ -103,6 +103,21 @@ test "an approval from the desk and from home at once counts once" {
   })
 }
 
+test "when a list's removal races with the last approval, no alert is queued for nobody" {
+  with_team(team => {
+    id = post_draft(team.ann, "Leave now.").int_at("id")
+    _ = post_approval(team.sam, id, 1)
+    (approval, removal) = simulate(only: [], () => {
+      tasks.all(() => post_approval(team.sue, id, 1), () => team.admin.delete("/lists/1"))
+    })
+
+    shown = team.ann.get("/alerts/{id}")
+    outcome = (approval.status(), shown.json_at("is_queued"), shown.int_at("deliveries.size"))
+    expect removal.status() == 204
+    expect outcome == (201, "true", 1) or outcome == (409, "false", 0)
+  })
+}
+
 test "an alert keeps the number of approvals that was required when it was drafted" {
   with_team(team => {
     earlier = post_draft(team.ann, "Leave now.").int_at("id")

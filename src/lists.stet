@@ -27,6 +27,12 @@ data SubscriberList is Json, Row { id: Id<Lists>, area: Text, address: Text }
 
 pub fn of_area(area: Str) -> sql.Rows<Lists> { Lists.rows().where("area = {area}").read_only() }
 
+pub fn check_has_lists(edit tx: Tx, area: Str) {
+  if tx.one<Int>("select id from {of_area(area)} limit 1") is none {
+    fail error.conflict("The alert's area has no subscriber lists.", code: "no_lists")
+  }
+}
+
 pub fn add_routes(edit router: http.Router<Text>) {
   router.read("GET /lists", show_lists)
   router.change("POST /lists", add_list)

@@ -34,7 +34,6 @@ claim never uses Db.write except [
   alert_store.update,
   lists.add_list,
   lists.remove_list,
-  outbox.add,
   outbox.apply,
 ]
 

@@ -33,6 +33,8 @@ pub fn unsettled() -> sql.Writable<Deliveries, sql.Everyone> {
 
 // Call this in the transaction that queues the alert. The database refuses any other revision.
 pub fn add(edit tx: Tx, alert_id: Int, revision: Int, area: Str) {
+  // No alert may seem to be on its way when it's going to nobody.
+  lists.check_has_lists(edit tx, area)
   tx.execute("""
     insert into {Deliveries.rows()} (alert_id, revision, list_id, address)
     select {alert_id}, {revision}, id, address from {lists.of_area(area)} order by id
