@@ -92,5 +92,24 @@ pub Migrations is db.Schema {
         create index delivery_by_list on delivery (list_id)
         """,
     ),
+
+    // A proof can't see who holds a role now. 1 is the position of Role.supervisor. This reads a
+    // library's table, so see `stet doc MIGRATIONS.library` before you upgrade Stet.
+    db_rules.on_update(
+      "queued_by_current_supervisors",
+      "alert",
+      """
+        not new.is_queued or new.required_approvals <= (
+          select count(distinct approval.approver_id) from approval
+          join st_member on st_member.id = approval.approver_id
+          where approval.alert_id = new.id and approval.revision = new.revision
+            and not approval.is_withdrawn and st_member.role = 1 and not st_member.disabled)
+        """,
+    ).ignorable(),
+    db_rules.on_update(
+      "queued_with_a_delivery",
+      "alert",
+      "not new.is_queued or exists (select 1 from delivery where delivery.alert_id = new.id)",
+    ).ignorable(),
   ]
 }

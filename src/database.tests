@@ -1,22 +1,29 @@
-// No route should be able to make these writes, so the test sends them itself.
+// No route should be able to make these writes, so the tests send them themselves.
 import error
+import sql
 import server/db { Db }
 import server/scenarios
 import server/test_db
-import ./desk { post_approval, post_draft, post_edit, with_team }
+import ./desk { id_of, post_approval, post_draft, post_edit, with_team }
 
 with scenarios
 
-fn can_deliver(alert_id: Int, revision: Int, address: Str) -> Bool {
+fn can_commit(statements: [sql.Statement]) -> Bool {
   with db.Pool = db.new_pool(), Db = test_db.of_scene() {
-    db.transaction(tx => tx.execute("""
-      insert into delivery (alert_id, revision, address) values ({alert_id}, {revision}, {address})
-      """)) catch error.Error { status: 409 | 500, .. } {
+    db.transaction(tx => {
+      for statement in statements { tx.execute(statement) }
+    }) catch error.Error { status: 409 | 500, .. } {
       return false
     }
   }
 
   true
+}
+
+fn can_deliver(alert_id: Int, revision: Int, address: Str) -> Bool {
+  can_commit([
+    "insert into delivery (alert_id, revision, address) values ({alert_id}, {revision}, {address})",
+  ])
 }
 
 test "the database refuses to deliver a draft or an old revision, or to deliver twice" {
@@ -29,5 +36,33 @@ test "the database refuses to deliver a draft or an old revision, or to deliver 
     expect not can_deliver(id, 1, "new@lists.example")
     expect can_deliver(id, 2, "new@lists.example")
     expect not can_deliver(id, 2, "NEW@lists.example")
+  })
+}
+
+type Flaw = no_delivery | same_person | author | disabled | withdrawn | old_revision | nothing
+
+test "the database only queues an alert that has a delivery, and enough current supervisors" {
+  with_team(team => {
+    id = post_draft(team.ann, "Leave now.").int_at("id")
+    _ = post_edit(team.ann, id, 1, "Stay home.")
+    _ = post_approval(team.sam, id, 2)
+
+    for flaw in Flaw.all {
+      second = id_of(if flaw is :same_person { team.sam } else { team.sue })
+      is_saved = can_commit([
+        """
+          insert into approval (alert_id, revision, approver_id, is_withdrawn)
+          values ({id}, {if flaw is :old_revision { 1 } else { 2 }}, {second}, {flaw is :withdrawn})
+          """,
+        "update st_member set role = 0 where id = {second} and {flaw is :author}",
+        "update st_member set disabled = true where id = {second} and {flaw is :disabled}",
+        "update alert set is_queued = true where id = {id}",
+        """
+          insert into delivery (alert_id, revision, address)
+          select {id}, 2, 'new@lists.example' where {flaw is not :no_delivery}
+          """,
+      ])
+      expect is_saved == (flaw is :nothing)
+    }
   })
 }
