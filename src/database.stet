@@ -111,5 +111,22 @@ pub Migrations is db.Schema {
       "alert",
       "not new.is_queued or exists (select 1 from delivery where delivery.alert_id = new.id)",
     ).ignorable(),
+
+    // The proofs leave out the times, and any statement that doesn't go through an Alert.
+    db_rules.on_update("revision_is_final", "revision", "false").ignorable(),
+    db_rules.on_delete("revision_is_kept", "revision", "false").ignorable(),
+    db_rules.on_update(
+      "approval_is_only_withdrawn",
+      "approval",
+      """
+        new.is_withdrawn and new.id = old.id and new.alert_id = old.alert_id
+          and new.revision = old.revision and new.approver_id = old.approver_id
+          and new.approved_at = old.approved_at
+        """,
+    ).ignorable(),
+    db_rules.on_delete("approval_is_kept", "approval", "false").ignorable(),
+
+    // A delivery that was deleted could be added again, and so mailed twice.
+    db_rules.on_delete("delivery_is_kept", "delivery", "false").ignorable(),
   ]
 }

@@ -66,3 +66,25 @@ test "the database only queues an alert that has a delivery, and enough current 
     }
   })
 }
+
+test "the database lets an approval be withdrawn, and nothing else on the record change" {
+  with_team(team => {
+    id = post_draft(team.ann, "Leave now.").int_at("id")
+    for replaced in [1, 2] { _ = post_edit(team.ann, id, replaced, "Stay home.") }
+    for supervisor in [team.sam, team.sue] { _ = post_approval(supervisor, id, 3) }
+    (ann_id, sam_id) = (id_of(team.ann), id_of(team.sam))
+
+    expect not can_commit(["update revision set text = 'All clear.'"])
+    expect not can_commit(["update revision set author_id = {sam_id}"])
+    expect not can_commit(["delete from revision where number = 1"])
+    expect not can_commit(["delete from approval"])
+    expect not can_commit(["delete from delivery"])
+    expect not can_commit(["delete from st_member where id = {each(ann_id, sam_id)}"])
+
+    expect can_commit(["update approval set is_withdrawn = true"])
+    expect not can_commit(["update approval set is_withdrawn = false"])
+    expect not can_commit(["update approval set approver_id = {ann_id}"])
+    expect not can_commit(["update approval set revision = 2"])
+    expect not can_commit(["update approval set approved_at = approved_at - interval '1 day'"])
+  })
+}
