@@ -78,6 +78,9 @@ pub fn update(
 }
 
 // Withdraws a person's approvals of all the alerts that are still drafts.
+//
+// This leaves their revisions unread, since long drafts would otherwise hold up the person's
+// sign-out, or fail it. No rule needs them here, as an admin adds no revision and no approval.
 pub fn withdraw_approvals(edit tx: Tx, admin: Actor, approver_id: Str) {
   ids = tx.all<Int>("""
     select alert.id from {alerts()}
@@ -85,13 +88,33 @@ pub fn withdraw_approvals(edit tx: Tx, admin: Actor, approver_id: Str) {
     where not is_queued and not is_withdrawn and approver_id = {approver_id} order by alert.id
     """)
   for id in ids {
-    _ = update(edit tx, id, admin, (stored, who) => stored.withdraw(who, approver_id))
+    _ = db_group.update(
+      edit tx,
+      db_group.key(["{id}"]),
+      alert.unwritten(1),
+      connect_without_revisions,
+      Alert.is_valid,
+      stored => {
+        keep_rules(
+          edit stored,
+          admin,
+          (draft, who) => draft.withdraw(who, approver_id),
+        ) catch refusal {
+          fail error_for(refusal)
+        }
+      },
+    )
   }
 }
 
 fn connect_tables(edit stored: Alert, edit group: db_group.Tables) {
   group.required_row("alert (id)", edit stored.progress)
   group.rows("revision (alert_id, number)", edit stored.revisions)
+  group.rows("approval (alert_id, id)", edit stored.approvals)
+}
+
+fn connect_without_revisions(edit stored: Alert, edit group: db_group.Tables) {
+  group.required_row("alert (id)", edit stored.progress)
   group.rows("approval (alert_id, id)", edit stored.approvals)
 }
 

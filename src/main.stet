@@ -32,6 +32,7 @@ import ./sessions
 claim never uses Db.write except [
   alert_store.add,
   alert_store.update,
+  alert_store.withdraw_approvals,
   lists.add_list,
   lists.remove_list,
   outbox.apply,
