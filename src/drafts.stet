@@ -49,6 +49,8 @@ fn edit_draft(writer: Writer, edit tx: Tx, id: Int, sent: Edit) -> Created<Outco
 }
 
 fn add_revision(edit tx: Tx, writer: Writer, id: Int, seen: Int, wording: Wording) -> Outcome {
+  claim if succeeds { lists.check_has_lists(area: wording.area) returned _ }
+
   saved = alert_store.update(
     edit tx,
     id,

@@ -48,6 +48,11 @@ claim never uses network except [
   mailer.send,
 ]
 
+// No other route takes a role away, so none can leave its sessions open. An invitation only sets
+// the role of someone who has never signed in.
+claim never uses members.set_role except [people.invite, people.set_role]
+claim never uses members.disable except [people.disable]
+
 fn add_routes(edit router: http.Router<Text>, relay: mail.Relay, sender: smtp.Address) {
   from relay
 

@@ -51,6 +51,12 @@ fn invite(admin: Staff<Text>, edit tx: Tx, invitation: Invitation) -> Created<In
 data NewRole is Json { role: DeskRole }
 
 fn set_role(admin: Staff<Text>, edit tx: Tx, id: Str, new: NewRole) {
+  // Whoever is left without the role loses their sessions and their approvals in the same change.
+  claim if succeeds and new.role != :supervisor {
+    members.end_sessions(id: id) returned _
+      and alert_store.withdraw_approvals(approver_id: id) returned _
+  }
+
   members.set_role(edit tx, id, Int(new.role), members.as_staff(admin), accounts)
   if new.role != :supervisor {
     members.end_sessions(edit tx, id, members.as_staff(admin), accounts)
@@ -60,6 +66,11 @@ fn set_role(admin: Staff<Text>, edit tx: Tx, id: Str, new: NewRole) {
 
 // For someone who has left. It ends their sessions, and their name stays on what they did.
 fn disable(admin: Staff<Text>, edit tx: Tx, id: Str) {
+  claim if succeeds {
+    members.disable(id: id) returned _
+      and alert_store.withdraw_approvals(approver_id: id) returned _
+  }
+
   members.disable(edit tx, id, members.as_staff(admin), accounts)
   alert_store.withdraw_approvals(edit tx, access.actor_of(admin), id)
 }

@@ -1,8 +1,8 @@
 import tasks
-import server/scenarios { anonymous }
+import server/scenarios { anonymous, kill, start }
 import ./desk {
-  give_role, post_approval, post_draft, with_team, hire, id_of, password_of, try_sign_in,
-  send_invitation, sign_in, with_server,
+  choose_password, email_of, give_role, hire, id_of, mailed_code, password_of, post_approval,
+  post_draft, send_invitation, sign_in, try_sign_in, with_server, with_team,
 }
 
 with scenarios
@@ -41,6 +41,34 @@ test "taking a supervisor's role away ends all of their sessions, for good" {
     // This session wasn't used while the role was gone.
     expect give_role(admin, sam_id, :supervisor).status() == 204
     expect at_home.get("/me").status() == 401
+  })
+}
+
+test "the role of author ends sessions and invitations, and that of supervisor doesn't" {
+  with_server(() => {
+    (admin, had, given) =
+      (sign_in("admin"), each(Role.author, :supervisor), each(Role.author, :supervisor))
+    ann = hire(admin, "ann", had)
+    code = mailed_code("sam", () => { _ = send_invitation(admin, "sam", had) })
+    people = admin.get("/people")
+    for index in [1, 2] {
+      expect give_role(admin, people.text_at("items.{index}.id"), given).status() == 204
+    }
+
+    expect ann.get("/me").status() == if given is :author { 401 } else { 200 }
+    expect choose_password(code, password_of("sam")).status()
+      == if given is :author { 403 } else { 204 }
+  })
+}
+
+test "an admin can't demote or disable another admin" {
+  with_server(() => {
+    kill()
+    start(["ADMIN_EMAIL={email_of("deputy")}", "ADMIN_PASSWORD={password_of("deputy")}"])
+    (admin, deputy) = (sign_in("admin"), sign_in("deputy"))
+    expect give_role(admin, id_of(deputy), :author).status() == 403
+    expect admin.post("/people/{id_of(deputy)}/disable", "").status() == 403
+    expect deputy.get("/me").text_at("role") == "admin"
   })
 }
 
