@@ -1,6 +1,6 @@
-import server/scenarios { anonymous, move_clock }
+import server/scenarios { anonymous, checkpoint, move_clock }
 import ./desk {
-  choose_password, hire, mailed_code, password_of, send_invitation, sign_in, try_sign_in,
+  choose_password, email_of, hire, mailed_code, password_of, send_invitation, sign_in, try_sign_in,
   with_server,
 }
 
@@ -41,5 +41,20 @@ test "an invitation lasts a week" {
     (age, status) = each((7 * 24h - 1m, 204), (7 * 24h + 1m, 403))
     move_clock(age)
     expect choose_password(code, password_of("sam")).status() == status
+  })
+}
+
+test "a code only reaches its owner's mailbox, and a password goes nowhere" {
+  with_server(() => {
+    (admin, since) = (sign_in("admin"), checkpoint())
+    var shown = ""
+    code = mailed_code("sam", () => shown.add(send_invitation(admin, "sam", :supervisor).body))
+    shown.add(admin.get("/people").body)
+    expect not shown.contains(code)
+
+    expect choose_password(code, password_of("sam")).status() == 204
+    _ = sign_in("sam")
+    expect since.places_reached(code) == [:mail(email_of("sam"))]
+    expect since.places_reached(password_of("sam")).is_empty()
   })
 }
