@@ -27,6 +27,11 @@ test "an area can't have one list twice, or it would get each alert twice" {
     expect subscribe(admin, "Riverside", "All@Lists.Example").status() == 409
     expect subscribe(admin, "Hilltop", "all@lists.example").status() == 201
 
+    // Quotes and brackets would be other spellings of a list that's already there.
+    for address in [`"all"@lists.example`, "<all@lists.example>", "río@lists.example"] {
+      expect subscribe(admin, "Riverside", address).status() == 400
+    }
+
     for address in ["all", "a@lists.example, b@lists.example", "all@lists.example."] {
       expect subscribe(admin, "Riverside", address).status() == 400
     }

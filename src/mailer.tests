@@ -72,6 +72,21 @@ test "an alert waits out a relay's outage" {
   })
 }
 
+test "an alert still goes out promptly after an outage of weeks" {
+  with_team(team => {
+    since = checkpoint()
+    set_peer("smtp", :down)
+    _ = queue_alert(team)
+    for _ in 0..20 {
+      move_clock(24h)
+      wait(3s)
+    }
+
+    set_peer("smtp", :ok)
+    expect becomes_true(2m, () => since.outgoing_calls("MAIL").size == 1)
+  })
+}
+
 test "when an edit races with the last approval, unapproved text is never mailed" {
   with_team(team => {
     (id, since) = (post_draft(team.ann, "Leave now.").int_at("id"), checkpoint())
@@ -142,6 +157,21 @@ test "a supervisor can retry a refused mail, but not one that was sent" {
     expect team.sam.post("/alerts/{id}/retry", "").int_at("retried") == 0
     wait(10s)
     expect since.outgoing_calls("MAIL").size == 1
+  })
+}
+
+test "a retry doesn't send a refused mail to a list that's since been removed" {
+  with_team(team => {
+    set_peer("smtp", :status(552))
+    id = queue_alert(team)
+    expect becomes_true(1m, () => status_of(team, id) == "refused")
+
+    set_peer("smtp", :ok)
+    since = checkpoint()
+    expect team.admin.delete("/lists/1").status() == 204
+    _ = team.sam.post("/alerts/{id}/retry", "")
+    expect becomes_true(1m, () => status_of(team, id) == "canceled")
+    expect since.outgoing_calls("MAIL").is_empty()
   })
 }
 
