@@ -11,6 +11,9 @@ limits src/main.stet
   only src/history may use members_sql.member_names
   nobody may use other opt-outs
 
+  // Roles and lists are read without locks, which is only safe in a serializable transaction.
+  nobody may use db.all_read_committed
+
   // An alert is only queued by its last approval, and only mailed from the queue.
   only src/alert_store may use src/outbox.add
   only src/mailer may use src/outbox.apply, src/outbox.unsettled

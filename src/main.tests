@@ -1,10 +1,12 @@
 // Tests that cover every route, including those that are added later.
+import server/access_test { Customer }
+import server/request_search
 import server/scenarios { TestClient, anonymous, fill_in_path, served_routes }
 import server/two_worlds
 import ./access { Role }
 import ./desk {
-  choose_password, hire, post_draft, send_invitation, sign_in, subscribe, try_sign_in, with_server,
-  with_team,
+  choose_password, give_role, hire, id_of, post_approval, post_draft, post_edit, send_invitation,
+  sign_in, subscribe, try_sign_in, with_server, with_team,
 }
 
 with scenarios
@@ -91,4 +93,27 @@ test "the public can't tell whether an address has an account" {
     _ = choose_password("a guessed code", "a thief's password")
     _ = anonymous().post("/password-codes", `{"email":"sam@county.example"}`)
   })
+}
+
+// Passes through each state of an alert, and leaves a draft that needs one more approval.
+fn set_up_desk(name: Str) -> Customer {
+  admin = sign_in("admin")
+  _ = subscribe(admin, name, "{name}@lists.example")
+  ann = hire(admin, "{name}.ann", :author)
+  (sam, sue) = (hire(admin, "{name}.sam", :supervisor), hire(admin, "{name}.sue", :supervisor))
+  ids = ["One", "Two"].map(text => post_draft(ann, text, name).int_at("id"))
+  for id in ids {
+    _ = post_edit(ann, id, 1, "Stay home.", name)
+    _ = post_approval(sam, id, 2)
+  }
+
+  _ = post_approval(sue, ids[0], 2)
+  _ = give_role(admin, id_of(sue), :supervisor)
+  Customer { people: [admin, sam, sue, ann] }
+}
+
+// A write that the database's own rules refuse is a 500 too.
+test "no request gets a 500" (seed: request_search.Seed) {
+  set_time_limit(5m)
+  request_search.run(with_server, seed, set_up_desk)
 }
