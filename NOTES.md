@@ -32,6 +32,7 @@
 - A session lasts 24 hours, or 12 if it's left idle. An invitation lasts a week, and a code for a
   forgotten password an hour.
 - Any author or supervisor can edit any draft. An edit that changes nothing is still a revision.
+- No revision, approval or delivery is ever deleted. The database refuses that, even by hand.
 - A queued alert can't be edited or called back. A correction is a new alert.
 - An alert has at most 100 revisions. A headline has up to 200 characters, an area 100 and a text
   10,000. Control characters and direction marks are refused, apart from a text's tabs and line endings.

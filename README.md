@@ -77,27 +77,60 @@ A delivery is `waiting`, `sending`, `sent` (the relay accepted it), `refused`, `
 was removed) or `unknown` (it may have gone, so it's never sent again).
 
 ## What's proved
-For every change that any route makes to an alert:
+For every change that any route makes to a stored alert:
 - It's queued exactly when its latest revision has the required number of approvals, all from
   different accounts, none of which wrote any of its revisions.
+- Only a supervisor adds an approval, in their own name and to the latest revision. Only an admin
+  withdraws one, and it then stays withdrawn. An admin never adds a revision.
+- New words are always the next revision, in their writer's name, and start with no approvals.
 - No revision is rewritten, no approval is erased or moved to another person or revision, and
   nothing changes once the alert is queued.
+- Any deliveries that it asks for are of the approved revision, and for that revision's area.
 
-And for each step:
-- An edit adds the next revision with the given words, and leaves no approval counting.
-- A delivery allows a mail to be completed only if no earlier one may have arrived. Only the try
-  that completed it can take that back, by reporting that the relay didn't accept it.
-- The mail that's given to the mail library has the headline and text that were loaded for it, no
-  other content, and one recipient.
+These take the caller's id and role as given, and start from an alert that keeps the rules. They
+don't cover inserting a new, empty alert, or the library that locks, loads and saves one.
+
+For an edit and an approval:
+- Each succeeds exactly when the alert's rules allow it, so a fair one is never turned down by them.
+- An edit stores the given words, and is only saved once its area has passed the check for lists.
+
+For mail:
+- A delivery allows a mail to be completed only by its latest try, and only if it's waiting: not
+  canceled, and with no earlier mail that may have arrived. Only the try that completed it can take
+  that back, by reporting that the relay didn't accept it.
+- A try gives the mail library one mail at most, and tells it to complete that only if the delivery
+  allowed this try to.
+- It reports the mail as not accepted, or as sent, only if the mail library said so.
+- The mail has the headline and text that were loaded for it, no other content, and one recipient.
+- Nothing else sends mail, apart from password codes.
+
+These stop at the mail library and the database. That the library obeys, that it reads the relay
+rightly and that a delivery's status is saved are only tested.
+
+For people, a demotion or a disabling only succeeds once it has called both the library that ends
+the person's sessions and the code that withdraws their approvals. What those do is only tested.
 
 ## What's checked as it runs
-The database refuses a delivery of anything but a queued alert's approved revision, and a second
-delivery of one alert to one address.
+At each commit, whoever makes it, the database refuses:
+- To change an alert to queued with no delivery, or without enough approvals of its latest revision
+  from different people who are supervisors at that moment and aren't disabled.
+- A delivery of anything but a queued alert's approved revision, and a second delivery of one alert
+  to one address.
+- To change or delete a revision, to delete an approval or a delivery, or to change an approval
+  other than by withdrawing it.
 
 ## What's only tested
-- Signing in, roles, the ending of sessions, and that each change is made in the caller's name.
-- Finding a former supervisor's approvals, to withdraw them.
-- Locking and saving, with requests that race on one server and on two.
+- Signing in, finding the caller's role, and the ending of sessions. How long sessions, invitations
+  and codes last.
+- Who may call each route. A new route fails the tests until it's in src/main.tests's table.
+- That the public can't tell a draft or an account exists, and that a code only reaches its owner.
+- Finding a former supervisor's approvals, to withdraw them, even among 700 of the largest drafts.
 - Finding an area's lists, loading the approved text, and that it arrives unchanged over SMTP.
-- That the mailer asks the delivery before it completes a mail, and reads the relay's answer
-  rightly. "At most once" rests on that, so it's tested with crashes, lost replies and outages.
+- What the list of alerts and an alert's history show. Those and the mail are compared with a plain
+  model of the desk, after each step of generated days.
+- Locking and saving, with requests that race on one server and on two.
+- "At most once" from end to end, with crashes, lost replies, outages and a try that's been replaced.
+- That generated requests never get a 500.
+
+`stet prove --thorough` and `stet test --thorough --scripts` run the proofs and the tests. The script
+needs Python 3 and `psql`.
