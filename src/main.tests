@@ -115,5 +115,5 @@ fn set_up_desk(name: Str) -> Customer {
 // A write that the database's own rules refuse is a 500 too.
 test "no request gets a 500" (seed: request_search.Seed) {
   set_time_limit(5m)
-  request_search.run(with_server, seed, set_up_desk)
+  request_search.run(with_server, seed, set_up_desk, requests: 100)
 }
