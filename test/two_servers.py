@@ -237,31 +237,56 @@ def test_largest_alert(desk):
     desk.expect_mailed(alert, "largest@lists.example", wording["headline"], wording["text"])
 
 
+def add_approved_copies(model, approver, drafts, revisions):
+    """Through the routes, so many drafts would take up to an hour to write."""
+    copy_drafts = f"""
+        with drafts as (
+          insert into alert (required_approvals, revision, is_queued)
+          select 2, {revisions}, false from generate_series(1, {drafts}) returning id
+        ), revisions as (
+          insert into revision (alert_id, number, author_id, headline, area, text)
+          select drafts.id, copy_number, author_id, headline, area, text
+          from drafts, generate_series(1, {revisions}) copy_number, revision where alert_id = {model}
+        )
+        insert into approval (alert_id, revision, approver_id)
+        select id, {revisions}, '{approver}' from drafts
+        """
+    subprocess.run(["psql", "-q", "-c", copy_drafts, os.environ["DATABASE_URL"]], check=True)
+
+
 def test_losing_a_role_with_many_of_the_largest_drafts(desk):
     desk.subscribe("Padded", "padded@lists.example")
     supervisor = hire(desk.admin, "sol", "supervisor")
     person = succeed(supervisor, "GET", "/me")["id"]
     model = desk.draft("Padded", headline="🌊" * 200, text="🌊" * 10_000)
-
-    # Through the routes, 700 drafts of 100 revisions each would take an hour to write.
-    copy_drafts = f"""
-        with drafts as (
-          insert into alert (required_approvals, revision, is_queued)
-          select 2, 100, false from generate_series(1, 700) returning id
-        ), revisions as (
-          insert into revision (alert_id, number, author_id, headline, area, text)
-          select drafts.id, copy_number, author_id, headline, area, text
-          from drafts, generate_series(1, 100) copy_number, revision where alert_id = {model}
-        )
-        insert into approval (alert_id, revision, approver_id) select id, 100, '{person}' from drafts
-        """
-    subprocess.run(["psql", "-q", "-c", copy_drafts, os.environ["DATABASE_URL"]], check=True)
+    add_approved_copies(model, person, drafts=700, revisions=100)
     newest = succeed(supervisor, "GET", "/alerts")["items"][0]["id"]
     assert desk.show(newest)["approvals"][0]["counts"]
 
     succeed(desk.admin, "PUT", f"/people/{person}/role", {"role": "author"})
     assert call(supervisor, "GET", "/me", server=1)[0] == 401
     assert not desk.show(newest)["approvals"][0]["counts"]
+
+
+def test_losing_a_role_while_the_drafts_are_being_edited(desk):
+    desk.subscribe("Edited", "edited@lists.example")
+    supervisor = hire(desk.admin, "sal", "supervisor")
+    person = succeed(supervisor, "GET", "/me")["id"]
+    model = desk.draft("Edited")
+    add_approved_copies(model, person, drafts=10_000, revisions=1)
+    alert = succeed(supervisor, "GET", "/alerts")["items"][0]["id"]
+
+    edit = {"replaces_revision": 1, "headline": "Flood", "area": "Edited", "text": "Stay home."}
+    with ThreadPoolExecutor(1) as pool:
+        removal = pool.submit(call, desk.admin, "PUT", f"/people/{person}/role", {"role": "author"})
+        while not removal.done():
+            succeed(desk.author, "POST", f"/alerts/{alert}/revisions", edit, server=1)
+            alert -= 1
+            time.sleep(1)
+
+    assert removal.result()[0] == 204, removal.result()
+    assert call(supervisor, "GET", "/me", server=1)[0] == 401
+    assert desk.show(alert)["approvals"][0]["is_withdrawn"]
 
 
 def main():
