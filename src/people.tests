@@ -1,8 +1,9 @@
 import tasks
-import server/scenarios { anonymous, kill, start }
+import server/scenarios { Reply, TestClient, anonymous, checkpoint, kill, start }
+import server/test_db
 import ./desk {
   choose_password, email_of, give_role, hire, id_of, mailed_code, password_of, post_approval,
-  post_draft, send_invitation, sign_in, try_sign_in, with_server, with_team,
+  post_draft, send_invitation, sign_in, try_sign_in, with_desk, with_server, with_team,
 }
 
 with scenarios
@@ -96,6 +97,15 @@ test "nobody changes their own role" {
   })
 }
 
+type Removal = demotion | disabling
+
+fn shut_out(admin: TestClient, id: Str, removal: Removal) -> Reply {
+  match removal {
+    :demotion => give_role(admin, id, :author)
+    :disabling => admin.post("/people/{id}/disable", "")
+  }
+}
+
 test "a former supervisor's approvals stop counting, unless the alert is already queued" {
   with_team(team => {
     (queued, draft) =
@@ -104,13 +114,7 @@ test "a former supervisor's approvals stop counting, unless the alert is already
     _ = post_approval(team.sue, queued, 1)
 
     sam_id = id_of(team.sam)
-    removal = if each(true, false) {
-      give_role(team.admin, sam_id, :author)
-    } else {
-      team.admin.post("/people/{sam_id}/disable", "")
-    }
-
-    expect removal.status() == 204
+    expect shut_out(team.admin, sam_id, each(Removal.all)).status() == 204
     expect team.ann.get("/alerts/{queued}").json_at("approvals.0.counts") == "true"
     expect team.ann.get("/alerts/{draft}").json_at("approvals.0.counts") == "false"
     expect post_approval(team.sue, draft, 1).json_at("is_queued") == "false"
@@ -131,5 +135,37 @@ test "an approval that races with the loss of its giver's role never counts afte
 
     expect removal.status() == 204 and approval.status() is 201 | 401
     expect post_approval(team.sue, id, 1).int_at("approvals") == 1
+  })
+}
+
+// Returns how many requests `action` makes of the database, and how many rows it adds or changes.
+fn database_work(action: fn()) -> (Int, Int) {
+  (rows, since) = (test_db.read_rows(), checkpoint())
+  action()
+  requests = checkpoint().requests - since.requests
+  (requests, test_db.read_rows().count(row => not rows.has(row)))
+}
+
+type Backlog = Int where 2 <= it <= 20
+
+// Work that grows with the drafts would at some size run out of time, and leave the person signed
+// in.
+test "shutting a supervisor out is no more work for many approvals than for one" (
+  backlog: Backlog,
+) {
+  with_desk(admin => {
+    (ann, removal) = (hire(admin, "ann", :author), each(Removal.all))
+    work = [1, Int(backlog)].map(drafts => {
+      supervisor = hire(admin, "sam{drafts}", :supervisor)
+      for _ in 0..drafts {
+        expect post_approval(supervisor, post_draft(ann, "Leave now.").int_at("id"), 1).status()
+          == 201
+      }
+
+      id = id_of(supervisor)
+      database_work(() => { expect shut_out(admin, id, removal).status() == 204 })
+    })
+
+    expect work[1].0 <= work[0].0 and work[1].1 <= work[0].1
   })
 }
