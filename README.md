@@ -80,8 +80,10 @@ was removed) or `unknown` (it may have gone, so it's never sent again).
 For every change that any route makes to a stored alert:
 - It's queued exactly when its latest revision has the required number of approvals, all from
   different accounts, none of which wrote any of its revisions.
-- Only a supervisor adds an approval, in their own name and to the latest revision. Only an admin
-  withdraws one, and it then stays withdrawn. An admin never adds a revision.
+- Only a supervisor adds an approval, in their own name and to the latest revision. An admin never
+  adds a revision.
+- A draft's approval is withdrawn exactly when its giver was found to have lost the role since, and
+  it then stays withdrawn. Finding those approvals is only tested.
 - New words are always the next revision, in their writer's name, and start with no approvals.
 - No revision is rewritten, no approval is erased or moved to another person or revision, and
   nothing changes once the alert is queued.
@@ -113,18 +115,20 @@ the person's sessions and the code that withdraws their approvals. What those do
 ## What's checked as it runs
 At each commit, whoever makes it, the database refuses:
 - To change an alert to queued with no delivery, or without enough approvals of its latest revision
-  from different people who are supervisors at that moment and aren't disabled.
+  from different people who are supervisors at that moment and aren't disabled, or on an approval
+  whose giver has lost the role since.
 - A delivery of anything but a queued alert's approved revision, and a second delivery of one alert
   to one address.
-- To change or delete a revision, to delete an approval or a delivery, or to change an approval
-  other than by withdrawing it.
+- To change or delete a revision or the record of a lost role, to delete an approval or a delivery,
+  or to change an approval other than by withdrawing it.
 
 ## What's only tested
 - Signing in, finding the caller's role, and the ending of sessions. How long sessions, invitations
   and codes last.
 - Who may call each route. A new route fails the tests until it's in src/main.tests's table.
 - That the public can't tell a draft or an account exists, and that a code only reaches its owner.
-- Finding a former supervisor's approvals, to withdraw them, even among 700 of the largest drafts.
+- Finding a former supervisor's approvals, to withdraw them. Signing that person out takes the same
+  work however many drafts they approved, and succeeds with 10,000 that are being edited.
 - Finding an area's lists, loading the approved text, and that it arrives unchanged over SMTP.
 - What the list of alerts and an alert's history show. Those and the mail are compared with a plain
   model of the desk, after each step of generated days.

@@ -1,7 +1,7 @@
 // Who is calling, and what their role lets them do.
 import error
 import json { Json }
-import server/http { SignedIn, Staff }
+import server/http { SignedIn }
 import server/members
 import server/members_sql
 import server/verbs { NoDatabase }
@@ -24,8 +24,6 @@ pub const accounts = members_sql.Accounts {
 // The role is read before the transaction. It can't be too high at the commit, because losing a
 // role ends the session, and the library fails a write whose session has ended.
 pub check Actor { pub readonly id: Text, pub readonly role: Role }
-
-pub fn actor_of(admin: Staff<Text>) -> Actor { Actor { id: admin.id, role: role_at(admin.role) } }
 
 // An author or a supervisor. An admin decides who they are, and so takes no part in their work.
 pub check Writer { pub readonly actor: Actor }

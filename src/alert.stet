@@ -139,23 +139,17 @@ pub fn Alert.approve(edit self, approver: Actor, revision: Int) {
   @progress.is_queued = @approval_count() >= @progress.required_approvals
 }
 
-// Stops a person's approval of a draft from counting, when they're no longer a supervisor.
-pub fn Alert.withdraw(edit self, admin: Actor, approver_id: Str) {
-  claim succeeds == (admin.role is :admin and not old @progress.is_queued)
-  claim if succeeds {
-    every _, approval in @approvals { approval.approver_id != approver_id or not @counts(approval) }
-  }
-
-  // Everyone else's approvals are left alone.
+// Stops the approvals with these ids from counting. A queued alert keeps all that it has.
+pub fn Alert.withdraw(edit self, ids: [Int]) {
   claim every id, approval in old @approvals {
-    approval.approver_id == approver_id or @approvals.get(id) == some(approval)
+    @approvals.get(id) == some(Approval {
+      ..approval,
+      is_withdrawn: approval.is_withdrawn or (ids.has(id) and not @progress.is_queued),
+    })
   }
 
-  if admin.role is not :admin { fail Refusal.wrong_role }
-  if @progress.is_queued { fail Refusal.already_queued }
-  for _, edit approval in @approvals {
-    if approval.approver_id == approver_id and approval.revision == @progress.revision {
-      approval.is_withdrawn = true
-    }
+  if @progress.is_queued { return }
+  for id, edit approval in @approvals {
+    if ids.has(id) { approval.is_withdrawn = true }
   }
 }

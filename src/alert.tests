@@ -45,7 +45,6 @@ test "each change needs its role" {
   expect alert.revise(acting("admin", :admin), 0, saying("Leave now.")) fails :wrong_role
   alert.revise(acting("ann", :author), 0, saying("Leave now."))
   expect alert.approve(acting("abe", each(:author, :admin)), 1) fails :wrong_role
-  expect alert.withdraw(acting("abe", each(:author, :supervisor)), "sam") fails :wrong_role
 }
 
 type Person = ann | sam | sue | sid
@@ -67,7 +66,13 @@ test "any steps queue an alert exactly when the spec says" (steps: List<Step>) {
         if not writers.has(person) { approvers.add(person) }
       }
       :loses_role(person) => {
-        alert.withdraw(acting("admin", :admin), person.name)
+        alert.withdraw(
+          alert.approvals.filter_map((id, given) => if given.approver_id == person.name {
+            some(id)
+          } else {
+            none
+          })
+        )
         approvers.retain(approver => approver != person)
       }
     }

@@ -5,6 +5,7 @@ import maps
 import sql
 import server/db { Tx }
 import server/db_group
+import server/http { Staff }
 import server/row
 import server/tables
 import ./access { Actor }
@@ -19,6 +20,9 @@ Revisions is tables.Shared { name = "revision" }
 
 pub type Approvals {}
 Approvals is tables.Shared { name = "approval" }
+
+type RoleLosses {}
+RoleLosses is tables.Shared { name = "role_loss" }
 
 pub fn alerts() -> sql.Rows<Alerts> { Alerts.rows().read_only() }
 
@@ -36,8 +40,9 @@ pub fn add(edit tx: Tx, required_approvals: RequiredApprovals) -> Int {
     """))
 }
 
-// Locks the alert, applies `change` on behalf of the person `who`, and returns the alert as it's
-// now stored. If that queues it, this adds its deliveries. Fails with 404 if there's no such alert.
+// Locks the alert, withdraws its lapsed approvals, applies `change` on behalf of the person `who`,
+// and returns the alert as it's now stored. If that queues it, this adds its deliveries. Fails with
+// 404 if there's no such alert.
 pub fn update(
   edit tx: Tx,
   id: Int,
@@ -55,6 +60,7 @@ pub fn update(
     }
   }
 
+  lapsed = lapsed_approvals(edit tx, id)
   (was_queued, saved) = db_group.update(
     edit tx,
     db_group.key(["{id}"]),
@@ -63,7 +69,7 @@ pub fn update(
     Alert.is_valid,
     stored => {
       before = stored.progress
-      keep_rules(edit stored, who, change) catch refusal { fail error_for(refusal) }
+      keep_rules(edit stored, lapsed, who, change) catch refusal { fail error_for(refusal) }
       before.is_queued
     },
   )
@@ -77,34 +83,27 @@ pub fn update(
   saved
 }
 
-// Withdraws a person's approvals of all the alerts that are still drafts.
+// Makes a person's approvals so far lapse, in all the alerts that are still drafts.
 //
-// This leaves their revisions unread, since long drafts would otherwise hold up the person's
-// sign-out, or fail it. No rule needs them here, as an admin adds no revision and no approval.
-pub fn withdraw_approvals(edit tx: Tx, admin: Actor, approver_id: Str) {
-  ids = tx.all<Int>("""
-    select alert.id from {alerts()}
-    join {approvals()} on approval.alert_id = alert.id and approval.revision = alert.revision
-    where not is_queued and not is_withdrawn and approver_id = {approver_id} order by alert.id
+// This adds one row and touches no draft, so that it can't hold up or fail the person's sign-out.
+// Each draft's own rows catch up at its next change.
+pub fn withdraw_approvals(edit tx: Tx, _: Staff<Text>, approver_id: Str) {
+  tx.execute("""
+    insert into {RoleLosses.rows()} (approver_id, last_approval_id)
+    select approver_id, id from {approvals()} where approver_id = {approver_id}
+    order by id desc limit 1 on conflict do nothing
     """)
-  for id in ids {
-    _ = db_group.update(
-      edit tx,
-      db_group.key(["{id}"]),
-      alert.unwritten(1),
-      connect_without_revisions,
-      Alert.is_valid,
-      stored => {
-        keep_rules(
-          edit stored,
-          admin,
-          (draft, who) => draft.withdraw(who, approver_id),
-        ) catch refusal {
-          fail error_for(refusal)
-        }
-      },
-    )
-  }
+}
+
+// Returns the ids of a draft's approvals that would count, had their givers not lost the role
+// since. Treat them as withdrawn, whether or not their rows say so yet.
+pub fn lapsed_approvals(edit tx: Tx, alert_id: Int) -> List<Int> {
+  tx.all<Int>("""
+    select distinct approval.id from {alerts()}
+    join {approvals()} on approval.alert_id = alert.id and approval.revision = alert.revision
+    join {RoleLosses.rows()} on role_loss.approver_id = approval.approver_id
+    where alert.id = {alert_id} and not is_queued and approval.id <= last_approval_id
+    """)
 }
 
 fn connect_tables(edit stored: Alert, edit group: db_group.Tables) {
@@ -113,12 +112,12 @@ fn connect_tables(edit stored: Alert, edit group: db_group.Tables) {
   group.rows("approval (alert_id, id)", edit stored.approvals)
 }
 
-fn connect_without_revisions(edit stored: Alert, edit group: db_group.Tables) {
-  group.required_row("alert (id)", edit stored.progress)
-  group.rows("approval (alert_id, id)", edit stored.approvals)
-}
-
-fn keep_rules(edit stored: Alert, who: Actor, change: pure fn(edit Alert, Actor) fails Refusal) {
+fn keep_rules(
+  edit stored: Alert,
+  lapsed: [Int],
+  who: Actor,
+  change: pure fn(edit Alert, Actor) fails Refusal,
+) {
   spec is_saved = succeeds and (old stored).is_valid()
   claim if is_saved { stored.is_valid() }
 
@@ -163,9 +162,11 @@ fn keep_rules(edit stored: Alert, who: Actor, change: pure fn(edit Alert, Actor)
     }
   }
 
-  // Only an admin withdraws it, and then it stays so.
+  // It's withdrawn exactly when it has lapsed in a draft, and then it stays so.
   claim every id, given in (old stored).approvals {
-    if given.is_withdrawn or who.role is not :admin { stored.approvals.get(id) == some(given) }
+    stored.approvals.get(id) is some(kept)
+      and kept.is_withdrawn
+        == (given.is_withdrawn or (lapsed.has(id) and not (old stored).progress.is_queued))
   }
 
   // New words always come as the next revision, and no approval is waiting for them.
@@ -200,6 +201,7 @@ fn keep_rules(edit stored: Alert, who: Actor, change: pure fn(edit Alert, Actor)
 
   // A new table won't compile until it's listed here. Decide what its rules are then.
   Alert { progress: _, revisions: _, approvals: _ } = stored
+  stored.withdraw(lapsed)
   change(edit stored, who)
 }
 

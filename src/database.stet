@@ -128,5 +128,32 @@ pub Migrations is db.Schema {
 
     // A delivery that was deleted could be added again, and so mailed twice.
     db_rules.on_delete("delivery_is_kept", "delivery", "false").ignorable(),
+
+    // Each row says that a person lost the role of supervisor after giving that approval.
+    db.step(
+      "create_role_loss",
+      """
+        create table role_loss (
+          approver_id text not null references st_member,
+          last_approval_id bigint not null,
+          primary key (approver_id, last_approval_id))
+        """,
+    ).block_rollback(),
+    db.step(
+      "index_approval_by_approver",
+      "create index concurrently if not exists approval_by_approver on approval (approver_id, id)",
+    ),
+    db_rules.on_update("role_loss_is_final", "role_loss", "false").ignorable(),
+    db_rules.on_delete("role_loss_is_kept", "role_loss", "false").ignorable(),
+    db_rules.on_update(
+      "queued_without_lapsed_approvals",
+      "alert",
+      """
+        not new.is_queued or not exists (
+          select 1 from approval join role_loss on role_loss.approver_id = approval.approver_id
+          where approval.alert_id = new.id and approval.revision = new.revision
+            and not approval.is_withdrawn and approval.id <= role_loss.last_approval_id)
+        """,
+    ).ignorable(),
   ]
 }

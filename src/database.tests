@@ -39,7 +39,15 @@ test "the database refuses to deliver a draft or an old revision, or to deliver 
   })
 }
 
-type Flaw = no_delivery | same_person | author | disabled | withdrawn | old_revision | nothing
+type Flaw =
+  | no_delivery
+  | same_person
+  | author
+  | disabled
+  | withdrawn
+  | lapsed
+  | old_revision
+  | nothing
 
 test "the database only queues an alert that has a delivery, and enough current supervisors" {
   with_team(team => {
@@ -56,6 +64,10 @@ test "the database only queues an alert that has a delivery, and enough current 
           """,
         "update st_member set role = 0 where id = {second} and {flaw is :author}",
         "update st_member set disabled = true where id = {second} and {flaw is :disabled}",
+        """
+          insert into role_loss (approver_id, last_approval_id)
+          select approver_id, id from approval where approver_id = {second} and {flaw is :lapsed}
+          """,
         "update alert set is_queued = true where id = {id}",
         """
           insert into delivery (alert_id, revision, address)
@@ -80,6 +92,10 @@ test "the database lets an approval be withdrawn, and nothing else on the record
     expect not can_commit(["delete from approval"])
     expect not can_commit(["delete from delivery"])
     expect not can_commit(["delete from st_member where id = {each(ann_id, sam_id)}"])
+
+    expect team.admin.post("/people/{sam_id}/disable", "").status() == 204
+    expect not can_commit(["delete from role_loss"])
+    expect not can_commit(["update role_loss set last_approval_id = 0"])
 
     expect can_commit(["update approval set is_withdrawn = true"])
     expect not can_commit(["update approval set is_withdrawn = false"])

@@ -75,6 +75,7 @@ data AlertView is Json {
 
 fn show_alert(_: SignedIn<Text>, edit tx: Tx, id: Int) -> AlertView {
   summary = error.found(tx.one<Summary>("select * from {summaries()} summary where id = {id}"))
+  lapsed = alert_store.lapsed_approvals(edit tx, id)
   AlertView {
     id,
     revision: summary.revision,
@@ -87,8 +88,10 @@ fn show_alert(_: SignedIn<Text>, edit tx: Tx, id: Int) -> AlertView {
       where alert_id = {id} order by number
       """),
     approvals: tx.all<ApprovalView>("""
-      select approval.revision, person.name as approver, approved_at, is_withdrawn,
-        approval.revision = {summary.revision} and not is_withdrawn as counts
+      select approval.revision, person.name as approver, approved_at,
+        is_withdrawn or approval.id = any({lapsed}) as is_withdrawn,
+        approval.revision = {summary.revision} and not is_withdrawn and approval.id <> all({lapsed})
+          as counts
       from {alert_store.approvals()}
       join {members_sql.member_names()} person on person.id = approval.approver_id
       where alert_id = {id} order by approval.id

@@ -60,7 +60,7 @@ fn set_role(admin: Staff<Text>, edit tx: Tx, id: Str, new: NewRole) {
   members.set_role(edit tx, id, Int(new.role), members.as_staff(admin), accounts)
   if new.role != :supervisor {
     members.end_sessions(edit tx, id, members.as_staff(admin), accounts)
-    alert_store.withdraw_approvals(edit tx, access.actor_of(admin), id)
+    alert_store.withdraw_approvals(edit tx, admin, id)
   }
 }
 
@@ -72,7 +72,7 @@ fn disable(admin: Staff<Text>, edit tx: Tx, id: Str) {
   }
 
   members.disable(edit tx, id, members.as_staff(admin), accounts)
-  alert_store.withdraw_approvals(edit tx, access.actor_of(admin), id)
+  alert_store.withdraw_approvals(edit tx, admin, id)
 }
 
 fn enable(admin: Staff<Text>, edit tx: Tx, id: Str) {

@@ -126,6 +126,38 @@ test "a former supervisor's approvals stop counting, unless the alert is already
   })
 }
 
+test "an approval stays withdrawn if the role comes back before anyone touches the draft" {
+  with_team(team => {
+    (id, sam_id) = (post_draft(team.ann, "Leave now.").int_at("id"), id_of(team.sam))
+    _ = post_approval(team.sam, id, 1)
+
+    // The second time, he loses the approval that he gave afresh.
+    for index in 0..2 {
+      _ = shut_out(team.admin, sam_id, each(Removal.all))
+      _ = team.admin.post("/people/{sam_id}/enable", "")
+      _ = give_role(team.admin, sam_id, :supervisor)
+      expect team.ann.get("/alerts/{id}").json_at("approvals.{index}.is_withdrawn") == "true"
+      expect post_approval(sign_in("sam"), id, 1).int_at("approvals") == 1
+    }
+
+    expect post_approval(team.sue, id, 1).json_at("is_queued") == "true"
+  })
+}
+
+test "the last approval can race with the loss of an earlier approver's role" {
+  with_team(team => {
+    (id, sam_id) = (post_draft(team.ann, "Leave now.").int_at("id"), id_of(team.sam))
+    _ = post_approval(team.sam, id, 1)
+    (approval, removal) = simulate(only: [], () => {
+      tasks.all(() => post_approval(team.sue, id, 1), () => give_role(team.admin, sam_id, :author))
+    })
+
+    shown = team.ann.get("/alerts/{id}")
+    expect removal.status() == 204 and approval.status() == 201
+    expect shown.json_at("is_queued") == shown.json_at("approvals.0.counts")
+  })
+}
+
 test "an approval that races with the loss of its giver's role never counts afterward" {
   with_team(team => {
     (id, sam_id) = (post_draft(team.ann, "Leave now.").int_at("id"), id_of(team.sam))

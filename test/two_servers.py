@@ -98,6 +98,11 @@ def as_lines(text):
     return text.replace("\r\n", "\n").removesuffix("\n").split("\n")
 
 
+def run_sql(statement):
+    command = ["psql", "-qAt", "-c", statement, os.environ["DATABASE_URL"]]
+    return subprocess.check_output(command, text=True).strip()
+
+
 def sign_in(name):
     login = {"email": f"{name}@county.example", "password": PASSWORD}
     return succeed("", "POST", "/login", login)["token"]
@@ -251,7 +256,7 @@ def add_approved_copies(model, approver, drafts, revisions):
         insert into approval (alert_id, revision, approver_id)
         select id, {revisions}, '{approver}' from drafts
         """
-    subprocess.run(["psql", "-q", "-c", copy_drafts, os.environ["DATABASE_URL"]], check=True)
+    run_sql(copy_drafts)
 
 
 def test_losing_a_role_with_many_of_the_largest_drafts(desk):
@@ -287,6 +292,32 @@ def test_losing_a_role_while_the_drafts_are_being_edited(desk):
     assert removal.result()[0] == 204, removal.result()
     assert call(supervisor, "GET", "/me", server=1)[0] == 401
     assert desk.show(alert)["approvals"][0]["is_withdrawn"]
+
+
+def test_losing_a_role_while_the_last_approval_is_held_up(desk):
+    desk.subscribe("Held", "held@lists.example")
+    supervisor = hire(desk.admin, "sia", "supervisor")
+    person = succeed(supervisor, "GET", "/me")["id"]
+    alert = desk.draft("Held")
+    succeed(supervisor, "POST", f"/alerts/{alert}/revisions/1/approvals")
+
+    # With these, the two requests read different pages, so they can't conflict by accident.
+    add_approved_copies(alert, person, drafts=1_000, revisions=1)
+    run_sql("analyze approval")
+
+    # The approval has counted the earlier one by the time that it waits for the lists.
+    locks = "select count(*) from pg_locks where relation = 'subscriber_list'::regclass and "
+    psql = ["psql", "-q", os.environ["DATABASE_URL"]]
+    with ThreadPoolExecutor(1) as pool, subprocess.Popen(psql, stdin=subprocess.PIPE) as holder:
+        holder.stdin.write(b"begin; lock table subscriber_list;\n")
+        holder.stdin.flush()
+        wait_for(lambda: run_sql(locks + "mode = 'AccessExclusiveLock' and granted") == "1")
+        approval = pool.submit(desk.approve, 1, alert)
+        wait_for(lambda: run_sql(locks + "not granted") != "0")
+        succeed(desk.admin, "PUT", f"/people/{person}/role", {"role": "author"})
+
+    assert approval.result() == 201
+    assert not desk.show(alert)["is_queued"]
 
 
 def main():
