@@ -59,3 +59,45 @@ test "a new alert after a restore doesn't look like a repeat of one that the res
     expect approve_and_mail(team, post_draft(team.ann, "Boil water.").int_at("id")) != forgotten
   })
 }
+
+type Step = drafts | approves_oldest | approves_newest | backs_up | restores
+
+// Unlike an id, `step` is never given out again.
+data Draft { id: Int, step: Int }
+
+fn expect_one_message_id_for_each_alert(steps: [Step]) {
+  with_team(team => {
+    var drafts = List<Draft>(), saved = List<Draft>(), mailed = List<(Draft, Text)>()
+    back_up()
+    for step, action in steps {
+      match action {
+        :drafts => drafts.push(Draft { id: post_draft(team.ann, "Leave now.").int_at("id"), step })
+        :approves_oldest | :approves_newest => if not drafts.is_empty() {
+          draft = drafts.remove(if action is :approves_oldest { 0 } else { drafts.size - 1 })
+          message_id = approve_and_mail(team, draft.id)
+          for (earlier, its_id) in mailed { expect (its_id == message_id) == (earlier == draft) }
+          mailed.push((draft, message_id))
+        }
+        :backs_up => {
+          back_up()
+          saved = copy drafts
+        }
+        :restores => {
+          restore()
+          drafts = copy saved
+        }
+      }
+    }
+  })
+}
+
+test "two mails to a list share a Message-ID exactly if they're the same alert" (
+  before: List<Step>,
+  after: List<Step>,
+) {
+  // These make sure that a restore forgets a mail, and that another follows it.
+  middle: List<Step> = [:drafts, :drafts, :backs_up, :approves_oldest, :restores]
+  expect_one_message_id_for_each_alert(
+    before.first_items(4) + middle + after.first_items(4) + [:approves_newest, :approves_oldest]
+  )
+}
