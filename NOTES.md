@@ -45,4 +45,5 @@
   mail, unless a try is already under way.
 - While the relay is down or puts a mail off, it's tried again every few minutes or sooner, with no
   end. So an alert can arrive late.
-- Restoring a backup forgets what was sent since it was made, so those mails may go again.
+- Restoring a backup forgets what was sent since it was made, so those mails may go again. They
+  keep their Message-IDs, so a list can drop the repeats. A different alert never has the same one.

@@ -134,6 +134,7 @@ At each commit, whoever makes it, the database refuses:
   model of the desk, after each step of generated days.
 - Locking and saving, with requests that race on one server and on two.
 - "At most once" from end to end, with crashes, lost replies, outages and a try that's been replaced.
+- That a mail's Message-ID tells it from other alerts, even across a restore.
 - That generated requests never get a 500.
 
 `stet prove --thorough` and `stet test --thorough --scripts` run the proofs and the tests. The script

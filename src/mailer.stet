@@ -3,6 +3,7 @@
 import error
 import json { Json }
 import smtp
+import sql { Row }
 import server/db { Tx }
 import server/http
 import server/jobs
@@ -16,8 +17,10 @@ import ./delivery { Outcome }
 import ./outbox { Entry }
 import ./wording { Wording }
 
-// One try at one delivery.
-data Try { delivery_id: Int, number: Int, address: smtp.Address, wording: Wording }
+// One try at one delivery. The mail's Message-ID is made from `key`.
+data Try { delivery_id: Int, number: Int, address: smtp.Address, wording: Wording, key: Text }
+
+data Approved is Row { wording: Wording, written_at: Moment }
 
 data Report { try_number: Int, outcome: Outcome }
 
@@ -48,7 +51,7 @@ pub fn run(relay: mail.Relay, sender: smtp.Address) {
     "due_at",
     once_per: "id",
     begin,
-    job => send(relay, sender, job.idempotency_key, job.value),
+    job => send(relay, sender, job.value),
     save,
     // Relays limit how many connections one client may have.
     jobs.Options { max_concurrent: 8 },
@@ -68,19 +71,24 @@ fn begin(edit tx: Tx, entry: Entry, _was_cut_short: Bool) -> Try? {
   _ = outbox.apply(edit tx, entry.id, :begin_try)
   if entry.delivery.status is not :waiting { return none }
 
+  approved = row.required(tx.one<Approved>("""
+    select headline, area, text, written_at from {alert_store.revisions()}
+    where alert_id = {entry.alert_id} and number = {entry.revision}
+    """))
   Try {
     delivery_id: entry.id,
     number: entry.delivery.tries + 1,
     address: smtp.Address.parse(entry.address)
       else panic("a list's address is checked as it's added"),
-    wording: row.required(tx.one<Wording>("""
-      select headline, area, text from {alert_store.revisions()}
-      where alert_id = {entry.alert_id} and number = {entry.revision}
-      """)),
+    wording: approved.wording,
+
+    // Lists drop a mail whose id they've seen. Row ids, and so the job's own key, are given out
+    // again after a restore, so the revision's time is what tells two alerts apart.
+    key: "{entry.alert_id} {approved.written_at.micros()} {entry.address.lower_ascii()}",
   }
 }
 
-fn send(relay: mail.Relay, sender: smtp.Address, key: Str, this: Try) -> Report {
+fn send(relay: mail.Relay, sender: smtp.Address, this: Try) -> Report {
   // The mail says what the revision says and nothing else, and goes to this list alone.
   claim before mail.try_send_smtp_if(_, _, sent, _, _, _) {
     sent.subject == this.wording.headline
@@ -112,7 +120,7 @@ fn send(relay: mail.Relay, sender: smtp.Address, key: Str, this: Try) -> Report 
   }
 
   // The relay discards the mail unless `confirm` has committed and returned true.
-  verdict = mail.try_send_smtp_if(relay, key, message, confirm: () => {
+  verdict = mail.try_send_smtp_if(relay, this.key, message, confirm: () => {
     // A try that has been replaced, or whose delivery was canceled, is told no and stops here.
     claim if succeeds and result {
       last outbox.apply(_, id, event) returned true

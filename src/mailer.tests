@@ -221,7 +221,7 @@ test "a try that's been replaced or canceled doesn't complete its mail" {
         :replaced => expect begin_try() is not none
         :replaced_and_sent => {
           successor = begin_try() else panic("the delivery is still waiting")
-          expect send(relay, sender, "key", successor).outcome is :accepted
+          expect send(relay, sender, successor).outcome is :accepted
         }
         :canceled => {
           db.transaction(tx => tx.execute("delete from subscriber_list"))
@@ -229,7 +229,7 @@ test "a try that's been replaced or canceled doesn't complete its mail" {
         }
       }
 
-      expect (send(relay, sender, "key", stalled).outcome is :accepted) == (meanwhile is :nothing)
+      expect (send(relay, sender, stalled).outcome is :accepted) == (meanwhile is :nothing)
       copies = if meanwhile is :nothing | :replaced_and_sent { 1 } else { 0 }
       expect since.outgoing_calls("MAIL").size == copies
     }
