@@ -21,7 +21,7 @@ For production, `stet release` writes the program to out/. Serve it behind TLS.
 | `REQUIRED_APPROVALS` | How many approvals a new alert needs. The default is 2 |
 | `MAIL_FROM` | The sender's address |
 | `SMTP` | The relay, as `HOST:PORT` |
-| `SMTP_LOGIN` | `user:password@HOST`, if the relay needs a login |
+| `SMTP_LOGIN` | `user:password@HOST`, if the relay needs a login. That needs TLS |
 | `SMTP_TLS` | `false` for a relay on the same machine that has no TLS |
 | `HOST`, `PORT`, `HOSTS` | Where to listen, and the names to answer to |
 

@@ -4,10 +4,14 @@ import smtp
 import server/mail
 
 pub fn relay() -> mail.Relay {
-  // The library only allows a relay without TLS if it's on this machine.
-  if settings.bool("SMTP_TLS") == false { return mail.relay_plain("SMTP") }
-  secured = mail.relay("SMTP")
-  if settings.has("SMTP_LOGIN") { secured.with_login_from_env("SMTP_LOGIN") } else { secured }
+  // The library only allows a relay without TLS if it's on this machine, and has no login.
+  server = if settings.bool("SMTP_TLS") == false {
+    mail.relay_plain("SMTP")
+  } else {
+    mail.relay("SMTP")
+  }
+
+  if settings.has("SMTP_LOGIN") { server.with_login_from_env("SMTP_LOGIN") } else { server }
 }
 
 pub fn sender() -> smtp.Address {
