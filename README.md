@@ -103,7 +103,10 @@ For mail:
 - A try gives the mail library one mail at most, and tells it to complete that only if the delivery
   allowed this try to.
 - It reports the mail as not accepted, or as sent, only if the mail library said so.
-- The mail has the headline and text that were loaded for it, no other content, and one recipient.
+- A mail that the library puts off goes back to waiting. A waiting mail is never given up, unless
+  it's canceled or its latest try ends some other way. A try only cancels it if its list is gone.
+- The mail has the headline and text that were loaded for it, and no other content. Its one
+  recipient is the delivery's address.
 - Nothing else sends mail, apart from password codes.
 
 These stop at the mail library and the database. That the library obeys, that it reads the relay

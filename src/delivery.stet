@@ -56,6 +56,19 @@ pub fn Delivery.apply(edit self, event: Event, now: Moment) -> Bool {
   // A mail that has yet to go is never forgotten.
   claim if (old self).is_scheduled() { @is_scheduled() }
 
+  // Nor is it given up, unless it's canceled or its latest try ends some way other than put off.
+  claim if old @status is :waiting and @status is not :waiting {
+    event is :cancel
+      or (event is :hand_over(_) and result)
+      or (event is :end_try(number, outcome)
+        and number == old @tries
+        and outcome is not :deferred(_))
+  }
+
+  claim if old @status is :waiting | :sending and event is :end_try(number, :deferred(_)) {
+    number != old @tries or @status is :waiting
+  }
+
   match (@status, event) {
     (:waiting, :begin_try) => @tries += 1
 

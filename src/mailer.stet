@@ -67,6 +67,10 @@ fn begin(edit tx: Tx, entry: Entry, _was_cut_short: Bool) -> Try? {
       and outbox.apply(id: entry.id, event: :begin_try) returned _
   }
 
+  // It goes to the delivery's own address, and is only canceled if its list has been removed.
+  claim if succeeds and result is some(this) { smtp.Address.parse(entry.address) == this.address }
+  claim before outbox.apply(_, _, event) { event is not :cancel or entry.list_id is none }
+
   if entry.list_id is none and outbox.apply(edit tx, entry.id, :cancel) { return none }
   _ = outbox.apply(edit tx, entry.id, :begin_try)
   if entry.delivery.status is not :waiting { return none }
@@ -111,6 +115,9 @@ fn send(relay: mail.Relay, sender: smtp.Address, this: Try) -> Report {
 
   // It's only called sent if the relay accepted it.
   claim if result.outcome is :accepted { mail.try_send_smtp_if returned :done(_) }
+
+  // It's never given up when the library says to try again.
+  claim if mail.try_send_smtp_if returned :retry(_) | :busy(_) { result.outcome is :deferred(_) }
 
   message = smtp.Mail {
     sender: smtp.Mailbox { name: "", address: sender },
