@@ -12,7 +12,9 @@ to the log. Postgres 14 or later has to be installed.
     export SMTP=log MAIL_FROM=alerts@county.example REQUIRED_APPROVALS=1
     stet run
 
-For production, `stet release` writes the program to out/. Serve it behind TLS.
+For production, `stet release` writes the program to out/. Serve it behind a proxy that does TLS and
+sends `X-Forwarded-For`, and set `STET_BEHIND_PROXY`. Otherwise all callers count as one, and a
+stranger's wrong passwords can keep a supervisor from signing in.
 
 | Setting | Meaning |
 |-|-|
@@ -24,6 +26,11 @@ For production, `stet release` writes the program to out/. Serve it behind TLS.
 | `SMTP_LOGIN` | `user:password@HOST`, if the relay needs a login. That needs TLS |
 | `SMTP_TLS` | `false` for a relay on the same machine that has no TLS |
 | `HOST`, `PORT`, `HOSTS` | Where to listen, and the names to answer to |
+| `STET_BEHIND_PROXY` | `https` behind such a proxy |
+
+A restored backup brings back the roles, passwords and sessions of its time. So before the server
+starts on one, run `update st_origin set is_copy = true` there, which ends its sessions and codes.
+Then repeat any later demotions and disablings, which are in the log.
 
 ## A first alert
 In another shell, sign in as the admin, add a list, and invite two people:
@@ -55,7 +62,7 @@ Bodies are JSON. Send the token from `/login` as `Authorization: Bearer TOKEN`.
 | `POST /login` | Anyone | `email`, `password` |
 | `POST /password-codes` | Anyone | `email`. Mails a code for a forgotten password |
 | `POST /password` | Anyone | `code`, `password` |
-| `GET /healthz` | Anyone | Says whether the server is ready |
+| `GET /healthz` | Anyone | Says whether the server is running. It doesn't check the database or the relay |
 | `GET /me`, `POST /logout` | Signed in | Shows the caller, or ends this session |
 | `GET /alerts` | Signed in | Newest first. `?is_queued=false` leaves just the drafts |
 | `GET /alerts/:id` | Signed in | Every revision, approval and delivery |
