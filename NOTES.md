@@ -1,16 +1,27 @@
 # Notes
 
 ## Open questions
+- **Must a list get alerts in the order they were approved?** Today it needn't. Each mail is retried
+  by itself, so after a relay's outage a correction can arrive before the alert that it corrects.
+  Keeping the order would let one mail that's put off hold up every later alert to that list.
+- **Should an alert expire, or be called back?** Today neither. A waiting mail is tried for ever, so
+  "Leave now" can arrive weeks late. A draft can't be discarded, and its approvals don't age.
+- **How is an admin removed?** Today only by hand, in the database. Until then, one who has left can
+  still sign in, invite supervisors at addresses of their own, and so send any alert. The
+  alternative is to let admins disable each other, or to make the settings name the only admin.
 - **How many approvals are required?** The spec gives no number. It's a setting, 2 by default, and
-  an alert keeps the number that applied when it was drafted.
+  an alert keeps the number that applied when it was drafted. So after it's raised, an old draft can
+  be rewritten and sent on the old number. The alternative is for each edit to take the current one.
 - **Does an approval outlast its giver's role?** The spec only ends their sessions. We chose the
   safer reading: their approvals of alerts that are still drafts are withdrawn too.
 - **Who has "written or edited the text that gets sent"?** We count the author of any revision of
-  the alert, even if none of their words are left.
+  the alert, even if none of their words are left. We don't compare alerts, so a supervisor can
+  approve their own words if someone else copies them into a new one.
 - **Who is the "everyone" who sees approvals?** Everyone who is signed in. The public can't, since
   it would then see drafts that nobody has approved.
 - **What if the relay may have taken a mail, but never said so?** "At most once" wins: the mail
-  isn't sent again, and the list may never get it. The delivery is shown as `unknown`.
+  isn't sent again, and the list may never get it. The delivery is shown as `unknown`, but only on
+  that alert's own page, and nobody is told.
 
 ## Rules that must always hold
 1. No alert goes out until the required number of different supervisors have approved it.
@@ -30,12 +41,14 @@
 - A withdrawn approval stays on show, and doesn't count again if the role comes back. Its giver can
   then approve afresh.
 - A session lasts 24 hours, or 12 if it's left idle. An invitation lasts a week, and a code for a
-  forgotten password an hour.
+  forgotten password an hour. Anyone who asks for a code for an invited address has a new invitation
+  mailed there, which ends the old one and lasts another week.
 - Any author or supervisor can edit any draft. An edit that changes nothing is still a revision.
 - No revision, approval or delivery is ever deleted. The database refuses that, even by hand.
 - A queued alert can't be edited or called back. A correction is a new alert.
 - An alert has at most 100 revisions. A headline has up to 200 characters, an area 100 and a text
   10,000. Control characters and direction marks are refused, apart from a text's tabs and line endings.
+  Other invisible characters, such as a zero-width space, are accepted, even as the whole text.
 - The mail's subject is the headline, and its body is the text, with nothing added. The area only
   chooses the lists. Mail may turn line endings into CR LF, and add one at the end.
 - A list is one ASCII address, whose own server reaches the subscribers. Addresses that differ only
@@ -44,6 +57,7 @@
 - An alert goes to the lists that its area has when it's queued. Removing a list cancels its waiting
   mail, unless a try is already under way.
 - While the relay is down or puts a mail off, it's tried again every few minutes or sooner, with no
-  end. So an alert can arrive late.
+  end. So an alert can arrive late. A mail is only `refused` if the relay blames its address or its
+  content, such as its size. After another refusal, as for spam or a quota, it stays `waiting`.
 - Restoring a backup forgets what was sent since it was made, so those mails may go again. They
   keep their Message-IDs, so a list can drop the repeats. A different alert never has the same one.
