@@ -110,8 +110,9 @@ For mail:
 - A try gives the mail library one mail at most, and tells it to complete that only if the delivery
   allowed this try to.
 - It reports the mail as not accepted, or as sent, only if the mail library said so.
-- A mail that the library puts off goes back to waiting. A waiting mail is never given up, unless
-  it's canceled or its latest try ends some other way. A try only cancels it if its list is gone.
+- A try reports a mail as put off if the library did, and that report from the latest try leaves it
+  waiting. It only stops waiting when it's canceled, or when its latest try completes it or reports
+  something else. A try only cancels it if its list is gone.
 - The mail has the headline and text that were loaded for it, and no other content. Its one
   recipient is the delivery's address.
 - Nothing else sends mail, apart from password codes.
