@@ -2,8 +2,8 @@
 import json
 import server/db { Schema }
 import server/scenarios {
-  Reply, TestClient, anonymous, as_user, becomes_true, checkpoint, last_as_reply,
-  mail_relay_address,
+  Reply, TestClient, anonymous, as_user, becomes_true, checkpoint, kill, last_as_reply,
+  mail_relay_address, start,
 }
 import server/test_db
 import ./access { Role }
@@ -18,6 +18,11 @@ pub fn with_server(scene: fn()) {
     "MAIL_FROM=alerts@county.example",
   ]
   test_db.run(main.main, database.Migrations.steps, settings: settings.map(line => line[..]), scene)
+}
+
+pub fn restart_requiring(approvals: Int) {
+  kill()
+  start(["REQUIRED_APPROVALS={approvals}"])
 }
 
 pub fn email_of(name: Str) -> Text { "{name}@county.example" }

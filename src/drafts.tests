@@ -1,7 +1,10 @@
+import arrays
 import tasks
-import server/scenarios { anonymous, kill, start }
+import server/scenarios { TestClient, anonymous, checkpoint, wait }
 import server/test_db
-import ./desk { hire, post_approval, post_draft, post_edit, sign_in, with_desk, with_team }
+import ./desk {
+  hire, post_approval, post_draft, post_edit, restart_requiring, sign_in, with_desk, with_team,
+}
 
 with scenarios
 
@@ -118,13 +121,71 @@ test "when a list's removal races with the last approval, no alert is queued for
   })
 }
 
-test "an alert keeps the number of approvals that was required when it was drafted" {
+test "lowering the setting doesn't lower the number that a draft needs" {
   with_team(team => {
     earlier = post_draft(team.ann, "Leave now.").int_at("id")
-    kill()
-    start(["REQUIRED_APPROVALS=1"])
+    restart_requiring(1)
     later = post_draft(team.ann, "Stay home.").int_at("id")
     expect post_approval(team.sam, earlier, 1).json_at("is_queued") == "false"
     expect post_approval(team.sam, later, 1).json_at("is_queued") == "true"
+  })
+}
+
+// Returns the number of approvals that an alert's page asks for, which the list has to agree with.
+fn shown_number(reader: TestClient, id: Int) -> Int {
+  (number, listed) =
+    (reader.get("/alerts/{id}").int_at("required_approvals"), reader.get("/alerts"))
+  at = listed.int_at("items.size") - id
+  expect listed.int_at("items.{at}.id") == id
+  expect listed.int_at("items.{at}.required_approvals") == number
+  number
+}
+
+test "raising the setting protects old drafts, which keep the number once they've taken it" {
+  with_team(team => {
+    sid = hire(team.admin, "sid", :supervisor)
+    restart_requiring(1)
+    [edited, untouched, queued] =
+      arrays.map(["A", "B", "C"], text => post_draft(team.ann, text).int_at("id"))
+    expect post_approval(team.sam, queued, 1).json_at("is_queued") == "true"
+    wait(1s)  // The mail goes out in this time.
+
+    restart_requiring(3)
+    since = checkpoint()
+    expect [edited, untouched, queued].map(id => shown_number(team.ann, id)) == [3, 3, 1]
+    expect post_edit(team.ann, edited, 1, "Stay home.").int_at("required_approvals") == 3
+    for supervisor in [team.sam, team.sue] {
+      expect post_approval(supervisor, edited, 2).json_at("is_queued") == "false"
+    }
+
+    expect post_approval(sid, edited, 2).json_at("is_queued") == "true"
+    wait(10s)
+    expect since.outgoing_calls("MAIL").map(mail => copy mail.body.trim()) == ["Stay home."]
+
+    first = post_approval(team.sam, untouched, 1)
+    expect first.status() == 201 and first.json_at("is_queued") == "false"
+    expect first.int_at("approvals") == 1 and first.int_at("required_approvals") == 3
+
+    restart_requiring(1)
+    expect shown_number(team.ann, untouched) == 3
+    expect post_approval(team.sue, untouched, 1).json_at("is_queued") == "false"
+    expect post_approval(sid, untouched, 1).json_at("is_queued") == "true"
+  })
+}
+
+test "a draft doesn't take a raised number from a request that's refused" {
+  with_team(team => {
+    id = post_draft(team.ann, "Leave now.").int_at("id")
+    _ = post_approval(team.sam, id, 1)
+
+    restart_requiring(3)
+    expect shown_number(team.ann, id) == 3
+    again = post_approval(team.sam, id, 1)
+    expect again.status() == 409 and again.text_at("code") == "already_approved"
+    expect post_edit(team.ann, id, 1, "Stay home.", "Rivreside").text_at("code") == "no_lists"
+
+    restart_requiring(2)
+    expect shown_number(team.ann, id) == 2
+    expect post_approval(team.sue, id, 1).json_at("is_queued") == "true"
   })
 }
