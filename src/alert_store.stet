@@ -2,6 +2,7 @@
 // route passes in, so a new route that could break one can't be released.
 import error
 import maps
+import settings
 import sql
 import server/db { Tx }
 import server/db_group
@@ -24,6 +25,11 @@ Approvals is tables.Shared { name = "approval" }
 type RoleLosses {}
 RoleLosses is tables.Shared { name = "role_loss" }
 
+pub data Policy { required_approvals: RequiredApprovals }
+
+// The number of approvals that this copy of the server asks for.
+fn current_setting() -> RequiredApprovals { settings.Given<Policy>.get().required_approvals }
+
 pub fn alerts() -> sql.Rows<Alerts> { Alerts.rows().read_only() }
 
 pub fn revisions() -> sql.Rows<Revisions> { Revisions.rows().read_only() }
@@ -31,8 +37,8 @@ pub fn revisions() -> sql.Rows<Revisions> { Revisions.rows().read_only() }
 pub fn approvals() -> sql.Rows<Approvals> { Approvals.rows().read_only() }
 
 // Returns the id of a new alert, which the same transaction has to give its first revision.
-pub fn add(edit tx: Tx, required_approvals: RequiredApprovals) -> Int {
-  progress = alert.unwritten(required_approvals).progress
+pub fn add(edit tx: Tx) -> Int {
+  progress = alert.unwritten(current_setting()).progress
   row.required(tx.execute_one<Int>("""
     insert into {Alerts.rows()} (required_approvals, revision, is_queued)
     values ({progress.required_approvals}, {progress.revision}, {progress.is_queued})
@@ -60,7 +66,7 @@ pub fn update(
     }
   }
 
-  lapsed = lapsed_approvals(edit tx, id)
+  (lapsed, setting) = (lapsed_approvals(edit tx, id), current_setting())
   (was_queued, saved) = db_group.update(
     edit tx,
     db_group.key(["{id}"]),
@@ -69,7 +75,10 @@ pub fn update(
     Alert.is_valid,
     stored => {
       before = stored.progress
-      keep_rules(edit stored, lapsed, who, change) catch refusal { fail error_for(refusal) }
+      keep_rules(edit stored, lapsed, setting, who, change) catch refusal {
+        fail error_for(refusal)
+      }
+
       before.is_queued
     },
   )
@@ -115,6 +124,7 @@ fn connect_tables(edit stored: Alert, edit group: db_group.Tables) {
 fn keep_rules(
   edit stored: Alert,
   lapsed: [Int],
+  setting: RequiredApprovals,
   who: Actor,
   change: pure fn(edit Alert, Actor) fails Refusal,
 ) {
@@ -142,8 +152,19 @@ fn keep_rules(
     }
   }
 
-  // Nobody lowers the bar, and nothing changes once the alert is on its way.
-  claim stored.progress.required_approvals == (old stored).progress.required_approvals
+  // No draft is queued on fewer approvals than the setting asks for now, or than it needed before.
+  spec was = (old stored).progress
+  claim every needed in [setting, was.required_approvals] {
+    if is_saved and stored.progress.is_queued and not was.is_queued {
+      maps.count(
+        stored.approvals,
+        given => given.revision == stored.progress.revision and not given.is_withdrawn,
+      ) >= needed
+    }
+  }
+
+  // Only the setting moves the bar, and only upward. Nothing changes once the alert is on its way.
+  claim was.is_queued or stored.progress.required_approvals == max(was.required_approvals, setting)
   claim if (old stored).progress.is_queued { identical(stored, old stored) }
 
   // The text that someone approved is never rewritten, and nor is the name of its author.

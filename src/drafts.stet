@@ -1,16 +1,13 @@
 // The routes that draft, edit and approve alerts.
 import json { Json }
-import settings
 import server/db { Tx }
 import server/http { Created }
 import server/verbs { Verbs }
 import ./access { Supervisor, Writer }
-import ./alert { Alert, RequiredApprovals }
+import ./alert { Alert }
 import ./alert_store
 import ./lists
 import ./wording { Area, Body, Headline, Wording }
-
-pub data Policy { required_approvals: RequiredApprovals }
 
 pub fn add_routes(edit router: http.Router<Text>) {
   router.change("POST /alerts", draft)
@@ -37,7 +34,7 @@ fn outcome(id: Int, saved: Alert) -> Outcome {
 }
 
 fn draft(writer: Writer, edit tx: Tx, wording: Wording) -> Created<Outcome> {
-  id = alert_store.add(edit tx, settings.Given<Policy>.get().required_approvals)
+  id = alert_store.add(edit tx)
   Created(add_revision(edit tx, writer, id, 0, wording))
 }
 

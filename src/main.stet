@@ -108,7 +108,7 @@ pub fn main() {
     add_admin()
     cores.each(config.core_count(port), _ => {
       relay = mail_settings.relay()
-      policy = drafts.Policy { required_approvals }
+      policy = alert_store.Policy { required_approvals }
       with mail.Transport = mail_settings.relay(), settings.Given = settings.give(policy) {
         http.serve(
           host,

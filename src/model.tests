@@ -4,7 +4,8 @@ import json { Json }
 import random
 import server/scenarios { Checkpoint, TestClient, checkpoint, wait }
 import ./desk {
-  email_of, give_role, hire, id_of, post_approval, post_edit, sign_in, subscribe, with_server,
+  email_of, give_role, hire, id_of, post_approval, post_edit, restart_requiring, sign_in, subscribe,
+  with_server,
 }
 import ./access
 
@@ -21,26 +22,41 @@ data Delivery is Json { address: Text, status: Text }
 
 data Alert is Json {
   id: Int,
+  required_approvals: Int,
   is_queued: Bool,
   revisions: List<Revision>,
   approvals: List<Approval>,
   deliveries: List<Delivery>,
 }
 
-data Summary is Json { id: Int, revision: Int, headline: Text, area: Text, is_queued: Bool }
+data Summary is Json {
+  id: Int,
+  revision: Int,
+  headline: Text,
+  area: Text,
+  required_approvals: Int,
+  is_queued: Bool,
+}
+
 data Summaries is Json { items: List<Summary> }
 
 data Person { name: Text, client: TestClient, is_supervisor: Bool }
 data SubscriberList { id: Int, area: Text, address: Text }
 
+// Each of `alerts` has its own number of required approvals, which may be less than it shows.
 data Model {
   admin: TestClient,
   people: List<Person>,
+  setting: Int = 2,
   lists: List<SubscriberList> = [],
   alerts: List<Alert> = [],
 }
 
 fn Alert.latest(self) -> Revision { @revisions[@revisions.size - 1] }
+
+fn Alert.needs(self, setting: Int) -> Int {
+  if @is_queued { @required_approvals } else { max(@required_approvals, setting) }
+}
 
 // No two steps write the same words.
 fn revision(number: Int, author: Person, area: Str, step: Int) -> Revision {
@@ -63,7 +79,14 @@ fn Model.draft(edit self, who: Int, area: Str, step: Int) {
   if reply.status() != 201 { return }
 
   id = reply.int_at("id")
-  @alerts.push(Alert { id, is_queued: false, revisions: [first], approvals: [], deliveries: [] })
+  @alerts.push(Alert {
+    id,
+    required_approvals: @setting,
+    is_queued: false,
+    revisions: [first],
+    approvals: [],
+    deliveries: [],
+  })
 }
 
 fn Model.revise(edit self, who: Int, at: Int, area: Str, step: Int) {
@@ -74,6 +97,8 @@ fn Model.revise(edit self, who: Int, at: Int, area: Str, step: Int) {
   expect reply.status() == if has_lists and not alert.is_queued { 201 } else { 409 }
   if reply.status() != 201 { return }
 
+  alert.required_approvals = alert.needs(@setting)
+  expect reply.int_at("required_approvals") == alert.required_approvals
   alert.revisions.push(next)
   for edit approval in alert.approvals { approval.counts = false }
 }
@@ -82,7 +107,7 @@ fn Model.approve(edit self, who: Int, at: Int) {
   edit alert = @alerts[at]
   (person, latest) = (@people[who], alert.latest())
   approver = email_of(person.name)
-  is_last = alert.approvals.any(approval => approval.counts)
+  is_last = alert.approvals.count(approval => approval.counts) + 1 >= alert.needs(@setting)
   lists = @lists.filter(list => list.area == latest.area)
   is_allowed = person.is_supervisor
     and not alert.is_queued
@@ -90,13 +115,14 @@ fn Model.approve(edit self, who: Int, at: Int) {
     and not alert.approvals.any(given => given.counts and given.approver == approver)
     and not (is_last and lists.is_empty())
 
-  status = post_approval(person.client, alert.id, latest.number).status()
+  reply = post_approval(person.client, alert.id, latest.number)
   if not is_allowed {
-    expect status is 403 | 409
+    expect reply.status() is 403 | 409
     return
   }
 
-  expect status == 201
+  alert.required_approvals = alert.needs(@setting)
+  expect reply.status() == 201 and reply.int_at("required_approvals") == alert.required_approvals
   alert.approvals.push(Approval {
     revision: latest.number,
     approver,
@@ -138,6 +164,11 @@ fn Model.switch_list(edit self, area: Str, address: Str) {
   }
 }
 
+fn Model.restart(edit self, setting: Int) {
+  restart_requiring(setting)
+  @setting = setting
+}
+
 fn Model.expect_same(self, since: Checkpoint) {
   expect json.decode<Summaries>(@admin.get("/alerts").body).items
     == @alerts.reversed().map(alert => Summary {
@@ -145,11 +176,13 @@ fn Model.expect_same(self, since: Checkpoint) {
       revision: alert.latest().number,
       headline: alert.latest().headline,
       area: alert.latest().area,
+      required_approvals: alert.needs(@setting),
       is_queued: alert.is_queued,
     })
 
   for alert in @alerts {
-    expect json.decode<Alert>(@admin.get("/alerts/{alert.id}").body) == alert
+    expect json.decode<Alert>(@admin.get("/alerts/{alert.id}").body)
+      == Alert { ..alert, required_approvals: alert.needs(@setting) }
   }
 
   for address in addresses {
@@ -177,14 +210,15 @@ test "the server agrees with a plain model of the desk" (seed: u64) {
     model.draft(0, areas[0], 0)
 
     since = checkpoint()
-    for step in 1..=40 {
+    for step in 1..=45 {
       (who, area) = (rng.below(names.size), areas[rng.below(areas.size)])
       recent = max(model.alerts.size - 1 - rng.below(2), 0)
-      match rng.below(16) {
+      match rng.below(18) {
         0..=1 => model.draft(who, area, step)
         2..=3 => model.revise(who, recent, area, step)
         4..=5 => model.switch_role(who)
         6..=7 => model.switch_list(area, addresses[rng.below(addresses.size)])
+        8..=9 => model.restart(1 + rng.below(3))
         else => model.approve(who, recent)
       }
 
