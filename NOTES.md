@@ -9,9 +9,6 @@
 - **How is an admin removed?** Today only by hand, in the database. Until then, one who has left can
   still sign in, invite supervisors at addresses of their own, and so send any alert. The
   alternative is to let admins disable each other, or to make the settings name the only admin.
-- **How many approvals are required?** The spec gives no number. It's a setting, 2 by default, and
-  an alert keeps the number that applied when it was drafted. So after it's raised, an old draft can
-  be rewritten and sent on the old number. The alternative is for each edit to take the current one.
 - **Does an approval outlast its giver's role?** The spec only ends their sessions. We chose the
   safer reading: their approvals of alerts that are still drafts are withdrawn too.
 - **Who has "written or edited the text that gets sent"?** We count the author of any revision of
@@ -31,8 +28,16 @@
 5. No list gets the same alert twice, whatever is retried.
 6. A supervisor whose role is taken away is signed out at once.
 7. The record of who wrote and who approved each revision is never rewritten.
+8. No alert is queued on fewer approvals than the setting asks for at that moment, or than the
+   draft's own number.
 
 ## Other rules
+- A draft needs its own number of approvals or the current setting, whichever is higher, and replies,
+  the list and its page show that. The setting is 2 by default. If copies of the server have
+  different settings, the one that takes the request decides.
+- A draft's own number starts at the setting, and never falls. Each edit or approval that succeeds
+  raises it to the setting, before approvals are counted. Those already given still count. A queued
+  alert keeps its number.
 - An admin can't write or approve alerts, and can't demote or disable another admin.
 - A person is an account, one for each email address. The admin is trusted not to give one person two.
 - Someone who has left is disabled and never deleted, so their name stays on what they did.

@@ -20,7 +20,7 @@ stranger's wrong passwords can keep a supervisor from signing in.
 |-|-|
 | `DATABASE_URL` | The Postgres database |
 | `ADMIN_EMAIL`, `ADMIN_PASSWORD` | An admin, who is added the first time that address is seen |
-| `REQUIRED_APPROVALS` | How many approvals a new alert needs. The default is 2 |
+| `REQUIRED_APPROVALS` | How many approvals an alert needs. The default is 2. Raising it covers old drafts too |
 | `MAIL_FROM` | The sender's address |
 | `SMTP` | The relay, as `HOST:PORT` |
 | `SMTP_LOGIN` | `user:password@HOST`, if the relay needs a login. That needs TLS |
@@ -87,6 +87,8 @@ was removed) or `unknown` (it may have gone, so it's never sent again).
 For every change that any route makes to a stored alert:
 - It's queued exactly when its latest revision has the required number of approvals, all from
   different accounts, none of which wrote any of its revisions.
+- A draft's own number becomes the setting if that's higher, and otherwise stays. So it's never
+  queued on fewer approvals than either.
 - Only a supervisor adds an approval, in their own name and to the latest revision. An admin never
   adds a revision.
 - A draft's approval is withdrawn exactly when its giver was found to have lost the role since, and
@@ -96,8 +98,8 @@ For every change that any route makes to a stored alert:
   nothing changes once the alert is queued.
 - Any deliveries that it asks for are of the approved revision, and for that revision's area.
 
-These take the caller's id and role as given, and start from an alert that keeps the rules. They
-don't cover inserting a new, empty alert, or the library that locks, loads and saves one.
+These take the setting and the caller's id and role as given, and start from an alert that keeps the
+rules. They don't cover inserting a new, empty alert, or the library that locks, loads and saves one.
 
 For an edit and an approval:
 - Each succeeds exactly when the alert's rules allow it, so a fair one is never turned down by them.
@@ -141,8 +143,9 @@ At each commit, whoever makes it, the database refuses:
 - Finding a former supervisor's approvals, to withdraw them. Signing that person out takes the same
   work however many drafts they approved, and succeeds with 10,000 that are being edited.
 - Finding an area's lists, loading the approved text, and that it arrives unchanged over SMTP.
-- What the list of alerts and an alert's history show. Those and the mail are compared with a plain
-  model of the desk, after each step of generated days.
+- Reading the setting, and what the list of alerts and an alert's history show. Those and the mail
+  are compared with a plain model of the desk, after each step of generated days, which include
+  restarts with other settings.
 - Locking and saving, with requests that race on one server and on two.
 - "At most once" from end to end, with crashes, lost replies, outages and a try that's been replaced.
 - That a mail's Message-ID tells it from other alerts, even across a restore.

@@ -139,6 +139,12 @@ pub fn Alert.approve(edit self, approver: Actor, revision: Int) {
   @progress.is_queued = @approval_count() >= @progress.required_approvals
 }
 
+// A draft's number never falls, and a queued alert keeps the one that it met.
+pub fn Alert.require_at_least(edit self, approvals: RequiredApprovals) {
+  if @progress.is_queued { return }
+  @progress.required_approvals = max(@progress.required_approvals, approvals)
+}
+
 // Stops the approvals with these ids from counting. A queued alert keeps all that it has.
 pub fn Alert.withdraw(edit self, ids: [Int]) {
   claim every id, approval in old @approvals {

@@ -28,7 +28,7 @@ RoleLosses is tables.Shared { name = "role_loss" }
 pub data Policy { required_approvals: RequiredApprovals }
 
 // The number of approvals that this copy of the server asks for.
-fn current_setting() -> RequiredApprovals { settings.Given<Policy>.get().required_approvals }
+pub fn current_setting() -> RequiredApprovals { settings.Given<Policy>.get().required_approvals }
 
 pub fn alerts() -> sql.Rows<Alerts> { Alerts.rows().read_only() }
 
@@ -46,9 +46,9 @@ pub fn add(edit tx: Tx) -> Int {
     """))
 }
 
-// Locks the alert, withdraws its lapsed approvals, applies `change` on behalf of the person `who`,
-// and returns the alert as it's now stored. If that queues it, this adds its deliveries. Fails with
-// 404 if there's no such alert.
+// Locks the alert, withdraws its lapsed approvals, raises its number to the current setting,
+// applies `change` on behalf of the person `who`, and returns the alert as it's now stored. If that
+// queues it, this adds its deliveries. Fails with 404 if there's no such alert.
 pub fn update(
   edit tx: Tx,
   id: Int,
@@ -223,6 +223,7 @@ fn keep_rules(
   // A new table won't compile until it's listed here. Decide what its rules are then.
   Alert { progress: _, revisions: _, approvals: _ } = stored
   stored.withdraw(lapsed)
+  stored.require_at_least(setting)
   change(edit stored, who)
 }
 

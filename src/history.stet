@@ -16,7 +16,7 @@ pub fn add_routes(edit router: http.Router<Text>) {
   router.query("GET /alerts/:id", show_alert)
 }
 
-// An alert, with its latest revision's headline and area.
+// An alert, with its latest revision's headline and area, and the approvals that it needs now.
 data Summary is Json, Row {
   id: Int,
   revision: Int,
@@ -28,8 +28,10 @@ data Summary is Json, Row {
 
 fn summaries() -> sql.Rows<Summary> {
   """
-    select alert.id, alert.revision, latest.headline, latest.area, alert.required_approvals,
-      alert.is_queued
+    select alert.id, alert.revision, latest.headline, latest.area, alert.is_queued,
+      case when alert.is_queued then alert.required_approvals
+        else greatest(alert.required_approvals, {alert_store.current_setting()})
+      end as required_approvals
     from {alert_store.alerts()}
     join {alert_store.revisions()} latest
       on latest.alert_id = alert.id and latest.number = alert.revision
