@@ -62,14 +62,70 @@ test "the role of author ends sessions and invitations, and that of supervisor d
   })
 }
 
-test "an admin can't demote or disable another admin" {
+fn restart_with_admin(name: Str) {
+  kill()
+  start(["ADMIN_EMAIL={email_of(name)}", "ADMIN_PASSWORD={password_of(name)}"])
+}
+
+fn add_admin(name: Str) -> TestClient {
+  restart_with_admin(name)
+  sign_in(name)
+}
+
+test "one admin can shut another out, whatever the settings say, and let them back" {
+  with_team(team => {
+    (deputy, first_id) = (add_admin("deputy"), id_of(team.admin))
+    code = mailed_code("sid", () => { _ = send_invitation(team.admin, "sid", :supervisor) })
+    expect deputy.post("/people/{first_id}/disable", "").status() == 204
+    expect team.admin.get("/people").status() == 401
+    for name in ["deputy", "admin", "ADMIN"] {
+      restart_with_admin(name)
+      refused = try_sign_in("admin", password_of("admin"))
+      expect refused.status() == 403 and refused.text_at("code") == "shut_out"
+    }
+
+    expect try_sign_in("ADMIN", password_of("ADMIN")).status() == 401
+
+    // The people whom they invited are unaffected, even one who hasn't accepted yet.
+    expect team.sam.get("/me").text_at("role") == "supervisor"
+    expect choose_password(code, password_of("sid")).status() == 204
+
+    expect deputy.post("/people/{first_id}/enable", "").status() == 204
+    expect sign_in("admin").get("/me").text_at("role") == "admin"
+    expect team.admin.get("/people").status() == 401
+  })
+}
+
+test "an admin can't disable themselves or change an admin's role, and a supervisor can't disable one" {
+  with_team(team => {
+    deputy = add_admin("deputy")
+    for action in ["disable", "enable"] {
+      refused = deputy.post("/people/{id_of(deputy)}/{action}", "")
+      expect refused.status() == 403 and refused.text_at("code") == "outranked"
+      expect deputy.post("/people/nobody/{action}", "").status() == 404
+    }
+
+    for role in [Role.author, :supervisor] {
+      expect give_role(deputy, id_of(team.admin), role).status() == 403
+    }
+
+    expect team.sam.post("/people/{id_of(deputy)}/disable", "").status() == 403
+    for admin in [team.admin, deputy] { expect admin.get("/me").text_at("role") == "admin" }
+  })
+}
+
+test "of two admins who disable each other at once, one succeeds and stays" {
   with_server(() => {
-    kill()
-    start(["ADMIN_EMAIL={email_of("deputy")}", "ADMIN_PASSWORD={password_of("deputy")}"])
-    (admin, deputy) = (sign_in("admin"), sign_in("deputy"))
-    expect give_role(admin, id_of(deputy), :author).status() == 403
-    expect admin.post("/people/{id_of(deputy)}/disable", "").status() == 403
-    expect deputy.get("/me").text_at("role") == "admin"
+    admins = [sign_in("admin"), add_admin("deputy")]
+    ids = admins.map(id_of)
+    statuses = simulate(only: [], () => {
+      tasks.map_index(2, i => admins[i].post("/people/{ids[1 - i]}/disable", "").status())
+    })
+
+    expect statuses.sorted() == [204, 401]
+    for i, admin in admins {
+      expect admin.get("/people").status() == if statuses[i] == 204 { 200 } else { 401 }
+    }
   })
 }
 
