@@ -155,5 +155,15 @@ pub Migrations is db.Schema {
             and not approval.is_withdrawn and approval.id <= role_loss.last_approval_id)
         """,
     ).ignorable(),
+
+    // 2 is the position of Role.admin.
+    db_rules.on_update(
+      "an_admin_stays_enabled",
+      "st_member",
+      """
+        old.role <> 2 or old.disabled
+          or exists (select 1 from st_member where role = 2 and not disabled)
+        """,
+    ).ignorable(),
   ]
 }

@@ -4,7 +4,7 @@ import sql
 import server/db { Db }
 import server/scenarios
 import server/test_db
-import ./desk { id_of, post_approval, post_draft, post_edit, with_team }
+import ./desk { appoint_admin, id_of, post_approval, post_draft, post_edit, with_team }
 
 with scenarios
 
@@ -102,5 +102,15 @@ test "the database lets an approval be withdrawn, and nothing else on the record
     expect not can_commit(["update approval set approver_id = {ann_id}"])
     expect not can_commit(["update approval set revision = 2"])
     expect not can_commit(["update approval set approved_at = approved_at - interval '1 day'"])
+  })
+}
+
+test "the database refuses to leave the desk without an enabled admin" {
+  with_team(team => {
+    (first, deputy) = (id_of(team.admin), id_of(appoint_admin("deputy")))
+    expect not can_commit(["update st_member set disabled = true where role = 2"])
+    expect can_commit(["update st_member set disabled = true where id = {first}"])
+    expect not can_commit(["update st_member set disabled = true where id = {deputy}"])
+    expect not can_commit(["update st_member set role = 1 where id = {deputy}"])
   })
 }

@@ -38,6 +38,16 @@ pub fn sign_in(name: Str) -> TestClient {
   as_user(name).with_login(try_sign_in(name, password_of(name)))
 }
 
+pub fn restart_with_admin(name: Str) {
+  kill()
+  start(["ADMIN_EMAIL={email_of(name)}", "ADMIN_PASSWORD={password_of(name)}"])
+}
+
+pub fn appoint_admin(name: Str) -> TestClient {
+  restart_with_admin(name)
+  sign_in(name)
+}
+
 pub fn send_invitation(admin: TestClient, name: Str, role: Role) -> Reply {
   admin.post("/people", json.object().put("email", email_of(name)).put("role", role.name).finish())
 }

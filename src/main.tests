@@ -5,8 +5,8 @@ import server/scenarios { TestClient, anonymous, fill_in_path, served_routes }
 import server/two_worlds
 import ./access { Role }
 import ./desk {
-  choose_password, give_role, hire, id_of, post_approval, post_draft, post_edit, send_invitation,
-  sign_in, subscribe, try_sign_in, with_server, with_team,
+  appoint_admin, choose_password, give_role, hire, id_of, post_approval, post_draft, post_edit,
+  send_invitation, sign_in, subscribe, try_sign_in, with_server, with_team,
 }
 
 with scenarios
@@ -52,8 +52,13 @@ test "each route is in the table, and turns away just the callers that it says" 
     served = served_routes().map(((method, pattern)) => "{method} {pattern}")
     expect served.sorted() == routes.map(route => copy route.0).sorted()
 
+    // A disabled admin's token is worth no more than none.
+    departed = appoint_admin("departed")
+    expect team.admin.post("/people/{id_of(departed)}/disable", "").status() == 204
+
     callers: List<(Role?, TestClient)> = [
       (none, anonymous()),
+      (none, departed),
       (:author, team.ann),
       (:supervisor, team.sam),
       (:admin, team.admin),

@@ -1,9 +1,10 @@
 import tasks
-import server/scenarios { Reply, TestClient, anonymous, checkpoint, kill, start }
+import server/scenarios { Reply, TestClient, anonymous, checkpoint }
 import server/test_db
 import ./desk {
-  choose_password, email_of, give_role, hire, id_of, mailed_code, password_of, post_approval,
-  post_draft, send_invitation, sign_in, try_sign_in, with_desk, with_server, with_team,
+  appoint_admin, restart_with_admin, choose_password, give_role, hire, id_of, mailed_code,
+  password_of, post_approval, post_draft, send_invitation, sign_in, try_sign_in, with_desk,
+  with_server, with_team,
 }
 
 with scenarios
@@ -62,19 +63,9 @@ test "the role of author ends sessions and invitations, and that of supervisor d
   })
 }
 
-fn restart_with_admin(name: Str) {
-  kill()
-  start(["ADMIN_EMAIL={email_of(name)}", "ADMIN_PASSWORD={password_of(name)}"])
-}
-
-fn add_admin(name: Str) -> TestClient {
-  restart_with_admin(name)
-  sign_in(name)
-}
-
 test "one admin can shut another out, whatever the settings say, and let them back" {
   with_team(team => {
-    (deputy, first_id) = (add_admin("deputy"), id_of(team.admin))
+    (deputy, first_id) = (appoint_admin("deputy"), id_of(team.admin))
     code = mailed_code("sid", () => { _ = send_invitation(team.admin, "sid", :supervisor) })
     expect deputy.post("/people/{first_id}/disable", "").status() == 204
     expect team.admin.get("/people").status() == 401
@@ -98,7 +89,7 @@ test "one admin can shut another out, whatever the settings say, and let them ba
 
 test "an admin can't disable themselves or change an admin's role, and a supervisor can't disable one" {
   with_team(team => {
-    deputy = add_admin("deputy")
+    deputy = appoint_admin("deputy")
     for action in ["disable", "enable"] {
       refused = deputy.post("/people/{id_of(deputy)}/{action}", "")
       expect refused.status() == 403 and refused.text_at("code") == "outranked"
@@ -116,7 +107,7 @@ test "an admin can't disable themselves or change an admin's role, and a supervi
 
 test "of two admins who disable each other at once, one succeeds and stays" {
   with_server(() => {
-    admins = [sign_in("admin"), add_admin("deputy")]
+    admins = [sign_in("admin"), appoint_admin("deputy")]
     ids = admins.map(id_of)
     statuses = simulate(only: [], () => {
       tasks.map_index(2, i => admins[i].post("/people/{ids[1 - i]}/disable", "").status())
@@ -125,6 +116,66 @@ test "of two admins who disable each other at once, one succeeds and stays" {
     expect statuses.sorted() == [204, 401]
     for i, admin in admins {
       expect admin.get("/people").status() == if statuses[i] == 204 { 200 } else { 401 }
+    }
+  })
+}
+
+type Admin = admin | deputy | third
+data Switch { by: Admin, whom: Admin, disables: Bool }
+
+fn Switch.send(self, clients: [TestClient], ids: [Text]) -> Int {
+  action = if @disables { "disable" } else { "enable" }
+  clients[Int(@by)].post("/people/{ids[Int(@whom)]}/{action}", "").status()
+}
+
+fn three_admins() -> List<TestClient> {
+  [sign_in("admin"), appoint_admin("deputy"), appoint_admin("third")]
+}
+
+test "an admin can switch another off or on, exactly while they're enabled themselves" (
+  switches: List<Switch>,
+) {
+  with_server(() => {
+    var clients = three_admins(), disabled = Set<Admin>()
+    ids = clients.map(id_of)
+    for switch in switches.first_items(12) {
+      expected = if disabled.has(switch.by) {
+        401
+      } else if switch.by == switch.whom {
+        403
+      } else {
+        204
+      }
+
+      expect switch.send(clients, ids) == expected
+      if expected == 204 and switch.disables {
+        disabled.add(switch.whom)
+      } else if expected == 204 and disabled.has(switch.whom) {
+        disabled.retain(admin => admin != switch.whom)
+        clients[Int(switch.whom)] = sign_in(switch.whom.name)
+      }
+
+      for admin in Admin.all {
+        expect clients[Int(admin)].get("/people").status()
+          == if disabled.has(admin) { 401 } else { 200 }
+      }
+    }
+  })
+}
+
+test "whomever three admins disable at once, the desk keeps one" (targets: [Admin; 3]) {
+  with_server(() => {
+    clients = three_admins()
+    ids = clients.map(id_of)
+    switches = Admin.all.map(by => Switch { by, whom: targets[Int(by)], disables: true })
+    statuses = tasks.map_index(3, i => switches[i].send(clients, ids))
+
+    is_left = clients.map(client => client.get("/people").status() == 200)
+    expect is_left.has(true)
+    for i, switch in switches {
+      fair = if switch.by == switch.whom { 403 } else { 204 }
+      expect statuses[i] == fair or (statuses[i] == 401 and not is_left[i])
+      expect is_left[i] == not [0, 1, 2].any(j => targets[j] == switch.by and statuses[j] == 204)
     }
   })
 }
