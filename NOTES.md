@@ -6,9 +6,6 @@
   Keeping the order would let one mail that's put off hold up every later alert to that list.
 - **Should an alert expire, or be called back?** Today neither. A waiting mail is tried for ever, so
   "Leave now" can arrive weeks late. A draft can't be discarded, and its approvals don't age.
-- **How is an admin removed?** Today only by hand, in the database. Until then, one who has left can
-  still sign in, invite supervisors at addresses of their own, and so send any alert. The
-  alternative is to let admins disable each other, or to make the settings name the only admin.
 - **Does an approval outlast its giver's role?** The spec only ends their sessions. We chose the
   safer reading: their approvals of alerts that are still drafts are withdrawn too.
 - **Who has "written or edited the text that gets sent"?** We count the author of any revision of
@@ -30,6 +27,8 @@
 7. The record of who wrote and who approved each revision is never rewritten.
 8. No alert is queued on fewer approvals than the setting asks for at that moment, or than the
    draft's own number.
+9. Disabling never leaves the desk without an enabled admin, and a disabled admin can do nothing from
+   that moment on.
 
 ## Other rules
 - A draft needs its own number of approvals or the current setting, whichever is higher, and replies,
@@ -38,7 +37,11 @@
 - A draft's own number starts at the setting, and never falls. Each edit or approval that succeeds
   raises it to the setting, before approvals are counted. Those already given still count. A queued
   alert keeps its number.
-- An admin can't write or approve alerts, and can't demote or disable another admin.
+- An admin can't write or approve alerts, or disable or enable themselves, and no admin's role can
+  be changed.
+- An admin can disable and enable another, as they can anyone else. The people whom that one invited
+  are unaffected. If two disable each other at once, one succeeds and the other gets 401.
+- A disabling waits for a write that the person has already begun, so none is saved after its 204.
 - A person is an account, one for each email address. The admin is trusted not to give one person two.
 - Someone who has left is disabled and never deleted, so their name stays on what they did.
 - Giving someone the role of author ends their sessions and any unused invitation, whatever their

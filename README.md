@@ -32,6 +32,17 @@ A restored backup brings back the roles, passwords and sessions of its time. So 
 starts on one, run `update st_origin set is_copy = true` there, which ends its sessions and codes.
 Then repeat any later demotions and disablings, which are in the log.
 
+## Replacing an admin
+1. Restart with the new admin's address in `ADMIN_EMAIL`, and their password in `ADMIN_PASSWORD`.
+   The address can't already have an account.
+2. Sign in as the new admin, and find the old one's `id` in `GET /people`.
+3. `POST /people/:id/disable`. That ends their sessions and keeps them out, even if a server starts
+   with their address in `ADMIN_EMAIL`. If they disable the new admin first, begin again with another
+   address.
+4. Look over who has a role in `GET /people`, including the other admins and anyone who is only
+   invited. The people whom the old admin invited or promoted keep their roles, so disable any that
+   you can't vouch for. Look over `GET /lists` too.
+
 ## A first alert
 In another shell, sign in as the admin, add a list, and invite two people:
 
@@ -74,7 +85,7 @@ Bodies are JSON. Send the token from `/login` as `Authorization: Bearer TOKEN`.
 | `POST /lists`, `DELETE /lists/:id` | Admin | `area`, `address` |
 | `GET /people`, `POST /people` | Admin | `email`, `role`, which is `author` or `supervisor` |
 | `PUT /people/:id/role` | Admin | `role` |
-| `POST /people/:id/disable`, `POST /people/:id/enable` | Admin | Shuts someone out, or lets them back |
+| `POST /people/:id/disable`, `POST /people/:id/enable` | Admin | Shuts someone else out, even an admin, or lets them back |
 
 Alerts and lists come 100 at a time: pass a reply's `next` as `?after=`. To make a write to an alert
 or a list safe to repeat, send an `Idempotency-Key` header. An error has an `error` and often a
@@ -124,6 +135,7 @@ rightly and that a delivery's status is saved are only tested.
 
 For people, a demotion or a disabling only succeeds once it has called both the library that ends
 the person's sessions and the code that withdraws their approvals. What those do is only tested.
+The route that disables someone never passes that library the caller's own id.
 
 ## What's checked as it runs
 At each commit, whoever makes it, the database refuses:
@@ -134,11 +146,14 @@ At each commit, whoever makes it, the database refuses:
   to one address.
 - To change or delete a revision or the record of a lost role, to delete an approval or a delivery,
   or to change an approval other than by withdrawing it.
+- To disable or demote the last enabled admin.
 
 ## What's only tested
 - Signing in, finding the caller's role, and the ending of sessions. How long sessions, invitations
   and codes last.
 - Who may call each route. A new route fails the tests until it's in src/main.tests's table.
+- That a disabled admin can do nothing, that no admin's role changes, and that only one of two admins
+  who disable each other succeeds.
 - That the public can't tell a draft or an account exists, and that a code only reaches its owner.
 - Finding a former supervisor's approvals, to withdraw them. Signing that person out takes the same
   work however many drafts they approved, and succeeds with 10,000 that are being edited.

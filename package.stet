@@ -9,6 +9,7 @@ limits src/main.stet
   only src/alert_store, src/lists, src/outbox may use server/tables
   only src/alert_store may use db.unchecked
   only src/history may use members_sql.member_names
+  only src/people may use members.allowed_by_app
   nobody may use other opt-outs
 
   // Roles and lists are read without locks, which is only safe in a serializable transaction.

@@ -53,6 +53,9 @@ claim never uses network except [
 claim never uses members.set_role except [people.invite, people.set_role]
 claim never uses members.disable except [people.disable]
 
+// One admin can only disable or enable another, so none can change or take over another's account.
+claim never uses members.allowed_by_app except [people.disable, people.enable]
+
 fn add_routes(edit router: http.Router<Text>, relay: mail.Relay, sender: smtp.Address) {
   from relay
 

@@ -1,4 +1,6 @@
-// An admin invites the desk's authors and supervisors, and takes their roles away.
+// An admin invites the desk's authors and supervisors, takes their roles away, and shuts out
+// anyone else who has left.
+import error
 import json { Json }
 import server/db { Tx }
 import server/http { Created, Staff }
@@ -64,6 +66,17 @@ fn set_role(admin: Staff<Text>, edit tx: Tx, id: Str, new: NewRole) {
   }
 }
 
+// Unlike `members.as_staff`, this covers other admins. It leaves out the caller, so whoever
+// disables someone is still there afterward: the library keeps them from being disabled until their
+// own write has ended, and fails it if they already are.
+fn permission_over_another(admin: Staff<Text>, id: Str) -> members.Permission {
+  if id == admin.id {
+    fail error.forbidden("You can't disable or enable yourself.", code: "outranked")
+  }
+
+  members.allowed_by_app()
+}
+
 // For someone who has left. It ends their sessions, and their name stays on what they did.
 fn disable(admin: Staff<Text>, edit tx: Tx, id: Str) {
   claim if succeeds {
@@ -71,10 +84,13 @@ fn disable(admin: Staff<Text>, edit tx: Tx, id: Str) {
       and alert_store.withdraw_approvals(approver_id: id) returned _
   }
 
-  members.disable(edit tx, id, members.as_staff(admin), accounts)
+  // Nobody disables themselves.
+  claim before members.disable(_, disabled_id, _, _) { disabled_id != admin.id }
+
+  members.disable(edit tx, id, permission_over_another(admin, id), accounts)
   alert_store.withdraw_approvals(edit tx, admin, id)
 }
 
 fn enable(admin: Staff<Text>, edit tx: Tx, id: Str) {
-  members.enable(edit tx, id, members.as_staff(admin), accounts)
+  members.enable(edit tx, id, permission_over_another(admin, id), accounts)
 }

@@ -1,5 +1,5 @@
 import tasks
-import server/scenarios { Reply, TestClient, anonymous, checkpoint }
+import server/scenarios { Reply, TestClient, anonymous, checkpoint, wait }
 import server/test_db
 import ./desk {
   appoint_admin, restart_with_admin, choose_password, give_role, hire, id_of, mailed_code,
@@ -102,6 +102,21 @@ test "an admin can't disable themselves or change an admin's role, and a supervi
 
     expect team.sam.post("/people/{id_of(deputy)}/disable", "").status() == 403
     for admin in [team.admin, deputy] { expect admin.get("/me").text_at("role") == "admin" }
+  })
+}
+
+test "a disabled admin can't get back in with a code for a forgotten password" {
+  with_server(() => {
+    (admin, deputy) = (sign_in("admin"), appoint_admin("deputy"))
+    request = `{"email":"admin@county.example"}`
+    code = mailed_code("admin", () => { _ = anonymous().post("/password-codes", request) })
+    expect deputy.post("/people/{id_of(admin)}/disable", "").status() == 204
+    expect choose_password(code, "a better password").status() == 403
+
+    since = checkpoint()
+    expect anonymous().post("/password-codes", request).status() == 202
+    wait(20s)
+    expect since.outgoing_calls("MAIL").is_empty()
   })
 }
 

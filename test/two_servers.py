@@ -11,6 +11,7 @@ import time
 import urllib.error
 import urllib.request
 from concurrent.futures import ThreadPoolExecutor
+from contextlib import contextmanager
 from functools import partial
 
 PORTS = [int(os.environ["PORT"]), int(os.environ["PORT"]) + 1]
@@ -101,6 +102,20 @@ def as_lines(text):
 def run_sql(statement):
     command = ["psql", "-qAt", "-c", statement, os.environ["DATABASE_URL"]]
     return subprocess.check_output(command, text=True).strip()
+
+
+LIST_LOCKS = "select count(*) from pg_locks where relation = 'subscriber_list'::regclass and "
+
+
+@contextmanager
+def lists_locked():
+    """Holds up each request at the point where it first uses the lists."""
+    psql = ["psql", "-q", os.environ["DATABASE_URL"]]
+    with subprocess.Popen(psql, stdin=subprocess.PIPE) as holder:
+        holder.stdin.write(b"begin; lock table subscriber_list;\n")
+        holder.stdin.flush()
+        wait_for(lambda: run_sql(LIST_LOCKS + "mode = 'AccessExclusiveLock' and granted") == "1")
+        yield
 
 
 def sign_in(name):
@@ -306,18 +321,51 @@ def test_losing_a_role_while_the_last_approval_is_held_up(desk):
     run_sql("analyze approval")
 
     # The approval has counted the earlier one by the time that it waits for the lists.
-    locks = "select count(*) from pg_locks where relation = 'subscriber_list'::regclass and "
-    psql = ["psql", "-q", os.environ["DATABASE_URL"]]
-    with ThreadPoolExecutor(1) as pool, subprocess.Popen(psql, stdin=subprocess.PIPE) as holder:
-        holder.stdin.write(b"begin; lock table subscriber_list;\n")
-        holder.stdin.flush()
-        wait_for(lambda: run_sql(locks + "mode = 'AccessExclusiveLock' and granted") == "1")
+    with ThreadPoolExecutor(1) as pool, lists_locked():
         approval = pool.submit(desk.approve, 1, alert)
-        wait_for(lambda: run_sql(locks + "not granted") != "0")
+        wait_for(lambda: run_sql(LIST_LOCKS + "not granted") != "0")
         succeed(desk.admin, "PUT", f"/people/{person}/role", {"role": "author"})
 
     assert approval.result() == 201
     assert not desk.show(alert)["is_queued"]
+
+
+def test_two_admins_disable_each_other(desk):
+    names = ["admin", "deputy"]
+    tokens = [desk.admin, sign_in("deputy")]
+    ids = [succeed(token, "GET", "/me")["id"] for token in tokens]
+    for servers in [(0, 0), (0, 1)] * 5:
+        replies = at_once(*[
+            partial(call, tokens[index], "POST", f"/people/{ids[1 - index]}/disable", server=server)
+            for index, server in enumerate(servers)
+        ])
+        statuses = [status for status, _ in replies]
+        assert sorted(statuses) == [204, 401], statuses
+        winner, loser = statuses.index(204), statuses.index(401)
+        assert call(tokens[loser], "GET", "/people")[0] == 401
+
+        succeed(tokens[winner], "POST", f"/people/{ids[loser]}/enable")
+        tokens[loser] = sign_in(names[loser])
+    desk.admin = tokens[0]
+
+
+def test_disabling_an_admin_whose_write_is_held_up(desk):
+    deputy = sign_in("deputy")
+    person = succeed(deputy, "GET", "/me")["id"]
+    new_list = {"area": "Late", "address": "late@lists.example"}
+    other_waits = "select count(*) from pg_locks where not granted and locktype <> 'relation'"
+    with ThreadPoolExecutor(2) as pool, lists_locked():
+        write = pool.submit(call, deputy, "POST", "/lists", new_list)
+        wait_for(lambda: run_sql(LIST_LOCKS + "not granted") != "0")
+        removal = pool.submit(call, desk.admin, "POST", f"/people/{person}/disable", server=1)
+
+        # If this were answered now, the write could be saved after its admin was shut out.
+        wait_for(lambda: removal.done() or run_sql(other_waits) != "0")
+        assert not removal.done()
+
+    assert [write.result()[0], removal.result()[0]] == [201, 204]
+    assert call(deputy, "POST", "/lists", new_list)[0] == 401
+    succeed(desk.admin, "POST", f"/people/{person}/enable")
 
 
 def main():
@@ -330,14 +378,13 @@ def main():
         "SMTP": f"127.0.0.1:{relay.server_address[1]}",
         "SMTP_TLS": "false",
         "MAIL_FROM": "alerts@county.example",
-        "ADMIN_EMAIL": "admin@county.example",
         "ADMIN_PASSWORD": PASSWORD,
     }
 
     servers = []
     try:
-        for index, port in enumerate(PORTS):
-            environment = {**settings, "PORT": str(port)}
+        for index, (port, admin) in enumerate(zip(PORTS, ["admin", "deputy"])):
+            environment = {**settings, "PORT": str(port), "ADMIN_EMAIL": f"{admin}@county.example"}
             servers.append(subprocess.Popen([os.environ["PROGRAM"]], env=environment))
             wait_for(lambda: is_up(index))
 
