@@ -69,3 +69,6 @@
   content, such as its size. After another refusal, as for spam or a quota, it stays `waiting`.
 - Restoring a backup forgets what was sent since it was made, so those mails may go again. They
   keep their Message-IDs, so a list can drop the repeats. A different alert never has the same one.
+- `/healthz` answers 503, with no details, if the database doesn't answer it within 3 seconds, even
+  if that's only from load. An answer can be a second old. A server that's starting doesn't listen
+  at all until it has reached the database.

@@ -73,7 +73,7 @@ Bodies are JSON. Send the token from `/login` as `Authorization: Bearer TOKEN`.
 | `POST /login` | Anyone | `email`, `password` |
 | `POST /password-codes` | Anyone | `email`. Mails a code for a forgotten password |
 | `POST /password` | Anyone | `code`, `password` |
-| `GET /healthz` | Anyone | Says whether the server is running. It doesn't check the database or the relay |
+| `GET /healthz` | Anyone | 200, or 503 while the database can't be reached. It doesn't check the relay |
 | `GET /me`, `POST /logout` | Signed in | Shows the caller, or ends this session |
 | `GET /alerts` | Signed in | Newest first. `?is_queued=false` leaves just the drafts |
 | `GET /alerts/:id` | Signed in | Every revision, approval and delivery |
@@ -164,6 +164,7 @@ At each commit, whoever makes it, the database refuses:
 - Locking and saving, with requests that race on one server and on two.
 - "At most once" from end to end, with crashes, lost replies, outages and a try that's been replaced.
 - That a mail's Message-ID tells it from other alerts, even across a restore.
+- That `/healthz` tells of a database that refuses, hangs or hangs up, and recovers with it.
 - That generated requests never get a 500.
 
 `stet prove --thorough` and `stet test --thorough --scripts` run the proofs and the tests. The script

@@ -19,6 +19,7 @@ import ./access { Role, accounts }
 import ./alert_store
 import ./database
 import ./drafts
+import ./health
 import ./history
 import ./lists
 import ./mail_settings
@@ -68,7 +69,7 @@ fn add_routes(edit router: http.Router<Text>, relay: mail.Relay, sender: smtp.Ad
   mailer.add_routes(edit router)
   router.background(() => passwords.mail_codes(sender))
   router.background(() => mailer.run(relay, sender))
-  router.health("/healthz", () => true)
+  health.add_routes(edit router)
 }
 
 // This runs at every start, and is safe to repeat. A database that's briefly out of reach mustn't
