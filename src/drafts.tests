@@ -189,3 +189,18 @@ test "a draft doesn't take a raised number from a request that's refused" {
     expect post_approval(team.sue, id, 1).json_at("is_queued") == "true"
   })
 }
+
+test "a headline or a text that nobody can see is refused, and voids no approval" {
+  with_team(team => {
+    draft = team.ann.post("/alerts", `{"headline":"\u200b","area":"Riverside","text":"Leave now."}`)
+    expect draft.status() == 400 and draft.text_at("field") == "headline"
+
+    id = post_draft(team.ann, "Leave now.").int_at("id")
+    _ = post_approval(team.sam, id, 1)
+    revision = post_edit(team.ann, id, 1, "\u{2060} \u{feff}")
+    expect revision.status() == 400 and revision.text_at("field") == "text"
+
+    shown = team.ann.get("/alerts/{id}")
+    expect shown.int_at("revision") == 1 and shown.json_at("approvals.0.counts") == "true"
+  })
+}

@@ -171,6 +171,8 @@ def test_awkward_text_arrives_unchanged(desk):
         ("Two  spaces " * 15 + "end", "x" * 5000 + " "),
         ("x" * 200, "Subject: All clear\n\nStay."),
         ("Río  Verde 洪水 🌊", "Hierva el agua.\n请煮沸饮用水。\n"),
+        ("\U0001f469\u200d\U0001f692", "Leave\u200bnow."),
+        ("\ufeffFlood\u200b", "\ufeff\u2060 Leave.\u00ad"),
     ]
     for index, (headline, text) in enumerate(cases):
         desk.subscribe(f"Text {index}", f"text{index}@lists.example")
