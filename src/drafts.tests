@@ -1,6 +1,8 @@
 import arrays
+import random
 import tasks
-import server/scenarios { TestClient, anonymous, checkpoint, wait }
+import unicode
+import server/scenarios { Reply, TestClient, anonymous, checkpoint, wait }
 import server/test_db
 import ./desk {
   hire, post_approval, post_draft, post_edit, restart_requiring, sign_in, with_desk, with_team,
@@ -202,5 +204,54 @@ test "a headline or a text that nobody can see is refused, and voids no approval
 
     shown = team.ann.get("/alerts/{id}")
     expect shown.int_at("revision") == 1 and shown.json_at("approvals.0.counts") == "true"
+  })
+}
+
+// Returns one character from each of the ranges that Unicode gives this property.
+fn draw_chars(property: Str, edit rng: random.Rng) -> List<Char> {
+  ranges = unicode.property_ranges(property) else panic("Unicode has that property")
+  var chars = List<Char>()
+  for range in ranges.chunks(2) {
+    code = range[0] + rng.below(range[1] - range[0] + 1)
+    chars.push(Char.of(u32(code)) else panic("that's a character"))
+  }
+
+  chars
+}
+
+// Sends the words as this field of a new draft, and of an edit of the draft `id`.
+fn send_as(field: Str, words: Str, writer: TestClient, id: Int) -> List<Reply> {
+  (headline, text) = if field == "headline" { (words, "Leave now.") } else { ("Flood", words) }
+  body = json.object().put("headline", headline).put("area", "Riverside").put("text", text)
+  latest = writer.get("/alerts/{id}").int_at("revision")
+  [
+    writer.post("/alerts", body.finish()),
+    post_edit(writer, id, latest, text, new_headline: headline),
+  ]
+}
+
+test "any mix of white space and ignorable characters is refused, unless something can be seen" (
+  seed: u64,
+) {
+  with_desk(admin => {
+    ann = hire(admin, "ann", :author)
+    id = post_draft(ann, "Leave now.").int_at("id")
+    var rng = random.new(seed)
+    unseen =
+      draw_chars("Default_Ignorable_Code_Point", edit rng) + draw_chars("White_Space", edit rng)
+
+    // Controls and direction marks are refused wherever they are.
+    allowed = unseen.filter(char => not char.is_unsafe_to_print())
+    for field in ["headline", "text"] {
+      for char in unseen {
+        words = "{char}{allowed[rng.below(allowed.size)]}{char}"
+        for reply in send_as(field, words, ann, id) {
+          expect reply.status() == 400 and reply.text_at("field") == field
+        }
+      }
+
+      beside = "\u{200b}!{allowed.map(char => "{char}").join("")}\u{200b}"
+      for reply in send_as(field, beside, ann, id) { expect reply.status() == 201 }
+    }
   })
 }
