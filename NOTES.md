@@ -56,7 +56,9 @@
 - A queued alert can't be edited or called back. A correction is a new alert.
 - An alert has at most 100 revisions. A headline has up to 200 characters, an area 100 and a text
   10,000. Control characters and direction marks are refused, apart from a text's tabs and line endings.
-  Other invisible characters, such as a zero-width space, are accepted, even as the whole text.
+- A new headline or text needs a character that's neither white space nor default ignorable in
+  Unicode, or it gets 400. Invisible ones, such as a zero-width space, are accepted beside it and
+  mailed unchanged. An alert that was stored without one can still be read, edited and approved.
 - The mail's subject is the headline, and its body is the text, with nothing added. The area only
   chooses the lists. Mail may turn line endings into CR LF, and add one at the end.
 - A list is one ASCII address, whose own server reaches the subscribers. Addresses that differ only

@@ -157,6 +157,7 @@ At each commit, whoever makes it, the database refuses:
 - That the public can't tell a draft or an account exists, and that a code only reaches its owner.
 - Finding a former supervisor's approvals, to withdraw them. Signing that person out takes the same
   work however many drafts they approved, and succeeds with 10,000 that are being edited.
+- That a new headline or text has something that can be seen, and that older ones without still open.
 - Finding an area's lists, loading the approved text, and that it arrives unchanged over SMTP.
 - Reading the setting, and what the list of alerts and an alert's history show. Those and the mail
   are compared with a plain model of the desk, after each step of generated days, which include

@@ -2,7 +2,7 @@
 import maps
 import sql { Row }
 import ./access { Actor }
-import ./wording { Wording }
+import ./wording { NewWording, Wording }
 
 // Every change loads all of an alert's revisions, so their number needs a limit.
 pub const max_revisions = 100
@@ -84,7 +84,7 @@ pub type Refusal =
   | already_approved
 
 // `seen` is the revision that the author was looking at, so they can't overwrite an edit unseen.
-pub fn Alert.revise(edit self, author: Actor, seen: Int, wording: Wording) {
+pub fn Alert.revise(edit self, author: Actor, seen: Int, new: NewWording) {
   claim succeeds
     == (author.role is :author | :supervisor
       and not old @progress.is_queued
@@ -94,7 +94,9 @@ pub fn Alert.revise(edit self, author: Actor, seen: Int, wording: Wording) {
   claim if succeeds { @progress.revision == seen + 1 }
   claim if succeeds {
     @revisions.get(seen + 1) is some(added)
-      and added.wording == wording
+      and added.wording.headline == new.headline
+      and added.wording.area == new.area
+      and added.wording.text == new.text
       and added.author_id == author.id
   }
 
@@ -106,6 +108,7 @@ pub fn Alert.revise(edit self, author: Actor, seen: Int, wording: Wording) {
   if seen != @progress.revision { fail Refusal.stale_revision }
   if seen >= max_revisions { fail Refusal.too_many_revisions }
 
+  wording = Wording { headline: new.headline, area: new.area, text: new.text }
   @progress.revision += 1
   @revisions[@progress.revision] = Revision { author_id: author.id, wording }
 }

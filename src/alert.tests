@@ -1,6 +1,8 @@
 import ./access { acting }
 
-fn saying(text: wording.Body) -> Wording { Wording { headline: "Flood", area: "Riverside", text } }
+fn saying(text: wording.NewBody) -> NewWording {
+  NewWording { headline: "Flood", area: "Riverside", text }
+}
 
 fn drafted_by(author: Str) -> Alert {
   var alert = unwritten(2)

@@ -7,7 +7,7 @@ import ./access { Supervisor, Writer }
 import ./alert { Alert }
 import ./alert_store
 import ./lists
-import ./wording { Area, Body, Headline, Wording }
+import ./wording { Area, NewBody, NewHeadline, NewWording }
 
 pub fn add_routes(edit router: http.Router<Text>) {
   router.change("POST /alerts", draft)
@@ -33,19 +33,19 @@ fn outcome(id: Int, saved: Alert) -> Outcome {
   }
 }
 
-fn draft(writer: Writer, edit tx: Tx, wording: Wording) -> Created<Outcome> {
+fn draft(writer: Writer, edit tx: Tx, wording: NewWording) -> Created<Outcome> {
   id = alert_store.add(edit tx)
   Created(add_revision(edit tx, writer, id, 0, wording))
 }
 
-data Edit is Json { replaces_revision: Int, headline: Headline, area: Area, text: Body }
+data Edit is Json { replaces_revision: Int, headline: NewHeadline, area: Area, text: NewBody }
 
 fn edit_draft(writer: Writer, edit tx: Tx, id: Int, sent: Edit) -> Created<Outcome> {
-  wording = Wording { headline: sent.headline, area: sent.area, text: sent.text }
+  wording = NewWording { headline: sent.headline, area: sent.area, text: sent.text }
   Created(add_revision(edit tx, writer, id, sent.replaces_revision, wording))
 }
 
-fn add_revision(edit tx: Tx, writer: Writer, id: Int, seen: Int, wording: Wording) -> Outcome {
+fn add_revision(edit tx: Tx, writer: Writer, id: Int, seen: Int, wording: NewWording) -> Outcome {
   claim if succeeds { lists.check_has_lists(area: wording.area) returned _ }
 
   saved = alert_store.update(

@@ -26,6 +26,18 @@ pub type Body = Text
   where it.char_count() <= 10_000 and not unicode.trim(it).is_empty() and is_plain_text(it),
     "must be 1 to 10,000 characters of plain text"
 
+// The words of a stored revision. These types are tested each time that one is loaded, so a new
+// rule belongs on NewWording, or older alerts could no longer be edited or mailed.
 pub data Wording { headline: Headline, area: Area, text: Body }
-pub Wording is Json
 pub Wording is Row
+
+fn can_be_seen(text: Str) -> Bool {
+  text.chars.any(char => not char.is_space() and not unicode.is_default_ignorable(char))
+}
+
+pub type NewHeadline = Headline where can_be_seen(it), "must have a character that can be seen"
+pub type NewBody = Body where can_be_seen(it), "must have a character that can be seen"
+
+// The words of a draft or an edit.
+pub data NewWording { headline: NewHeadline, area: Area, text: NewBody }
+pub NewWording is Json
