@@ -1,21 +1,9 @@
 # Notes
 
 ## Open questions
-- **Must a list get alerts in the order they were approved?** Today it needn't. Each mail is retried
-  by itself, so after a relay's outage a correction can arrive before the alert that it corrects.
-  Keeping the order would let one mail that's put off hold up every later alert to that list.
-- **Should an alert expire, or be called back?** Today neither. A waiting mail is tried for ever, so
-  "Leave now" can arrive weeks late. A draft can't be discarded, and its approvals don't age.
-- **Does an approval outlast its giver's role?** The spec only ends their sessions. We chose the
-  safer reading: their approvals of alerts that are still drafts are withdrawn too.
-- **Who has "written or edited the text that gets sent"?** We count the author of any revision of
-  the alert, even if none of their words are left. We don't compare alerts, so a supervisor can
-  approve their own words if someone else copies them into a new one.
-- **Who is the "everyone" who sees approvals?** Everyone who is signed in. The public can't, since
-  it would then see drafts that nobody has approved.
-- **What if the relay may have taken a mail, but never said so?** "At most once" wins: the mail
-  isn't sent again, and the list may never get it. The delivery is shown as `unknown`, but only on
-  that alert's own page, and nobody is told.
+- **May an alert's mail wait for a free connection to the relay?** It never waits for another
+  alert's mail to be retried or to arrive. But only a few mails are sent at once, because relays
+  limit that, so an alert to hundreds of lists can delay the next while its own mails go out.
 
 ## Rules that must always hold
 1. No alert goes out until the required number of different supervisors have approved it.
@@ -27,16 +15,16 @@
 7. The record of who wrote and who approved each revision is never rewritten.
 8. No alert is queued on fewer approvals than the setting asks for at that moment, or than the
    draft's own number.
-9. Disabling never leaves the desk without an enabled admin, and a disabled admin can do nothing from
-   that moment on.
+9. Disabling never leaves the desk without an enabled admin, and a disabled admin can do nothing
+   from that moment on.
 
 ## Other rules
-- A draft needs its own number of approvals or the current setting, whichever is higher, and replies,
-  the list and its page show that. The setting is 2 by default. If copies of the server have
-  different settings, the one that takes the request decides.
+- A draft needs its own number of approvals or the current setting, whichever is higher, and
+  replies, the list and its page show that. The setting is 2 by default. If copies of the server
+  have different settings, the one that takes the request decides.
 - A draft's own number starts at the setting, and never falls. Each edit or approval that succeeds
   raises it to the setting, before approvals are counted. Those already given still count. A queued
-  alert keeps its number.
+  alert keeps its number. A repeat under an `Idempotency-Key` gets its first reply, number and all.
 - An admin can't write or approve alerts, or disable or enable themselves, and no admin's role can
   be changed.
 - An admin can disable and enable another, as they can anyone else. The people whom that one invited
@@ -46,14 +34,19 @@
 - Someone who has left is disabled and never deleted, so their name stays on what they did.
 - Giving someone the role of author ends their sessions and any unused invitation, whatever their
   role was. A promotion doesn't.
+- Losing the role, by a demotion or a disabling, withdraws that person's approvals of drafts.
 - A withdrawn approval stays on show, and doesn't count again if the role comes back. Its giver can
   then approve afresh.
 - A session lasts 24 hours, or 12 if it's left idle. An invitation lasts a week, and a code for a
   forgotten password an hour. Anyone who asks for a code for an invited address has a new invitation
   mailed there, which ends the old one and lasts another week.
 - Any author or supervisor can edit any draft. An edit that changes nothing is still a revision.
+- The author of any revision can't approve that alert, even if none of their words are left. Words
+  that are copied into another alert aren't traced.
+- The "everyone" who sees alerts and approvals is everyone who is signed in, and not the public.
 - No revision, approval or delivery is ever deleted. The database refuses that, even by hand.
-- A queued alert can't be edited or called back. A correction is a new alert.
+- A queued alert can't be edited or called back. A correction is a new alert. A draft can't be
+  discarded, and neither approvals nor waiting mail expire.
 - An alert has at most 100 revisions. A headline has up to 200 characters, an area 100 and a text
   10,000. Control characters and direction marks are refused, apart from a text's tabs and line endings.
 - A new headline or text needs a character that's neither white space nor default ignorable in
@@ -69,6 +62,10 @@
 - While the relay is down or puts a mail off, it's tried again every few minutes or sooner, with no
   end. So an alert can arrive late. A mail is only `refused` if the relay blames its address or its
   content, such as its size. After another refusal, as for spam or a quota, it stays `waiting`.
+- One alert's mail never waits behind an unrelated alert's: each mail is retried by itself. So a
+  list can get alerts out of order, even a correction before the alert that it corrects.
+- A mail that may have arrived is never sent again, so the list may never get it. Its delivery is
+  shown as `unknown` on that alert's own page, and nobody is told.
 - Restoring a backup forgets what was sent since it was made, so those mails may go again. They
   keep their Message-IDs, so a list can drop the repeats. A different alert never has the same one.
 - `/healthz` answers 503, with no details, if the database doesn't answer it within 3 seconds, even

@@ -37,8 +37,8 @@ Then repeat any later demotions and disablings, which are in the log.
    The address can't already have an account.
 2. Sign in as the new admin, and find the old one's `id` in `GET /people`.
 3. `POST /people/:id/disable`. That ends their sessions and keeps them out, even if a server starts
-   with their address in `ADMIN_EMAIL`. If they disable the new admin first, begin again with another
-   address.
+   with their address in `ADMIN_EMAIL`. If they disable the new admin first, begin again with
+   another address.
 4. Look over who has a role in `GET /people`, including the other admins and anyone who is only
    invited. The people whom the old admin invited or promoted keep their roles, so disable any that
    you can't vouch for. Look over `GET /lists` too.
@@ -94,6 +94,10 @@ or a list safe to repeat, send an `Idempotency-Key` header. An error has an `err
 A delivery is `waiting`, `sending`, `sent` (the relay accepted it), `refused`, `canceled` (its list
 was removed) or `unknown` (it may have gone, so it's never sent again).
 
+Nobody can approve an alert that they wrote or edited, but words aren't traced from one alert to
+another. So if someone else copies a supervisor's words into a new alert, that supervisor can
+approve it.
+
 ## What's proved
 For every change that any route makes to a stored alert:
 - It's queued exactly when its latest revision has the required number of approvals, all from
@@ -110,7 +114,8 @@ For every change that any route makes to a stored alert:
 - Any deliveries that it asks for are of the approved revision, and for that revision's area.
 
 These take the setting and the caller's id and role as given, and start from an alert that keeps the
-rules. They don't cover inserting a new, empty alert, or the library that locks, loads and saves one.
+rules. They don't cover inserting a new, empty alert, or the library that locks, loads and saves
+one.
 
 For an edit and an approval:
 - Each succeeds exactly when the alert's rules allow it, so a fair one is never turned down by them.
@@ -152,12 +157,13 @@ At each commit, whoever makes it, the database refuses:
 - Signing in, finding the caller's role, and the ending of sessions. How long sessions, invitations
   and codes last.
 - Who may call each route. A new route fails the tests until it's in src/main.tests's table.
-- That a disabled admin can do nothing, that no admin's role changes, and that only one of two admins
-  who disable each other succeeds.
+- That a disabled admin can do nothing, that no admin's role changes, and that only one of two
+  admins who disable each other succeeds.
 - That the public can't tell a draft or an account exists, and that a code only reaches its owner.
 - Finding a former supervisor's approvals, to withdraw them. Signing that person out takes the same
   work however many drafts they approved, and succeeds with 10,000 that are being edited.
-- That a new headline or text has something that can be seen, and that older ones without still open.
+- That a new headline or text has something that can be seen, and that older ones without still
+  open.
 - Finding an area's lists, loading the approved text, and that it arrives unchanged over SMTP.
 - Reading the setting, and what the list of alerts and an alert's history show. Those and the mail
   are compared with a plain model of the desk, after each step of generated days, which include

@@ -251,6 +251,19 @@ test "a mail that the relay puts off is sent later, once" {
   })
 }
 
+test "a mail that's been put off doesn't hold up a later alert to the same list" {
+  with_team(team => {
+    set_peer("smtp", :status(451))
+    earlier = queue_alert(team)
+    wait(10s)
+
+    set_peer("smtp", :ok)
+    later = queue_alert(team)
+    wait(1s)  // The mail goes out in this time.
+    expect status_of(team, later) == "sent" and status_of(team, earlier) == "waiting"
+  })
+}
+
 test "an alert is mailed through a relay that needs a login" {
   with_team(team => {
     kill()
