@@ -1,4 +1,3 @@
-import arrays
 import random
 import tasks
 import unicode
@@ -147,8 +146,9 @@ test "raising the setting protects old drafts, which keep the number once they'v
   with_team(team => {
     sid = hire(team.admin, "sid", :supervisor)
     restart_requiring(1)
-    [edited, untouched, queued] =
-      arrays.map(["A", "B", "C"], text => post_draft(team.ann, text).int_at("id"))
+    edited = post_draft(team.ann, "A").int_at("id")
+    untouched = post_draft(team.ann, "B").int_at("id")
+    queued = post_draft(team.ann, "C").int_at("id")
     expect post_approval(team.sam, queued, 1).json_at("is_queued") == "true"
     wait(1s)  // The mail goes out in this time.
 
