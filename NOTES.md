@@ -1,9 +1,7 @@
 # Notes
 
 ## Open questions
-- **May an alert's mail wait for a free connection to the relay?** It never waits for another
-  alert's mail to be retried or to arrive. But only a few mails are sent at once, because relays
-  limit that, so an alert to hundreds of lists can delay the next while its own mails go out.
+None.
 
 ## Rules that must always hold
 1. No alert goes out until the required number of different supervisors have approved it.
@@ -17,6 +15,11 @@
    draft's own number.
 9. Disabling never leaves the desk without an enabled admin, and a disabled admin can do nothing
    from that moment on.
+10. Once a follow-up is queued, no mail of an earlier alert in its chain becomes `sending`, and the
+    follow-up isn't handed to the relay for an address while an earlier one's mail to it is
+    `sending`. That includes retries, crashes and several copies of the server.
+11. An alert never has two queued follow-ups.
+12. No alert is queued, and none of its mail becomes `sending`, once its expiry has come.
 
 ## Other rules
 - A draft needs its own number of approvals or the current setting, whichever is higher, and
@@ -45,8 +48,21 @@
   that are copied into another alert aren't traced.
 - The "everyone" who sees alerts and approvals is everyone who is signed in, and not the public.
 - No revision, approval or delivery is ever deleted. The database refuses that, even by hand.
-- A queued alert can't be edited or called back. A correction is a new alert. A draft can't be
-  discarded, and neither approvals nor waiting mail expire.
+- A queued alert can't be edited. It's corrected or called off by a follow-up. Editing or approving
+  it gets `already_queued`, even once it's superseded or expired. A draft can't be discarded.
+- A follow-up keeps the earlier alert's area, and starts with no approvals. Having written the
+  earlier alert doesn't stop anyone from approving it.
+- Only a queued alert can be followed, even if it has expired. Following an expired draft gets
+  `not_queued`, and following a draft that another has superseded gets `superseded`.
+- Drafting a follow-up stops nothing. Queuing it supersedes the earlier alert and its other
+  follow-ups for good, even if it later expires with its own mail unsent.
+- A superseded alert's `waiting` mail is `superseded` at once. An expired alert's is `expired` within
+  a minute, and stays so if the alert is then followed. Mail that's `sending` runs to its end, and if
+  it's put off, takes the alert's state.
+- An expiry has to be in the future, and is part of the revision. An edit that leaves it out, or
+  gives null, has none. It's kept to the microsecond, and has come at that very time.
+- Retrying a superseded or expired alert gets 409 even if none of its mail was refused. Any that was
+  stays `refused`.
 - An alert has at most 100 revisions. A headline has up to 200 characters, an area 100 and a text
   10,000. Control characters and direction marks are refused, apart from a text's tabs and line endings.
 - A new headline or text needs a character that's neither white space nor default ignorable in
@@ -60,10 +76,13 @@
 - An alert goes to the lists that its area has when it's queued. Removing a list cancels its waiting
   mail, unless a try is already under way.
 - While the relay is down or puts a mail off, it's tried again every few minutes or sooner, with no
-  end. So an alert can arrive late. A mail is only `refused` if the relay blames its address or its
-  content, such as its size. After another refusal, as for spam or a quota, it stays `waiting`.
-- One alert's mail never waits behind an unrelated alert's: each mail is retried by itself. So a
-  list can get alerts out of order, even a correction before the alert that it corrects.
+  end, unless it expires or is superseded. So an alert can arrive late. A mail is only `refused` if
+  the relay blames its address or its content, such as its size. After another refusal, as for spam
+  or a quota, it stays `waiting`.
+- One alert's mail never waits for an unrelated alert's to be retried or to arrive. So a list can get
+  alerts out of order, unless they're in one chain of follow-ups.
+- Mail may wait for a free connection to the relay. Only a few mails are sent at once, so an alert to
+  hundreds of lists can delay the next while its own mails go out.
 - A mail that may have arrived is never sent again, so the list may never get it. Its delivery is
   shown as `unknown` on that alert's own page, and nobody is told.
 - Restoring a backup forgets what was sent since it was made, so those mails may go again. They
