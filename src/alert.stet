@@ -2,6 +2,7 @@
 import maps
 import sql { Row }
 import ./access { Actor }
+import ./expiry
 import ./wording { NewWording, Wording }
 
 // Every change loads all of an alert's revisions, so their number needs a limit.
@@ -13,7 +14,7 @@ pub type RequiredApprovals = Int where it >= 1
 pub data Progress { required_approvals: RequiredApprovals, revision: Int, is_queued: Bool }
 pub Progress is Row
 
-pub data Revision { author_id: Text, wording: Wording }
+pub data Revision { author_id: Text, wording: Wording, expires_at: Moment? = none }
 pub Revision is Row
 
 pub data Approval { revision: Int, approver_id: Text, is_withdrawn: Bool = false }
@@ -74,6 +75,9 @@ pub fn Alert.is_valid(self) -> Bool {
 
 // ## Changes
 
+// What a change depends on, besides the alert's own rows.
+pub data Context { now: Moment }
+
 pub type Refusal =
   | wrong_role
   | already_queued
@@ -82,14 +86,17 @@ pub type Refusal =
   | too_many_revisions
   | own_text
   | already_approved
+  | past_expiry
+  | expired
 
 // `seen` is the revision that the author was looking at, so they can't overwrite an edit unseen.
-pub fn Alert.revise(edit self, author: Actor, seen: Int, new: NewWording) {
+pub fn Alert.revise(edit self, author: Actor, seen: Int, new: NewWording, context: Context) {
   claim succeeds
     == (author.role is :author | :supervisor
       and not old @progress.is_queued
       and seen == old @progress.revision
-      and seen < max_revisions)
+      and seen < max_revisions
+      and (if new.expires_at is some(ends) { context.now < ends.at }))
 
   claim if succeeds { @progress.revision == seen + 1 }
   claim if succeeds {
@@ -97,27 +104,31 @@ pub fn Alert.revise(edit self, author: Actor, seen: Int, new: NewWording) {
       and added.wording.headline == new.headline
       and added.wording.area == new.area
       and added.wording.text == new.text
+      and added.expires_at == new.expires_at?.at
       and added.author_id == author.id
   }
 
   // No approval carries over to the new text.
   claim if succeeds and (old self).is_valid() { @approval_count() == 0 and not @progress.is_queued }
 
+  expires_at = new.expires_at?.at
   if author.role is :admin { fail Refusal.wrong_role }
+  if expiry.has_come(expires_at, context.now) { fail Refusal.past_expiry }
   if @progress.is_queued { fail Refusal.already_queued }
   if seen != @progress.revision { fail Refusal.stale_revision }
   if seen >= max_revisions { fail Refusal.too_many_revisions }
 
   wording = Wording { headline: new.headline, area: new.area, text: new.text }
   @progress.revision += 1
-  @revisions[@progress.revision] = Revision { author_id: author.id, wording }
+  @revisions[@progress.revision] = Revision { author_id: author.id, wording, expires_at }
 }
 
 // An approval names its revision, so it can't land on text that the approver hasn't seen.
-pub fn Alert.approve(edit self, approver: Actor, revision: Int) {
+pub fn Alert.approve(edit self, approver: Actor, revision: Int, context: Context) {
   claim succeeds
     == (approver.role is :supervisor
-      and (old @revisions).has(revision)
+      and (old @revisions).get(revision) is some(named)
+      and (if named.expires_at is some(ends) { context.now < ends })
       and revision == old @progress.revision
       and not old @progress.is_queued
       and (every _, earlier in old @revisions { earlier.author_id != approver.id })
@@ -128,9 +139,10 @@ pub fn Alert.approve(edit self, approver: Actor, revision: Int) {
   claim if succeeds { @approval_count() == (old self).approval_count() + 1 }
 
   if approver.role is not :supervisor { fail Refusal.wrong_role }
-  if not @revisions.has(revision) { fail Refusal.no_such_revision }
+  expires_at = (@revisions.get(revision) else fail Refusal.no_such_revision).expires_at
   if revision != @progress.revision { fail Refusal.stale_revision }
   if @progress.is_queued { fail Refusal.already_queued }
+  if expiry.has_come(expires_at, context.now) { fail Refusal.expired }
 
   // The latest text may keep words from any earlier revision, so all of their authors wrote it.
   if @revisions.any((_, written) => written.author_id == approver.id) { fail Refusal.own_text }

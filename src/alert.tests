@@ -1,52 +1,64 @@
 import ./access { acting }
 
+const today = Context { now: Moment.epoch() }
+
 fn saying(text: wording.NewBody) -> NewWording {
   NewWording { headline: "Flood", area: "Riverside", text }
 }
 
 fn drafted_by(author: Str) -> Alert {
   var alert = unwritten(2)
-  alert.revise(acting(author), 0, saying("Leave now."))
+  alert.revise(acting(author), 0, saying("Leave now."), today)
   alert
 }
 
 test "an alert is queued by its second approver, and then can't change" {
   var alert = drafted_by("ann")
-  alert.approve(acting("sam"), 1)
-  expect alert.approve(acting("sam"), 1) fails :already_approved
+  alert.approve(acting("sam"), 1, today)
+  expect alert.approve(acting("sam"), 1, today) fails :already_approved
   expect not alert.progress.is_queued
 
-  alert.approve(acting("sue"), 1)
+  alert.approve(acting("sue"), 1, today)
   expect alert.progress.is_queued
-  expect alert.approve(acting("sid"), 1) fails :already_queued
-  expect alert.revise(acting("ann"), 1, saying("Stay home.")) fails :already_queued
+  expect alert.approve(acting("sid"), 1, today) fails :already_queued
+  expect alert.revise(acting("ann"), 1, saying("Stay home."), today) fails :already_queued
 }
 
 test "an edit voids the approvals, even if it changes nothing" {
   var alert = drafted_by("ann")
-  alert.approve(acting("sam"), 1)
-  alert.revise(acting("ann"), 1, saying(each("Leave now.", "Stay home.")))
-  expect alert.approve(acting("sue"), 1) fails :stale_revision
-  expect alert.approve(acting("sue"), each(-1, 0, 3)) fails :no_such_revision
+  alert.approve(acting("sam"), 1, today)
+  alert.revise(acting("ann"), 1, saying(each("Leave now.", "Stay home.")), today)
+  expect alert.approve(acting("sue"), 1, today) fails :stale_revision
+  expect alert.approve(acting("sue"), each(-1, 0, 3), today) fails :no_such_revision
 
-  alert.approve(acting("sue"), 2)
+  alert.approve(acting("sue"), 2, today)
   expect not alert.progress.is_queued
-  alert.approve(acting("sam"), 2)
+  alert.approve(acting("sam"), 2, today)
   expect alert.progress.is_queued
 }
 
 test "someone who wrote an earlier revision can't approve a later one" {
   var alert = drafted_by("sam")
-  alert.revise(acting("sue"), 1, saying("Stay home."))
-  alert.revise(acting("ann"), 2, saying("Stay upstairs."))
-  expect alert.approve(acting(each("sam", "sue", "ann")), 3) fails :own_text
+  alert.revise(acting("sue"), 1, saying("Stay home."), today)
+  alert.revise(acting("ann"), 2, saying("Stay upstairs."), today)
+  expect alert.approve(acting(each("sam", "sue", "ann")), 3, today) fails :own_text
 }
 
 test "each change needs its role" {
   var alert = unwritten(1)
-  expect alert.revise(acting("admin", :admin), 0, saying("Leave now.")) fails :wrong_role
-  alert.revise(acting("ann", :author), 0, saying("Leave now."))
-  expect alert.approve(acting("abe", each(:author, :admin)), 1) fails :wrong_role
+  expect alert.revise(acting("admin", :admin), 0, saying("Leave now."), today) fails :wrong_role
+  alert.revise(acting("ann", :author), 0, saying("Leave now."), today)
+  expect alert.approve(acting("abe", each(:author, :admin)), 1, today) fails :wrong_role
+}
+
+test "an expiry has come at that very time" {
+  var alert = drafted_by("ann")
+  ending = NewWording { ..saying("Stay home."), expires_at: expiry.Expiry { at: today.now + 1s } }
+  (just_before, on_time) = (Context { now: today.now + 1s - 1us }, Context { now: today.now + 1s })
+  expect alert.revise(acting("ann"), 1, ending, on_time) fails :past_expiry
+  alert.revise(acting("ann"), 1, ending, just_before)
+  expect alert.approve(acting("sam"), 2, on_time) fails :expired
+  alert.approve(acting("sam"), 2, just_before)
 }
 
 type Person = ann | sam | sue | sid
@@ -59,12 +71,12 @@ test "any steps queue an alert exactly when the spec says" (steps: List<Step>) {
     if approvers.size == 2 { break }
     match step {
       :edits(person) => {
-        alert.revise(acting(person.name), alert.progress.revision, saying("Stay home."))
+        alert.revise(acting(person.name), alert.progress.revision, saying("Stay home."), today)
         writers.add(person)
         approvers = Set()
       }
       :approves(person) => {
-        alert.approve(acting(person.name), alert.progress.revision) catch _ {}
+        alert.approve(acting(person.name), alert.progress.revision, today) catch _ {}
         if not writers.has(person) { approvers.add(person) }
       }
       :loses_role(person) => {

@@ -10,7 +10,7 @@ import server/http { Staff }
 import server/row
 import server/tables
 import ./access { Actor }
-import ./alert { Alert, Refusal, RequiredApprovals }
+import ./alert { Alert, Context, Refusal, RequiredApprovals }
 import ./outbox
 
 pub type Alerts {}
@@ -53,7 +53,7 @@ pub fn update(
   edit tx: Tx,
   id: Int,
   who: Actor,
-  change: pure fn(edit Alert, Actor) fails Refusal,
+  change: pure fn(edit Alert, Actor, Context) fails Refusal,
 ) -> Alert {
   // What goes out is the approved revision, to its own area.
   claim if succeeds {
@@ -67,6 +67,7 @@ pub fn update(
   }
 
   (lapsed, setting) = (lapsed_approvals(edit tx, id), current_setting())
+  context = Context { now: Clock.now() }
   (was_queued, saved) = db_group.update(
     edit tx,
     db_group.key(["{id}"]),
@@ -75,7 +76,7 @@ pub fn update(
     Alert.is_valid,
     stored => {
       before = stored.progress
-      keep_rules(edit stored, lapsed, setting, who, change) catch refusal {
+      keep_rules(edit stored, lapsed, setting, who, context, change) catch refusal {
         fail error_for(refusal)
       }
 
@@ -126,7 +127,8 @@ fn keep_rules(
   lapsed: [Int],
   setting: RequiredApprovals,
   who: Actor,
-  change: pure fn(edit Alert, Actor) fails Refusal,
+  context: Context,
+  change: pure fn(edit Alert, Actor, Context) fails Refusal,
 ) {
   spec is_saved = succeeds and (old stored).is_valid()
   claim if is_saved { stored.is_valid() }
@@ -161,6 +163,12 @@ fn keep_rules(
         given => given.revision == stored.progress.revision and not given.is_withdrawn,
       ) >= needed
     }
+  }
+
+  // No alert is queued once its expiry has come.
+  claim if is_saved and stored.progress.is_queued and not was.is_queued {
+    stored.revisions.get(stored.progress.revision) is some(approved)
+      and if approved.expires_at is some(ends) { context.now < ends }
   }
 
   // Only the setting moves the bar, and only upward. Nothing changes once the alert is on its way.
@@ -224,7 +232,7 @@ fn keep_rules(
   Alert { progress: _, revisions: _, approvals: _ } = stored
   stored.withdraw(lapsed)
   stored.require_at_least(setting)
-  change(edit stored, who)
+  change(edit stored, who, context)
 }
 
 fn error_for(refusal: Refusal) -> error.Error {
@@ -238,5 +246,7 @@ fn error_for(refusal: Refusal) -> error.Error {
       error.conflict("The alert has all the revisions it can.", code: "{refusal}")
     :own_text => error.forbidden("You wrote or edited this alert.", code: "{refusal}")
     :already_approved => error.conflict("You've already approved this revision.", code: "{refusal}")
+    :past_expiry => error.with_field(error.bad_request("must be in the future"), "expires_at")
+    :expired => error.conflict("The alert has expired.", code: "{refusal}")
   }
 }

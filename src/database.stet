@@ -165,5 +165,9 @@ pub Migrations is db.Schema {
           or exists (select 1 from st_member where role = 2 and not disabled)
         """,
     ).ignorable(),
+
+    // An older build would approve and mail an alert that has expired.
+    db.step("add_revision_expires_at", "alter table revision add column expires_at timestamptz")
+      .block_rollback(),
   ]
 }

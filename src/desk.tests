@@ -102,6 +102,18 @@ pub fn post_draft(writer: TestClient, text: Str, area: Str = "Riverside") -> Rep
   )
 }
 
+// Returns the scene's time once that long has passed, in RFC 3339.
+pub fn from_now(delay: Duration) -> Text { "{Moment.from_ms(checkpoint().at) + delay}" }
+
+pub fn draft_expiring(writer: TestClient, expires_at: Str) -> Reply {
+  body = json.object()
+    .put("headline", headline)
+    .put("area", "Riverside")
+    .put("text", "Leave now.")
+    .put("expires_at", expires_at)
+  writer.post("/alerts", body.finish())
+}
+
 pub fn post_edit(
   writer: TestClient,
   id: Int,

@@ -6,6 +6,7 @@ import server/verbs { Verbs }
 import ./access { Supervisor, Writer }
 import ./alert { Alert }
 import ./alert_store
+import ./expiry { Expiry }
 import ./lists
 import ./wording { Area, NewBody, NewHeadline, NewWording }
 
@@ -38,10 +39,22 @@ fn draft(writer: Writer, edit tx: Tx, wording: NewWording) -> Created<Outcome> {
   Created(add_revision(edit tx, writer, id, 0, wording))
 }
 
-data Edit is Json { replaces_revision: Int, headline: NewHeadline, area: Area, text: NewBody }
+data Edit is Json {
+  replaces_revision: Int,
+  headline: NewHeadline,
+  area: Area,
+  text: NewBody,
+  expires_at: Expiry? = none,
+}
 
 fn edit_draft(writer: Writer, edit tx: Tx, id: Int, sent: Edit) -> Created<Outcome> {
-  wording = NewWording { headline: sent.headline, area: sent.area, text: sent.text }
+  wording = NewWording {
+    headline: sent.headline,
+    area: sent.area,
+    text: sent.text,
+    expires_at: sent.expires_at,
+  }
+
   Created(add_revision(edit tx, writer, id, sent.replaces_revision, wording))
 }
 
@@ -52,7 +65,7 @@ fn add_revision(edit tx: Tx, writer: Writer, id: Int, seen: Int, wording: NewWor
     edit tx,
     id,
     writer.actor,
-    (stored, who) => stored.revise(who, seen, wording),
+    (stored, who, context) => stored.revise(who, seen, wording, context),
   )
 
   // Catch a misspelled area now, since mending it later would void the approvals.
@@ -61,7 +74,11 @@ fn add_revision(edit tx: Tx, writer: Writer, id: Int, seen: Int, wording: NewWor
 }
 
 fn approve(supervisor: Supervisor, edit tx: Tx, id: Int, number: Int) -> Created<Outcome> {
-  saved =
-    alert_store.update(edit tx, id, supervisor.actor, (stored, who) => stored.approve(who, number))
+  saved = alert_store.update(
+    edit tx,
+    id,
+    supervisor.actor,
+    (stored, who, context) => stored.approve(who, number, context),
+  )
   Created(outcome(id, saved))
 }

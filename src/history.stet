@@ -16,22 +16,35 @@ pub fn add_routes(edit router: http.Router<Text>) {
   router.query("GET /alerts/:id", show_alert)
 }
 
+type State = expired | current | draft
+State is Json
+State is Row
+
 // An alert, with its latest revision's headline and area, and the approvals that it needs now.
-data Summary is Json, Row {
+data Summary is Row {
   id: Int,
   revision: Int,
   headline: Text,
   area: Text,
   required_approvals: Int,
   is_queued: Bool,
+  state: State,
+  expires_at: Moment?,
 }
+
+Summary is Json { writes_null = true }
 
 fn summaries() -> sql.Rows<Summary> {
   """
     select alert.id, alert.revision, latest.headline, latest.area, alert.is_queued,
+      latest.expires_at,
       case when alert.is_queued then alert.required_approvals
         else greatest(alert.required_approvals, {alert_store.current_setting()})
-      end as required_approvals
+      end as required_approvals,
+      case when latest.expires_at <= {Clock.now()} then 'expired'
+        when alert.is_queued then 'current'
+        else 'draft'
+      end as state
     from {alert_store.alerts()}
     join {alert_store.revisions()} latest
       on latest.alert_id = alert.id and latest.number = alert.revision
@@ -46,14 +59,17 @@ fn list_alerts(_: SignedIn<Text>, filter: Filter, paging: owned.Wanted<100>) -> 
   db.page<Summary>(rows, "id desc", paging.page())
 }
 
-data RevisionView is Json, Row {
+data RevisionView is Row {
   number: Int,
   headline: Text,
   area: Text,
   text: Text,
+  expires_at: Moment?,
   author: Text,
   written_at: Moment,
 }
+
+RevisionView is Json { writes_null = true }
 
 data ApprovalView is Json, Row {
   revision: Int,
@@ -65,15 +81,19 @@ data ApprovalView is Json, Row {
 
 data DeliveryView is Json, Row { address: Text, status: Status, tries: Int }
 
-data AlertView is Json {
+data AlertView {
   id: Int,
   revision: Int,
   required_approvals: Int,
   is_queued: Bool,
+  state: State,
+  expires_at: Moment?,
   revisions: List<RevisionView>,
   approvals: List<ApprovalView>,
   deliveries: List<DeliveryView>,
 }
+
+AlertView is Json { writes_null = true }
 
 fn show_alert(_: SignedIn<Text>, edit tx: Tx, id: Int) -> AlertView {
   summary = error.found(tx.one<Summary>("select * from {summaries()} summary where id = {id}"))
@@ -83,8 +103,10 @@ fn show_alert(_: SignedIn<Text>, edit tx: Tx, id: Int) -> AlertView {
     revision: summary.revision,
     required_approvals: summary.required_approvals,
     is_queued: summary.is_queued,
+    state: summary.state,
+    expires_at: summary.expires_at,
     revisions: tx.all<RevisionView>("""
-      select number, headline, area, text, person.name as author, written_at
+      select number, headline, area, text, expires_at, person.name as author, written_at
       from {alert_store.revisions()}
       join {members_sql.member_names()} person on person.id = revision.author_id
       where alert_id = {id} order by number

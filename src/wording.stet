@@ -2,6 +2,7 @@
 import json { Json }
 import sql { Row }
 import unicode
+import ./expiry { Expiry }
 
 // Mail turns a control character in a subject into a space, and drops the spaces at its ends.
 fn is_one_line(text: Str) -> Bool {
@@ -38,6 +39,6 @@ fn can_be_seen(text: Str) -> Bool {
 pub type NewHeadline = Headline where can_be_seen(it), "must have a character that can be seen"
 pub type NewBody = Body where can_be_seen(it), "must have a character that can be seen"
 
-// The words of a draft or an edit.
-pub data NewWording { headline: NewHeadline, area: Area, text: NewBody }
+// The words of a draft or an edit, and when they expire.
+pub data NewWording { headline: NewHeadline, area: Area, text: NewBody, expires_at: Expiry? = none }
 pub NewWording is Json

@@ -1,0 +1,82 @@
+import json
+import server/scenarios { Reply, TestClient, checkpoint, wait }
+import ./desk { draft_expiring, from_now, headline, post_approval, post_edit, with_team }
+
+with scenarios
+
+fn edit_expiring(writer: TestClient, id: Int, replaced: Int, expires_at: Str) -> Reply {
+  body = json.object()
+    .put("replaces_revision", replaced)
+    .put("headline", headline)
+    .put("area", "Riverside")
+    .put("text", "Leave now.")
+    .put("expires_at", expires_at)
+  writer.post("/alerts/{id}/revisions", body.finish())
+}
+
+test "an expiry that's malformed or not in the future is refused, and voids no approval" {
+  with_team(team => {
+    id = draft_expiring(team.ann, from_now(1h)).int_at("id")
+    _ = post_approval(team.sam, id, 1)
+    refused: List<Text> = [
+      "tomorrow",
+      "",
+      "2099-01-01T12:00:00",
+      "2099-01-01T12:00:00+05",
+      "2099-01-01T12:00:00+0500",
+      "2099-02-30T12:00:00Z",
+      "9999-12-31T23:59:59-05:00",
+      from_now(-1m),
+      from_now(0s),
+    ]
+    for text in refused {
+      for reply in [draft_expiring(team.ann, text), edit_expiring(team.ann, id, 1, text)] {
+        expect reply.status() == 400 and reply.text_at("field") == "expires_at"
+      }
+    }
+
+    expect team.ann.get("/alerts").int_at("items.size") == 1
+    expect team.ann.get("/alerts/{id}").json_at("approvals.0.counts") == "true"
+  })
+}
+
+test "an expiry is part of its revision, and is shown in UTC" {
+  with_team(team => {
+    id = draft_expiring(team.ann, "2099-01-01T12:00:00-05:00").int_at("id")
+    expect team.ann.get("/alerts/{id}").text_at("expires_at") == "2099-01-01T17:00:00.000Z"
+    expect team.ann.get("/alerts").text_at("items.0.expires_at") == "2099-01-01T17:00:00.000Z"
+    expect post_approval(team.sam, id, 1).int_at("approvals") == 1
+
+    moved = edit_expiring(team.ann, id, 1, "9999-12-31T23:59:59.9999999Z")
+    expect moved.int_at("revision") == 2 and moved.int_at("approvals") == 0
+    expect post_edit(team.ann, id, 2, "Leave now.").status() == 201
+
+    shown = team.ann.get("/alerts/{id}")
+    expect shown.json_at("expires_at") == "null"
+    expect team.ann.get("/alerts").json_at("items.0.expires_at") == "null"
+    expect shown.text_at("revisions.0.expires_at") == "2099-01-01T17:00:00.000Z"
+    expect shown.text_at("revisions.1.expires_at") == "9999-12-31T23:59:59.999999Z"
+    expect shown.json_at("revisions.2.expires_at") == "null"
+  })
+}
+
+test "an expired draft can't be approved until an edit revives it" {
+  with_team(team => {
+    id = draft_expiring(team.ann, from_now(5s)).int_at("id")
+    expect post_approval(team.sam, id, 1).status() == 201
+    wait(5s)
+    expect team.ann.get("/alerts/{id}").text_at("state") == "expired"
+    late = post_approval(team.sue, id, 1)
+    expect late.status() == 409 and late.text_at("code") == "expired"
+
+    expect edit_expiring(team.ann, id, 1, from_now(1h)).int_at("approvals") == 0
+    shown = team.ann.get("/alerts/{id}")
+    expect shown.text_at("state") == "draft" and shown.json_at("approvals.0.counts") == "false"
+
+    since = checkpoint()
+    for supervisor in [team.sam, team.sue] { _ = post_approval(supervisor, id, 2) }
+    wait(1s)  // The mail goes out in this time.
+    expect team.ann.get("/alerts/{id}").text_at("state") == "current"
+    expect since.outgoing_calls("MAIL").map(mail => copy mail.body.trim()) == ["Leave now."]
+  })
+}
