@@ -273,19 +273,25 @@ test "an alert is mailed through a relay that needs a login" {
   })
 }
 
-// These faults cut the database's connections as a restarted server looks for its admin.
+// One of these cuts comes as the restarted server looks for its admin.
 test "a database fault during a restart doesn't stop the server" {
   with_team(team => {
-    id = post_draft(team.ann, "Leave now.").int_at("id")
-    _ = post_approval(team.sam, id, 1)
-    simulate(
-      replay: "random_fault(step, 1), random_fault(step, 5), random_fault(step, 7), order(3624324000), dice(906081)",
-      () => {
-        _ = post_approval(team.sue, id, 1)
+    set_peer("smtp", :down, optional: true)
+    id = queue_alert(team)
+    for step in 1..=40 {
+      kill()
+      set_peer("sql", :slow(100ms))
+      _ = tasks.all(() => start([]), () => {
+        wait(100ms * step)
+        set_peer("sql", :down, optional: true)
         wait(1s)
-      },
-    )
+        set_peer("sql", :ok)
+      })
 
-    expect becomes_true(1m, () => status_of(team, id) == "sent")
+      expect becomes_true(1m, () => team.ann.get("/healthz").end is :status(200))
+    }
+
+    set_peer("smtp", :ok)
+    expect becomes_true(2m, () => status_of(team, id) == "sent")
   })
 }
