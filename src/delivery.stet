@@ -5,8 +5,9 @@
 // accept the mail.
 import json { Json }
 import sql { Row }
+import ./expiry
 
-pub type Status = waiting | sending | sent | unknown | refused | canceled
+pub type Status = waiting | sending | sent | unknown | refused | canceled | expired
 pub Status is Json
 pub Status is Row
 
@@ -24,15 +25,38 @@ pub type Event =
   | cancel
   | retry
 
+// What can keep a mail from going, besides its own status.
+pub data Obstacles { expires_at: Moment? = none }
+pub Obstacles is Row
+
+// Returns the status that takes the place of `waiting`, if the mail's alert is over.
+fn Obstacles.ending(self, now: Moment) -> Status? {
+  if expiry.has_come(@expires_at, now) { :expired } else { none }
+}
+
+fn Obstacles.is_clear(self, now: Moment) -> Bool { @ending(now) is none }
+
 spec fn Delivery.is_scheduled(self) -> Bool {
   @status is not :waiting | :sending or @due_at is not none
 }
 
-// Returns false if the event doesn't apply. For `hand_over`, the mail must then be abandoned.
-pub fn Delivery.apply(edit self, event: Event, now: Moment) -> Bool {
+// Returns false if the event doesn't apply, or an obstacle stops it. For `begin_try` and
+// `hand_over`, the mail must then be abandoned.
+pub fn Delivery.apply(edit self, event: Event, obstacles: Obstacles, now: Moment) -> Bool {
+  spec is_expired = obstacles.expires_at is some(ends) and ends <= now
+  spec may_go = not is_expired
+
+  // However it comes about, no mail begins to go once it shouldn't.
+  claim if @status is :sending and old @status is not :sending { may_go }
+
+  // A mail is only called expired if it is, and a refused one stays refused.
+  claim if @status is :expired and old @status is not :expired { is_expired }
+  claim if old @status is :refused and is_expired { @status is :refused }
+  claim if old @status is :expired { @status == old @status }
+
   // A mail is only handed over if no earlier one may have arrived, and then it may have.
   claim if event is :hand_over(number) {
-    result == (old @status is :waiting and number == old @tries)
+    result == (old @status is :waiting and number == old @tries and may_go)
       and (not result or @status is :sending)
   }
 
@@ -48,7 +72,9 @@ pub fn Delivery.apply(edit self, event: Event, now: Moment) -> Bool {
   claim if old @status is :sent | :unknown { @status == old @status }
 
   // No two tries have the same number, so one that's been replaced can't pass for its successor.
-  claim @tries == old @tries + if event is :begin_try and old @status is :waiting { 1 } else { 0 }
+  spec begins = event is :begin_try and old @status is :waiting and may_go
+  claim @tries == old @tries + if begins { 1 } else { 0 }
+  claim if event is :begin_try and old @status is :waiting { result == begins }
 
   // Nobody is told that a mail was sent unless the relay accepted it.
   claim if @status is :sent { old @status is :sent or event is :end_try(_, :accepted) }
@@ -56,9 +82,11 @@ pub fn Delivery.apply(edit self, event: Event, now: Moment) -> Bool {
   // A mail that has yet to go is never forgotten.
   claim if (old self).is_scheduled() { @is_scheduled() }
 
-  // Nor is it given up, unless it's canceled or its latest try ends some way other than put off.
+  // Nor is it given up, unless it's canceled, its alert is over, or its latest try ends some way
+  // other than put off.
   claim if old @status is :waiting and @status is not :waiting {
     event is :cancel
+      or (is_expired and @status is :expired)
       or (event is :hand_over(_) and result)
       or (event is :end_try(number, outcome)
         and number == old @tries
@@ -66,29 +94,36 @@ pub fn Delivery.apply(edit self, event: Event, now: Moment) -> Bool {
   }
 
   claim if old @status is :waiting | :sending and event is :end_try(number, :deferred(_)) {
-    number != old @tries or @status is :waiting
+    number != old @tries or @status == if is_expired { Status.expired } else { :waiting }
   }
 
   match (@status, event) {
+    (:waiting, :begin_try) if obstacles.ending(now) is some(status) => {
+      @settle(status)
+      return false
+    }
     (:waiting, :begin_try) => @tries += 1
 
     // The last try was cut short after it had handed the mail over.
     (:sending, :begin_try) => @settle(:unknown)
-    (:waiting, :hand_over(number)) if number == @tries => @status = :sending
-    (:waiting | :sending, :end_try(number, outcome)) if number == @tries => @end_try(outcome, now)
+    (:waiting, :hand_over(number)) if number == @tries and obstacles.is_clear(now) =>
+      @status = :sending
+    (:waiting | :sending, :end_try(number, outcome)) if number == @tries =>
+      @end_try(outcome, obstacles, now)
     (:waiting, :cancel) => @settle(:canceled)
-    (:refused, :retry) => @wait_until(now)
+    (:refused, :retry) if obstacles.ending(now) is none => @wait_until(now)
     else => return false
   }
 
   true
 }
 
-fn Delivery.end_try(edit self, outcome: Outcome, now: Moment) {
+fn Delivery.end_try(edit self, outcome: Outcome, obstacles: Obstacles, now: Moment) {
   match outcome {
     :accepted => @settle(:sent)
     :rejected => @settle(:refused)
     :unknown => @settle(:unknown)
+    :deferred(_) if obstacles.ending(now) is some(status) => @settle(status)
     :deferred(asked) => @wait_until(now + max(asked, wait_after(@tries)))
   }
 }

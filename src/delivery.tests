@@ -2,7 +2,7 @@ const start = Moment.epoch()
 
 fn after(events: [Event]) -> Delivery {
   var delivery = Delivery { status: :waiting, tries: 0, due_at: start }
-  for event in events { _ = delivery.apply(event, start) }
+  for event in events { _ = delivery.apply(event, Obstacles {}, start) }
   delivery
 }
 
@@ -14,7 +14,8 @@ test "a mail that the relay put off is tried again, no sooner than it asked" {
 
   var delivery = after([:begin_try, :hand_over(1), :end_try(1, :deferred(5m))])
   expect delivery.due_at == start + 5m
-  expect delivery.apply(:begin_try, start) and delivery.apply(:hand_over(2), start)
+  expect delivery.apply(:begin_try, Obstacles {}, start)
+    and delivery.apply(:hand_over(2), Obstacles {}, start)
 }
 
 test "a try that's cut short is repeated only if it hadn't handed the mail over" {
@@ -32,4 +33,22 @@ test "only a refused mail can be retried, and only a waiting one canceled" {
   expect after([:begin_try, :hand_over(1), :end_try(1, :unknown), :retry]).status is :unknown
   expect after([:begin_try, :hand_over(1), :cancel]).status is :sending
   expect after([:begin_try, :cancel, :hand_over(1)]).status is :canceled
+}
+
+// Returns the status that a delivery is left in, if `event` meets these obstacles after `earlier`.
+fn meeting(obstacles: Obstacles, earlier: [Event], event: Event) -> Status {
+  var delivery = after(earlier)
+  _ = delivery.apply(event, obstacles, start)
+  delivery.status
+}
+
+test "an expired mail doesn't go, but one that's sending runs to its end" {
+  (over, sending) = (Obstacles { expires_at: start }, [Event.begin_try, :hand_over(1)])
+  expect meeting(Obstacles { expires_at: start + 1us }, [:begin_try], :hand_over(1)) is :sending
+  expect meeting(over, [:begin_try], :hand_over(1)) is :waiting
+  expect meeting(over, [], :begin_try) is :expired
+  expect meeting(over, sending, :end_try(1, :deferred(0s))) is :expired
+  expect meeting(over, sending, :end_try(1, :accepted)) is :sent
+  expect meeting(over, sending, :begin_try) is :unknown
+  expect meeting(over, [:begin_try, :end_try(1, :rejected)], :retry) is :refused
 }

@@ -136,6 +136,18 @@ pub fn post_approval(supervisor: TestClient, id: Int, revision: Int) -> Reply {
 
 pub data Team { admin: TestClient, ann: TestClient, sam: TestClient, sue: TestClient }
 
+// Has Sam and Sue approve a new draft, and returns its id.
+pub fn Team.queue(self, draft: Reply) -> Int {
+  id = draft.int_at("id")
+  for supervisor in [@sam, @sue] { expect post_approval(supervisor, id, 1).status() == 201 }
+  id
+}
+
+pub fn Team.statuses(self, id: Int) -> List<Text> {
+  shown = @ann.get("/alerts/{id}")
+  List.filled_by(shown.int_at("deliveries.size"), at => shown.text_at("deliveries.{at}.status"))
+}
+
 // Like `with_desk`, with the author Ann and the supervisors Sam and Sue.
 pub fn with_team(scene: fn(Team)) {
   with_desk(admin => {

@@ -1,6 +1,10 @@
 import json
-import server/scenarios { Reply, TestClient, checkpoint, wait }
-import ./desk { draft_expiring, from_now, headline, post_approval, post_edit, with_team }
+import server/scenarios {
+  Reply, TestClient, becomes_true, checkpoint, kill, move_clock, set_peer, start, wait,
+}
+import ./desk {
+  draft_expiring, from_now, headline, post_approval, post_draft, post_edit, subscribe, with_team,
+}
 
 with scenarios
 
@@ -78,5 +82,63 @@ test "an expired draft can't be approved until an edit revives it" {
     wait(1s)  // The mail goes out in this time.
     expect team.ann.get("/alerts/{id}").text_at("state") == "current"
     expect since.outgoing_calls("MAIL").map(mail => copy mail.body.trim()) == ["Leave now."]
+  })
+}
+
+test "waiting mail expires within a minute whatever the relay does, and other mail doesn't" {
+  with_team(team => {
+    set_peer("smtp", each(:down, :status(451)))
+    expiring = team.queue(draft_expiring(team.ann, from_now(10s)))
+    others = [post_draft(team.ann, "Stay home."), draft_expiring(team.ann, from_now(1h))].map(
+      draft => team.queue(draft)
+    )
+    wait(8s)
+    expect team.statuses(expiring) == ["waiting"]
+
+    wait(1m)
+    expect team.statuses(expiring) == ["expired"]
+    for id in others { expect team.statuses(id) == ["waiting"] }
+  })
+}
+
+test "mail expires within a minute while every connection to the relay is taken" {
+  with_team(team => {
+    for index in 1..8 {
+      _ = subscribe(team.admin, "Riverside", "r{index}@lists.example")
+    }
+
+    set_peer("smtp", :stall)
+    stuck = team.queue(draft_expiring(team.ann, from_now(10s)))
+    wait(1s)
+    behind = team.queue(draft_expiring(team.ann, from_now(10s)))
+    wait(1m)
+    expect team.statuses(stuck) == List.filled(8, "sending")
+    expect team.statuses(behind) == List.filled(8, "expired")
+  })
+}
+
+test "mail that expired while the server was down isn't sent when it starts" {
+  with_team(team => {
+    set_peer("smtp", :down)
+    id = team.queue(draft_expiring(team.ann, from_now(1m)))
+    wait(1s)
+    kill()
+    move_clock(1m)
+    set_peer("smtp", :ok)
+    since = checkpoint()
+    start([])
+    expect becomes_true(1m, () => team.statuses(id) == ["expired"])
+    expect since.outgoing_calls("MAIL").is_empty()
+  })
+}
+
+test "a refused mail stays refused once its alert has expired" {
+  with_team(team => {
+    set_peer("smtp", :status(552))
+    id = team.queue(draft_expiring(team.ann, from_now(10s)))
+    wait(40s)
+    retry = team.sam.post("/alerts/{id}/retry", "")
+    expect retry.status() == 409 and retry.text_at("code") == "expired"
+    expect team.statuses(id) == ["refused"]
   })
 }

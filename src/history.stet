@@ -16,12 +16,12 @@ pub fn add_routes(edit router: http.Router<Text>) {
   router.query("GET /alerts/:id", show_alert)
 }
 
-type State = expired | current | draft
-State is Json
-State is Row
+pub type State = expired | current | draft
+pub State is Json
+pub State is Row
 
 // An alert, with its latest revision's headline and area, and the approvals that it needs now.
-data Summary is Row {
+pub data Summary is Row {
   id: Int,
   revision: Int,
   headline: Text,
@@ -34,7 +34,7 @@ data Summary is Row {
 
 Summary is Json { writes_null = true }
 
-fn summaries() -> sql.Rows<Summary> {
+pub fn summaries() -> sql.Rows<Summary> {
   """
     select alert.id, alert.revision, latest.headline, latest.area, alert.is_queued,
       latest.expires_at,

@@ -14,6 +14,7 @@ import server/verbs { Verbs }
 import ./access { Supervisor }
 import ./alert_store
 import ./delivery { Outcome }
+import ./history { State }
 import ./outbox { Entry }
 import ./wording { Wording }
 
@@ -32,7 +33,12 @@ data Retried is Json { retried: Int }
 
 // A relay that's over its sending limit may refuse a mail as if for good.
 fn retry_refused(_: Supervisor, edit tx: Tx, id: Int) -> Retried {
-  _ = error.found(tx.one<Int>("select id from {alert_store.alerts()} where id = {id}"))
+  state =
+    error.found(tx.one<State>("select state from {history.summaries()} summary where id = {id}"))
+  if state is :expired {
+    fail error.conflict("The alert is {state}.", code: "{state}")
+  }
+
   var retried = 0
   for delivery_id in tx.all<Int>(
     "select id from {outbox.deliveries()} where alert_id = {id} and status = 'refused' order by id"
@@ -58,13 +64,18 @@ pub fn run(relay: mail.Relay, sender: smtp.Address) {
   )
 }
 
+// Runs until the server stops. A turn can be 10 seconds late, and mail has to expire within 60.
+pub fn expire_mail() {
+  jobs_sql.every("expire deliveries", 15s, outbox.expire_waiting)
+}
+
 // A try that was cut short needs no special care, since the status says how far it got.
 fn begin(edit tx: Tx, entry: Entry, _was_cut_short: Bool) -> Try? {
   // The try carries the number that this begin gave it, which no other try has.
   claim if succeeds and result is some(this) {
     this.delivery_id == entry.id
       and this.number == entry.delivery.tries + 1
-      and outbox.apply(id: entry.id, event: :begin_try) returned _
+      and outbox.apply(id: entry.id, event: :begin_try) returned true
   }
 
   // It goes to the delivery's own address, and is only canceled if its list has been removed.
@@ -72,7 +83,7 @@ fn begin(edit tx: Tx, entry: Entry, _was_cut_short: Bool) -> Try? {
   claim before outbox.apply(_, _, event) { event is not :cancel or entry.list_id is none }
 
   if entry.list_id is none and outbox.apply(edit tx, entry.id, :cancel) { return none }
-  _ = outbox.apply(edit tx, entry.id, :begin_try)
+  if not outbox.apply(edit tx, entry.id, :begin_try) { return none }
   if entry.delivery.status is not :waiting { return none }
 
   approved = row.required(tx.one<Approved>("""

@@ -6,7 +6,8 @@ import server/scenarios {
 }
 import server/test_db
 import ./desk {
-  Team, headline, post_approval, post_draft, post_edit, river_list, subscribe, with_team,
+  Team, draft_expiring, from_now, headline, post_approval, post_draft, post_edit, river_list,
+  subscribe, with_team,
 }
 
 with scenarios
@@ -199,13 +200,13 @@ fn begin_try() -> Try? {
   })
 }
 
-type Meanwhile = nothing | replaced | replaced_and_sent | canceled
+type Meanwhile = nothing | replaced | replaced_and_sent | canceled | expired
 
 // A server that stalls in a try loses it to another. To choose the order, the test plays both.
 test "a try that's been replaced or canceled doesn't complete its mail" {
   with_team(team => {
     set_peer("smtp", :down)
-    _ = queue_alert(team)
+    _ = team.queue(draft_expiring(team.ann, from_now(1h)))
     wait(1s)
     kill()
     set_peer("smtp", :ok)
@@ -227,6 +228,7 @@ test "a try that's been replaced or canceled doesn't complete its mail" {
           db.transaction(tx => tx.execute("delete from subscriber_list"))
           expect begin_try() is none
         }
+        :expired => move_clock(1h)
       }
 
       expect (send(relay, sender, stalled).outcome is :accepted) == (meanwhile is :nothing)
@@ -281,12 +283,15 @@ test "a database fault during a restart doesn't stop the server" {
     for step in 1..=40 {
       kill()
       set_peer("sql", :slow(100ms))
-      _ = tasks.all(() => start([]), () => {
-        wait(100ms * step)
-        set_peer("sql", :down, optional: true)
-        wait(1s)
-        set_peer("sql", :ok)
-      })
+      _ = tasks.all(
+        () => start([]),
+        () => {
+          wait(100ms * step)
+          set_peer("sql", :down, optional: true)
+          wait(1s)
+          set_peer("sql", :ok)
+        },
+      )
 
       expect becomes_true(1m, () => team.ann.get("/healthz").end is :status(200))
     }

@@ -37,6 +37,7 @@ claim never uses Db.write except [
   lists.add_list,
   lists.remove_list,
   outbox.apply,
+  outbox.expire_waiting,
 ]
 
 // Only the last two of these send mail, so no alert can go out around its delivery's rules.
@@ -69,6 +70,7 @@ fn add_routes(edit router: http.Router<Text>, relay: mail.Relay, sender: smtp.Ad
   mailer.add_routes(edit router)
   router.background(() => passwords.mail_codes(sender))
   router.background(() => mailer.run(relay, sender))
+  router.background(() => mailer.expire_mail())
   health.add_routes(edit router)
 }
 

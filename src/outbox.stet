@@ -1,8 +1,10 @@
 // The stored deliveries: one for each list that an approved alert goes to.
 import sql { Row }
 import server/db { Tx }
+import server/row
 import server/tables
-import ./delivery { Delivery, Event }
+import ./alert_store
+import ./delivery { Delivery, Event, Obstacles }
 import ./lists
 
 pub type Deliveries {}
@@ -41,15 +43,36 @@ pub fn add(edit tx: Tx, alert_id: Int, revision: Int, area: Str) {
     """)
 }
 
-// The only way to change a delivery. Returns whether the event applied.
+// A try finds out for itself that its mail has expired. This is for the mail that won't be tried
+// soon, because the relay asked for a long wait or every connection is busy.
+pub fn expire_waiting(edit tx: Tx) {
+  tx.execute("""
+    update {unsettled()} set status = 'expired', due_at = null
+    where status = 'waiting' and exists (
+      select 1 from {alert_store.revisions()}
+      where revision.alert_id = delivery.alert_id and revision.number = delivery.revision
+        and revision.expires_at <= {Clock.now()})
+    """)
+}
+
+fn obstacles_to(edit tx: Tx, entry: Entry) -> Obstacles {
+  row.required(tx.one<Obstacles>("""
+    select expires_at from {alert_store.revisions()}
+    where alert_id = {entry.alert_id} and number = {entry.revision}
+    """))
+}
+
+// The only way to change a delivery, apart from ending its wait for good. Returns whether the event
+// applied.
 pub fn apply(edit tx: Tx, id: Int, event: Event) -> Bool {
   claim if succeeds {
-    any Delivery.apply(_, given, _) returned answer { given == event and answer == result }
+    any Delivery.apply(_, given, _, _) returned answer { given == event and answer == result }
   }
 
   entry = tx.find_for_update<Entry>(Deliveries.rows(), id) else panic("a delivery is never deleted")
+  obstacles = obstacles_to(edit tx, entry)
   var changed = copy entry
-  applied = changed.delivery.apply(event, Clock.now())
+  applied = changed.delivery.apply(event, obstacles, Clock.now())
   tx.save(Deliveries.rows(), entry, changed)
   applied
 }
