@@ -235,6 +235,13 @@ fn keep_rules(
   change(edit stored, who, context)
 }
 
+// An approval that's too late only at its commit is refused by the database, which gives the
+// same words but no code.
+pub fn with_code_of_rule(e: error.Error) -> error.Error {
+  expired = error_for(:expired)
+  if e.cause is :rejected and e.reason == expired.reason { expired } else { e }
+}
+
 fn error_for(refusal: Refusal) -> error.Error {
   match refusal {
     :wrong_role => error.forbidden("Your role can't do that.")

@@ -169,5 +169,28 @@ pub Migrations is db.Schema {
     // An older build would approve and mail an alert that has expired.
     db.step("add_revision_expires_at", "alter table revision add column expires_at timestamptz")
       .block_rollback(),
+
+    // A transaction can be held up after it has read the time, so these read it at the commit.
+    db_rules.on_update(
+      "queued_before_expiry",
+      "alert",
+      """
+        not new.is_queued or not exists (
+          select 1 from revision
+          where revision.alert_id = new.id and revision.number = new.revision
+            and revision.expires_at <= clock_timestamp())
+        """,
+      message: "The alert has expired.",
+    ).ignorable(),
+    db_rules.on_update(
+      "sent_before_expiry",
+      "delivery",
+      """
+        new.status <> 'sending' or old.status = 'sending' or not exists (
+          select 1 from revision
+          where revision.alert_id = new.alert_id and revision.number = new.revision
+            and revision.expires_at <= clock_timestamp())
+        """,
+    ).ignorable(),
   ]
 }

@@ -2,9 +2,11 @@
 import error
 import sql
 import server/db { Db }
-import server/scenarios
+import server/scenarios { kill, move_clock }
 import server/test_db
-import ./desk { appoint_admin, id_of, post_approval, post_draft, post_edit, with_team }
+import ./desk {
+  appoint_admin, draft_expiring, from_now, id_of, post_approval, post_draft, post_edit, with_team,
+}
 
 with scenarios
 
@@ -112,5 +114,21 @@ test "the database refuses to leave the desk without an enabled admin" {
     expect can_commit(["update st_member set disabled = true where id = {first}"])
     expect not can_commit(["update st_member set disabled = true where id = {deputy}"])
     expect not can_commit(["update st_member set role = 1 where id = {deputy}"])
+  })
+}
+
+fn can_send(alert_id: Int) -> Bool {
+  is_saved = can_commit(["update delivery set status = 'sending' where alert_id = {alert_id}"])
+  expect can_commit(["update delivery set status = 'waiting' where alert_id = {alert_id}"])
+  is_saved
+}
+
+test "the database refuses to begin sending an alert that has expired" {
+  with_team(team => {
+    id = team.queue(draft_expiring(team.ann, from_now(1h)))
+    kill()
+    expect can_send(id)
+    move_clock(1h)
+    expect not can_send(id)
   })
 }

@@ -114,6 +114,9 @@ test "mail expires within a minute while every connection to the relay is taken"
     wait(1m)
     expect team.statuses(stuck) == List.filled(8, "sending")
     expect team.statuses(behind) == List.filled(8, "expired")
+
+    // This changes the row of a mail that's still sending.
+    expect team.admin.delete("/lists/1").status() == 204
   })
 }
 
@@ -140,5 +143,21 @@ test "a refused mail stays refused once its alert has expired" {
     retry = team.sam.post("/alerts/{id}/retry", "")
     expect retry.status() == 409 and retry.text_at("code") == "expired"
     expect team.statuses(id) == ["refused"]
+  })
+}
+
+test "a last approval that a slow database holds past the expiry queues nothing" {
+  with_team(team => {
+    // The approval takes more than six round trips, so the time comes at each point along them.
+    for round_trips in 1..=6 {
+      id = draft_expiring(team.ann, from_now(1s + 200ms * round_trips)).int_at("id")
+      _ = post_approval(team.sam, id, 1)
+      wait(1s)
+      set_peer("sql", :slow(200ms))
+      late = post_approval(team.sue, id, 1)
+      set_peer("sql", :ok)
+      expect late.status() == 409 and late.text_at("code") == "expired"
+      expect team.ann.get("/alerts/{id}").json_at("is_queued") == "false"
+    }
   })
 }

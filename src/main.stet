@@ -121,7 +121,7 @@ pub fn main() {
           port,
           http_config,
           request => members_sql.identify_caller(request, accounts),
-          http.json_errors,
+          (request, e) => http.json_errors(request, alert_store.with_code_of_rule(e)),
           router => add_routes(edit router, relay, sender),
         )
       }
