@@ -3,7 +3,7 @@ import maps
 import sql { Row }
 import ./access { Actor }
 import ./expiry
-import ./wording { NewWording, Wording }
+import ./wording { Area, NewWording, Wording }
 
 // Every change loads all of an alert's revisions, so their number needs a limit.
 pub const max_revisions = 100
@@ -75,8 +75,17 @@ pub fn Alert.is_valid(self) -> Bool {
 
 // ## Changes
 
+// The alert that a follow-up follows.
+pub data Earlier { id: Int, area: Area, is_queued: Bool, is_superseded: Bool }
+pub Earlier is Row
+
 // What a change depends on, besides the alert's own rows.
-pub data Context { now: Moment }
+pub data Context { now: Moment, earlier: Earlier? = none }
+
+// Whether this is a draft, and another follow-up of the same alert has been queued.
+fn Alert.is_superseded_draft(self, context: Context) -> Bool {
+  not @progress.is_queued and context.earlier is some(earlier) and earlier.is_superseded
+}
 
 pub type Refusal =
   | wrong_role
@@ -88,6 +97,9 @@ pub type Refusal =
   | already_approved
   | past_expiry
   | expired
+  | wrong_area
+  | not_queued
+  | superseded
 
 // `seen` is the revision that the author was looking at, so they can't overwrite an edit unseen.
 pub fn Alert.revise(edit self, author: Actor, seen: Int, new: NewWording, context: Context) {
@@ -96,6 +108,9 @@ pub fn Alert.revise(edit self, author: Actor, seen: Int, new: NewWording, contex
       and not old @progress.is_queued
       and seen == old @progress.revision
       and seen < max_revisions
+      and (if context.earlier is some(earlier) {
+        earlier.is_queued and not earlier.is_superseded and new.area == earlier.area
+      })
       and (if new.expires_at is some(ends) { context.now < ends.at }))
 
   claim if succeeds { @progress.revision == seen + 1 }
@@ -115,8 +130,13 @@ pub fn Alert.revise(edit self, author: Actor, seen: Int, new: NewWording, contex
   if author.role is :admin { fail Refusal.wrong_role }
   if expiry.has_come(expires_at, context.now) { fail Refusal.past_expiry }
   if @progress.is_queued { fail Refusal.already_queued }
+  if @is_superseded_draft(context) { fail Refusal.superseded }
   if seen != @progress.revision { fail Refusal.stale_revision }
   if seen >= max_revisions { fail Refusal.too_many_revisions }
+  if context.earlier is some(earlier) {
+    if not earlier.is_queued { fail Refusal.not_queued }
+    if new.area != earlier.area { fail Refusal.wrong_area }
+  }
 
   wording = Wording { headline: new.headline, area: new.area, text: new.text }
   @progress.revision += 1
@@ -129,9 +149,10 @@ pub fn Alert.approve(edit self, approver: Actor, revision: Int, context: Context
     == (approver.role is :supervisor
       and (old @revisions).get(revision) is some(named)
       and (if named.expires_at is some(ends) { context.now < ends })
+      and (if context.earlier is some(earlier) { not earlier.is_superseded })
       and revision == old @progress.revision
       and not old @progress.is_queued
-      and (every _, earlier in old @revisions { earlier.author_id != approver.id })
+      and (every _, written in old @revisions { written.author_id != approver.id })
       and (every _, given in old @approvals {
         given.revision != revision or given.is_withdrawn or given.approver_id != approver.id
       }))
@@ -140,6 +161,7 @@ pub fn Alert.approve(edit self, approver: Actor, revision: Int, context: Context
 
   if approver.role is not :supervisor { fail Refusal.wrong_role }
   expires_at = (@revisions.get(revision) else fail Refusal.no_such_revision).expires_at
+  if @is_superseded_draft(context) { fail Refusal.superseded }
   if revision != @progress.revision { fail Refusal.stale_revision }
   if @progress.is_queued { fail Refusal.already_queued }
   if expiry.has_come(expires_at, context.now) { fail Refusal.expired }

@@ -3,14 +3,14 @@
 import error
 import maps
 import settings
-import sql
+import sql { Row }
 import server/db { Tx }
 import server/db_group
 import server/http { Staff }
 import server/row
 import server/tables
 import ./access { Actor }
-import ./alert { Alert, Context, Refusal, RequiredApprovals }
+import ./alert { Alert, Context, Earlier, Refusal, RequiredApprovals }
 import ./outbox
 
 pub type Alerts {}
@@ -36,12 +36,40 @@ pub fn revisions() -> sql.Rows<Revisions> { Revisions.rows().read_only() }
 
 pub fn approvals() -> sql.Rows<Approvals> { Approvals.rows().read_only() }
 
+pub data Link is Row { alert_id: Int, superseded_by: Int? }
+
+// Gives each alert the follow-up that superseded it, if any. For a queued alert, that's its queued
+// follow-up. For a draft, it's the one that was queued in the draft's place.
+pub fn links() -> sql.Rows<Link> {
+  """
+    select alert.id as alert_id, successor.id as superseded_by from {alerts()}
+    left join {alerts()} successor on successor.is_queued
+      and successor.follows = case when alert.is_queued then alert.id else alert.follows end
+    """
+}
+
+// Returns an alert as its follow-ups see it. Fails with 404 if there's no such alert.
+pub fn as_earlier(edit tx: Tx, id: Int) -> Earlier {
+  error.found(tx.one<Earlier>("""
+    select alert.id, area, is_queued, superseded_by is not null as is_superseded from {alerts()}
+    join {revisions()} on revision.alert_id = alert.id and revision.number = alert.revision
+    join {links()} link on link.alert_id = alert.id
+    where alert.id = {id}
+    """))
+}
+
+fn followed_by(edit tx: Tx, id: Int) -> Earlier? {
+  follows =
+    try tx.one<Int>("select follows from {alerts()} where id = {id} and follows is not null")
+  as_earlier(edit tx, follows)
+}
+
 // Returns the id of a new alert, which the same transaction has to give its first revision.
-pub fn add(edit tx: Tx) -> Int {
+pub fn add(edit tx: Tx, follows: Int? = none) -> Int {
   progress = alert.unwritten(current_setting()).progress
   row.required(tx.execute_one<Int>("""
-    insert into {Alerts.rows()} (required_approvals, revision, is_queued)
-    values ({progress.required_approvals}, {progress.revision}, {progress.is_queued})
+    insert into {Alerts.rows()} (required_approvals, revision, is_queued, follows)
+    values ({progress.required_approvals}, {progress.revision}, {progress.is_queued}, {follows})
     returning id
     """))
 }
@@ -67,7 +95,7 @@ pub fn update(
   }
 
   (lapsed, setting) = (lapsed_approvals(edit tx, id), current_setting())
-  context = Context { now: Clock.now() }
+  context = Context { earlier: followed_by(edit tx, id), now: Clock.now() }
   (was_queued, saved) = db_group.update(
     edit tx,
     db_group.key(["{id}"]),
@@ -171,6 +199,18 @@ fn keep_rules(
       and if approved.expires_at is some(ends) { context.now < ends }
   }
 
+  // A follow-up's words are for the area of an alert that was queued.
+  claim every number, revision in stored.revisions {
+    if is_saved and not (old stored).revisions.has(number) and context.earlier is some(earlier) {
+      earlier.is_queued and revision.wording.area == earlier.area
+    }
+  }
+
+  // Once one follow-up of an alert is queued, no other is edited, approved or queued.
+  claim if context.earlier is some(earlier) and earlier.is_superseded and not was.is_queued {
+    fails
+  }
+
   // Only the setting moves the bar, and only upward. Nothing changes once the alert is on its way.
   claim was.is_queued or stored.progress.required_approvals == max(was.required_approvals, setting)
   claim if (old stored).progress.is_queued { identical(stored, old stored) }
@@ -255,5 +295,8 @@ fn error_for(refusal: Refusal) -> error.Error {
     :already_approved => error.conflict("You've already approved this revision.", code: "{refusal}")
     :past_expiry => error.with_field(error.bad_request("must be in the future"), "expires_at")
     :expired => error.conflict("The alert has expired.", code: "{refusal}")
+    :wrong_area => error.conflict("A follow-up keeps the earlier alert's area.", code: "{refusal}")
+    :not_queued => error.conflict("A draft can't be followed.", code: "{refusal}")
+    :superseded => error.conflict("A follow-up has superseded the alert.", code: "{refusal}")
   }
 }

@@ -192,5 +192,16 @@ pub Migrations is db.Schema {
             and revision.expires_at <= clock_timestamp())
         """,
     ).ignorable(),
+
+    // An alert is superseded once a follow-up of it is queued, so its own row never has to change.
+    db.step("add_alert_follows", "alter table alert add column follows bigint references alert")
+      .block_rollback(),
+    db.step(
+      "index_queued_follow_up",
+      """
+        create unique index concurrently if not exists followed_once on alert (follows)
+        where is_queued and follows is not null
+        """,
+    ),
   ]
 }

@@ -5,7 +5,8 @@ import server/db { Db }
 import server/scenarios { kill, move_clock }
 import server/test_db
 import ./desk {
-  appoint_admin, draft_expiring, from_now, id_of, post_approval, post_draft, post_edit, with_team,
+  appoint_admin, draft_expiring, from_now, id_of, post_approval, post_draft, post_edit,
+  post_follow_up, with_team,
 }
 
 with scenarios
@@ -130,5 +131,22 @@ test "the database refuses to begin sending an alert that has expired" {
     expect can_send(id)
     move_clock(1h)
     expect not can_send(id)
+  })
+}
+
+test "the database refuses to queue two follow-ups of one alert" {
+  with_team(team => {
+    earlier = team.queue(post_draft(team.ann, "Leave now."))
+    for index, id in [1, 2].map(_ => post_follow_up(team.ann, earlier, "All clear.").int_at("id")) {
+      is_saved = can_commit([
+        """
+          insert into approval (alert_id, revision, approver_id)
+          select {id}, 1, id from st_member where role = 1
+          """,
+        "update alert set is_queued = true where id = {id}",
+        "insert into delivery (alert_id, revision, address) values ({id}, 1, 'new@lists.example')",
+      ])
+      expect is_saved == (index == 0)
+    }
   })
 }

@@ -2,7 +2,7 @@
 import json
 import server/db { Schema }
 import server/scenarios {
-  Reply, TestClient, anonymous, as_user, becomes_true, checkpoint, kill, last_as_reply,
+  Checkpoint, Reply, TestClient, anonymous, as_user, becomes_true, checkpoint, kill, last_as_reply,
   mail_relay_address, start,
 }
 import server/test_db
@@ -130,8 +130,21 @@ pub fn post_edit(
   writer.post("/alerts/{id}/revisions", body.finish())
 }
 
+pub fn post_follow_up(writer: TestClient, id: Int, text: Str) -> Reply {
+  body = json.object().put("headline", "Update").put("text", text)
+  writer.post("/alerts/{id}/follow-ups", body.finish())
+}
+
 pub fn post_approval(supervisor: TestClient, id: Int, revision: Int) -> Reply {
   supervisor.post("/alerts/{id}/revisions/{revision}/approvals", "")
+}
+
+// Returns a refusal's status and code, as in "409 expired".
+pub fn refusal_of(reply: Reply) -> Text { "{reply.status()} {reply.text_at("code")}" }
+
+// Returns the texts that an address has been mailed, in order.
+pub fn mailed(since: Checkpoint, address: Str) -> List<Text> {
+  since.outgoing_calls("MAIL {address}").map(mail => copy mail.body.trim())
 }
 
 pub data Team { admin: TestClient, ann: TestClient, sam: TestClient, sue: TestClient }

@@ -1,4 +1,4 @@
-// The routes that draft, edit and approve alerts.
+// The routes that draft, follow up, edit and approve alerts.
 import json { Json }
 import server/db { Tx }
 import server/http { Created }
@@ -12,6 +12,7 @@ import ./wording { Area, NewBody, NewHeadline, NewWording }
 
 pub fn add_routes(edit router: http.Router<Text>) {
   router.change("POST /alerts", draft)
+  router.change("POST /alerts/:id/follow-ups", follow_up)
   router.change("POST /alerts/:id/revisions", edit_draft)
   router.change("POST /alerts/:id/revisions/:number/approvals", approve)
 }
@@ -37,6 +38,20 @@ fn outcome(id: Int, saved: Alert) -> Outcome {
 fn draft(writer: Writer, edit tx: Tx, wording: NewWording) -> Created<Outcome> {
   id = alert_store.add(edit tx)
   Created(add_revision(edit tx, writer, id, 0, wording))
+}
+
+data FollowUp is Json { headline: NewHeadline, text: NewBody, expires_at: Expiry? = none }
+
+fn follow_up(writer: Writer, edit tx: Tx, id: Int, sent: FollowUp) -> Created<Outcome> {
+  wording = NewWording {
+    headline: sent.headline,
+    area: alert_store.as_earlier(edit tx, id).area,
+    text: sent.text,
+    expires_at: sent.expires_at,
+  }
+
+  new_id = alert_store.add(edit tx, follows: id)
+  Created(add_revision(edit tx, writer, new_id, 0, wording))
 }
 
 data Edit is Json {

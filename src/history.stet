@@ -16,7 +16,7 @@ pub fn add_routes(edit router: http.Router<Text>) {
   router.query("GET /alerts/:id", show_alert)
 }
 
-pub type State = expired | current | draft
+pub type State = superseded | expired | current | draft
 pub State is Json
 pub State is Row
 
@@ -29,6 +29,8 @@ pub data Summary is Row {
   required_approvals: Int,
   is_queued: Bool,
   state: State,
+  follows: Int?,
+  superseded_by: Int?,
   expires_at: Moment?,
 }
 
@@ -37,17 +39,19 @@ Summary is Json { writes_null = true }
 pub fn summaries() -> sql.Rows<Summary> {
   """
     select alert.id, alert.revision, latest.headline, latest.area, alert.is_queued,
-      latest.expires_at,
+      alert.follows, link.superseded_by, latest.expires_at,
       case when alert.is_queued then alert.required_approvals
         else greatest(alert.required_approvals, {alert_store.current_setting()})
       end as required_approvals,
-      case when latest.expires_at <= {Clock.now()} then 'expired'
+      case when link.superseded_by is not null then 'superseded'
+        when latest.expires_at <= {Clock.now()} then 'expired'
         when alert.is_queued then 'current'
         else 'draft'
       end as state
     from {alert_store.alerts()}
     join {alert_store.revisions()} latest
       on latest.alert_id = alert.id and latest.number = alert.revision
+    join {alert_store.links()} link on link.alert_id = alert.id
     """
 }
 
@@ -87,6 +91,8 @@ data AlertView {
   required_approvals: Int,
   is_queued: Bool,
   state: State,
+  follows: Int?,
+  superseded_by: Int?,
   expires_at: Moment?,
   revisions: List<RevisionView>,
   approvals: List<ApprovalView>,
@@ -104,6 +110,8 @@ fn show_alert(_: SignedIn<Text>, edit tx: Tx, id: Int) -> AlertView {
     required_approvals: summary.required_approvals,
     is_queued: summary.is_queued,
     state: summary.state,
+    follows: summary.follows,
+    superseded_by: summary.superseded_by,
     expires_at: summary.expires_at,
     revisions: tx.all<RevisionView>("""
       select number, headline, area, text, expires_at, person.name as author, written_at

@@ -6,7 +6,7 @@ import server/two_worlds
 import ./access { Role }
 import ./desk {
   appoint_admin, choose_password, give_role, hire, id_of, post_approval, post_draft, post_edit,
-  send_invitation, sign_in, subscribe, try_sign_in, with_server, with_team,
+  post_follow_up, send_invitation, sign_in, subscribe, try_sign_in, with_server, with_team,
 }
 
 with scenarios
@@ -24,6 +24,7 @@ const routes: List<(Text, Allowed)> = [
   ("GET /alerts/:id", :signed_in),
   ("GET /lists", :signed_in),
   ("POST /alerts", :writers),
+  ("POST /alerts/:id/follow-ups", :writers),
   ("POST /alerts/:id/revisions", :writers),
   ("POST /alerts/:id/revisions/:number/approvals", :supervisors),
   ("POST /alerts/:id/retry", :supervisors),
@@ -113,6 +114,7 @@ fn set_up_desk(name: Str) -> Customer {
   }
 
   _ = post_approval(sue, ids[0], 2)
+  _ = post_approval(sam, post_follow_up(ann, ids[0], "All clear.").int_at("id"), 1)
   _ = give_role(admin, id_of(sue), :supervisor)
   Customer { people: [admin, sam, sue, ann] }
 }

@@ -1,0 +1,120 @@
+import tasks
+import server/scenarios { checkpoint, wait }
+import ./desk {
+  Team, draft_expiring, from_now, give_role, hire, id_of, mailed, post_approval, post_draft,
+  post_edit, post_follow_up, refusal_of, river_list, subscribe, with_team,
+}
+
+with scenarios
+
+const r2: Str = "r2@lists.example"
+const h1: Str = "h1@lists.example"
+
+// Like `with_team`, where Riverside has a second list and Hilltop has one.
+fn with_lists(scene: fn(Team)) {
+  with_team(team => {
+    for (area, address) in [("Riverside", r2), ("Hilltop", h1)] {
+      expect subscribe(team.admin, area, address).status() == 201
+    }
+
+    scene(team)
+  })
+}
+
+// Returns an alert's state, what it follows and what superseded it.
+fn standing(team: Team, id: Int) -> Text {
+  shown = team.ann.get("/alerts/{id}")
+  "{shown.text_at("state")} {shown.json_at("follows")} {shown.json_at("superseded_by")}"
+}
+
+test "a follow-up is approved and mailed like any alert, and then supersedes the earlier one" {
+  with_lists(team => {
+    (sid, since) = (hire(team.admin, "sid", :supervisor), checkpoint())
+    draft = post_draft(sid, "Boil water")
+    expect refusal_of(post_follow_up(team.ann, draft.int_at("id"), "All clear")) == "409 not_queued"
+    a = team.queue(draft)
+    wait(1s)  // The mail goes out in this time.
+
+    reply = post_follow_up(team.ann, a, "All clear")
+    b = reply.int_at("id")
+    expect reply.status() == 201 and b != a
+    expect reply.int_at("revision") == 1 and reply.int_at("approvals") == 0
+    expect team.ann.get("/alerts/{b}").text_at("revisions.0.area") == "Riverside"
+    expect standing(team, b) == "draft {a} null" and standing(team, a) == "current null null"
+    expect refusal_of(post_edit(team.ann, b, 1, "All clear", "Hilltop")) == "409 wrong_area"
+
+    for supervisor in [sid, team.sam] { expect post_approval(supervisor, b, 1).status() == 201 }
+    wait(10s)
+    for address in [river_list, r2] { expect mailed(since, address) == ["Boil water", "All clear"] }
+    expect standing(team, a) == "superseded null {b}" and standing(team, b) == "current {a} null"
+    expect team.statuses(a) == ["sent", "sent"]
+
+    expect refusal_of(post_follow_up(team.ann, a, "Again")) == "409 superseded"
+    expect post_follow_up(team.admin, b, "Again").status() == 403
+    expect post_follow_up(team.ann, 99, "Again").status() == 404
+    expect team.ann.get("/alerts").int_at("items.size") == 2
+    for id in [a, b] {
+      expect refusal_of(post_edit(team.ann, id, 1, "Run")) == "409 already_queued"
+      expect refusal_of(post_approval(team.sue, id, 1)) == "409 already_queued"
+    }
+  })
+}
+
+test "of two follow-ups that are approved at once, one is queued and supersedes the other" {
+  with_team(team => {
+    sid = hire(team.admin, "sid", :supervisor)
+    g = team.queue(post_draft(team.ann, "Leave now."))
+    texts: List<Text> = ["J", "K"]
+    ids = texts.map(text => post_follow_up(team.ann, g, text).int_at("id"))
+    for id in ids { expect post_approval(team.sam, id, 1).status() == 201 }
+    wait(1s)  // The mail goes out in this time.
+
+    (approvers, since) = ([team.sue, sid], checkpoint())
+    replies =
+      simulate(only: [], () => tasks.map_index(2, i => post_approval(approvers[i], ids[i], 1)))
+    won = replies.find_where(reply => reply.status() == 201) else panic("one is queued")
+    (winner, loser) = (ids[won], ids[1 - won])
+    expect refusal_of(replies[1 - won]) == "409 superseded"
+
+    wait(2s)
+    expect mailed(since, river_list) == [texts[won]]
+    expect standing(team, g) == "superseded null {winner}"
+    expect standing(team, loser) == "superseded {g} {winner}"
+    shown = team.ann.get("/alerts/{loser}")
+    expect shown.int_at("approvals.size") == 1 and shown.json_at("is_queued") == "false"
+    expect refusal_of(post_edit(team.ann, loser, 1, "Run.")) == "409 superseded"
+    expect refusal_of(post_follow_up(team.ann, loser, "Run.")) == "409 superseded"
+  })
+}
+
+test "an alert can be followed once it has expired, unless it was never queued" {
+  with_team(team => {
+    queued = team.queue(draft_expiring(team.ann, from_now(5s)))
+    draft = draft_expiring(team.ann, from_now(5s)).int_at("id")
+    wait(5s)
+    expect refusal_of(post_follow_up(team.ann, draft, "All clear.")) == "409 not_queued"
+
+    // A follow-up's expiry is its own.
+    path = "/alerts/{queued}/follow-ups"
+    past = team.ann.post(path, `{"headline":"A","text":"B","expires_at":"2020-01-01T00:00:00Z"}`)
+    expect past.status() == 400 and past.text_at("field") == "expires_at"
+    next = team.queue(
+      team.ann.post(path, `{"headline":"A","text":"B","expires_at":"2099-01-01T00:00:00Z"}`)
+    )
+    expect team.ann.get("/alerts/{next}").text_at("expires_at") == "2099-01-01T00:00:00.000Z"
+    expect standing(team, queued) == "superseded null {next}"
+  })
+}
+
+test "an alert can be superseded after one of its approvers has lost the role" {
+  with_team(team => {
+    earlier = team.queue(post_draft(team.ann, "Leave now."))
+    expect give_role(team.admin, id_of(team.sue), :author).status() == 204
+    id = post_follow_up(team.ann, earlier, "All clear.").int_at("id")
+    for supervisor in [team.sam, hire(team.admin, "sid", :supervisor)] {
+      expect post_approval(supervisor, id, 1).status() == 201
+    }
+
+    expect standing(team, earlier) == "superseded null {id}"
+  })
+}
