@@ -76,7 +76,8 @@ pub fn add(edit tx: Tx, follows: Int? = none) -> Int {
 
 // Locks the alert, withdraws its lapsed approvals, raises its number to the current setting,
 // applies `change` on behalf of the person `who`, and returns the alert as it's now stored. If that
-// queues it, this adds its deliveries. Fails with 404 if there's no such alert.
+// queues it, this adds its deliveries, and supersedes the waiting ones of any alert that it
+// follows. Fails with 404 if there's no such alert.
 pub fn update(
   edit tx: Tx,
   id: Int,
@@ -92,6 +93,15 @@ pub fn update(
         and result.revisions.get(number) is some(approved)
         and area == approved.wording.area
     }
+  }
+
+  // The earlier alert's waiting mail is stopped exactly when its follow-up's is added.
+  claim before outbox.supersede_waiting(_, earlier_id) {
+    last followed_by(_, _) returned some(earlier) and earlier.id == earlier_id
+  }
+
+  claim if succeeds {
+    (outbox.supersede_waiting called) == (outbox.add called and followed_by returned some(_))
   }
 
   (lapsed, setting) = (lapsed_approvals(edit tx, id), current_setting())
@@ -115,6 +125,7 @@ pub fn update(
   if saved.progress.is_queued and not was_queued {
     number = saved.progress.revision
     approved = saved.revisions.get(number) else panic("only a stored revision can be approved")
+    if context.earlier is some(earlier) { outbox.supersede_waiting(edit tx, earlier.id) }
     outbox.add(edit tx, id, number, approved.wording.area)
   }
 

@@ -7,7 +7,7 @@ import json { Json }
 import sql { Row }
 import ./expiry
 
-pub type Status = waiting | sending | sent | unknown | refused | canceled | expired
+pub type Status = waiting | sending | sent | unknown | refused | canceled | expired | superseded
 pub Status is Json
 pub Status is Row
 
@@ -26,11 +26,12 @@ pub type Event =
   | retry
 
 // What can keep a mail from going, besides its own status.
-pub data Obstacles { expires_at: Moment? = none }
+pub data Obstacles { is_superseded: Bool = false, expires_at: Moment? = none }
 pub Obstacles is Row
 
 // Returns the status that takes the place of `waiting`, if the mail's alert is over.
 fn Obstacles.ending(self, now: Moment) -> Status? {
+  if @is_superseded { return :superseded }
   if expiry.has_come(@expires_at, now) { :expired } else { none }
 }
 
@@ -44,15 +45,19 @@ spec fn Delivery.is_scheduled(self) -> Bool {
 // `hand_over`, the mail must then be abandoned.
 pub fn Delivery.apply(edit self, event: Event, obstacles: Obstacles, now: Moment) -> Bool {
   spec is_expired = obstacles.expires_at is some(ends) and ends <= now
-  spec may_go = not is_expired
+  spec is_over = obstacles.is_superseded or is_expired
+  spec may_go = not is_over
 
   // However it comes about, no mail begins to go once it shouldn't.
   claim if @status is :sending and old @status is not :sending { may_go }
 
-  // A mail is only called expired if it is, and a refused one stays refused.
+  // A mail is only called superseded or expired if its alert is, and then that's final.
+  claim if @status is :superseded and old @status is not :superseded { obstacles.is_superseded }
   claim if @status is :expired and old @status is not :expired { is_expired }
-  claim if old @status is :refused and is_expired { @status is :refused }
-  claim if old @status is :expired { @status == old @status }
+  claim if old @status is :superseded | :expired { @status == old @status }
+
+  // A refused mail stays so once its alert is over.
+  claim if old @status is :refused and is_over { @status is :refused }
 
   // A mail is only handed over if no earlier one may have arrived, and then it may have.
   claim if event is :hand_over(number) {
@@ -86,7 +91,7 @@ pub fn Delivery.apply(edit self, event: Event, obstacles: Obstacles, now: Moment
   // other than put off.
   claim if old @status is :waiting and @status is not :waiting {
     event is :cancel
-      or (is_expired and @status is :expired)
+      or (is_over and @status is :superseded | :expired)
       or (event is :hand_over(_) and result)
       or (event is :end_try(number, outcome)
         and number == old @tries
@@ -94,7 +99,10 @@ pub fn Delivery.apply(edit self, event: Event, obstacles: Obstacles, now: Moment
   }
 
   claim if old @status is :waiting | :sending and event is :end_try(number, :deferred(_)) {
-    number != old @tries or @status == if is_expired { Status.expired } else { :waiting }
+    number != old @tries
+      or (obstacles.is_superseded and @status is :superseded)
+      or (not obstacles.is_superseded and is_expired and @status is :expired)
+      or (not is_over and @status is :waiting)
   }
 
   match (@status, event) {

@@ -42,12 +42,18 @@ fn meeting(obstacles: Obstacles, earlier: [Event], event: Event) -> Status {
   delivery.status
 }
 
-test "an expired mail doesn't go, but one that's sending runs to its end" {
-  (over, sending) = (Obstacles { expires_at: start }, [Event.begin_try, :hand_over(1)])
-  expect meeting(Obstacles { expires_at: start + 1us }, [:begin_try], :hand_over(1)) is :sending
+expect meeting(Obstacles { expires_at: start + 1us }, [:begin_try], :hand_over(1)) is :sending
+
+test "a superseded or expired mail doesn't go, but one that's sending runs to its end" {
+  (over, ending) = each(
+    (Obstacles { expires_at: start }, Status.expired),
+    (Obstacles { is_superseded: true }, Status.superseded),
+    (Obstacles { is_superseded: true, expires_at: start }, Status.superseded),
+  )
+  sending = [Event.begin_try, :hand_over(1)]
   expect meeting(over, [:begin_try], :hand_over(1)) is :waiting
-  expect meeting(over, [], :begin_try) is :expired
-  expect meeting(over, sending, :end_try(1, :deferred(0s))) is :expired
+  expect meeting(over, [], :begin_try) == ending
+  expect meeting(over, sending, :end_try(1, :deferred(0s))) == ending
   expect meeting(over, sending, :end_try(1, :accepted)) is :sent
   expect meeting(over, sending, :begin_try) is :unknown
   expect meeting(over, [:begin_try, :end_try(1, :rejected)], :retry) is :refused

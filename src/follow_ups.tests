@@ -1,5 +1,5 @@
 import tasks
-import server/scenarios { checkpoint, wait }
+import server/scenarios { becomes_true, checkpoint, kill, set_peer, start, wait }
 import ./desk {
   Team, draft_expiring, from_now, give_role, hire, id_of, mailed, post_approval, post_draft,
   post_edit, post_follow_up, refusal_of, river_list, subscribe, with_team,
@@ -116,5 +116,63 @@ test "an alert can be superseded after one of its approvers has lost the role" {
     }
 
     expect standing(team, earlier) == "superseded null {id}"
+  })
+}
+
+test "after an outage, each list gets only the latest word of its chain" {
+  with_lists(team => {
+    since = checkpoint()
+    set_peer("smtp", :down)
+    c = team.queue(post_draft(team.ann, "C"))
+    _ = team.queue(post_draft(team.ann, "H", "Hilltop"))
+    d = post_follow_up(team.ann, c, "D").int_at("id")
+    _ = post_approval(team.sam, d, 1)
+    wait(1s)
+    expect team.statuses(c) == ["waiting", "waiting"]
+
+    _ = post_approval(team.sue, d, 1)
+    expect team.statuses(c) == ["superseded", "superseded"]
+    _ = team.queue(post_follow_up(team.ann, d, "E"))
+
+    kill()
+    start([])
+    set_peer("smtp", :ok)
+    wait(1m)
+    expect [river_list, r2, h1].map(address => mailed(since, address).join(" ")) == ["E", "E", "H"]
+    expect team.statuses(d) == ["superseded", "superseded"]
+  })
+}
+
+test "a refused mail stays refused once its alert is superseded" {
+  with_team(team => {
+    set_peer("smtp", :status(552))
+    id = team.queue(post_draft(team.ann, "Leave now."))
+    expect becomes_true(10s, () => team.statuses(id) == ["refused"])
+
+    _ = team.queue(post_follow_up(team.ann, id, "All clear."))
+    expect refusal_of(team.sam.post("/alerts/{id}/retry", "")) == "409 superseded"
+    expect team.statuses(id) == ["refused"]
+  })
+}
+
+test "a retry that races with a follow-up leaves none of the earlier mail waiting" {
+  with_team(team => {
+    set_peer("smtp", :status(552))
+    id = team.queue(post_draft(team.ann, "Leave now."))
+    expect becomes_true(10s, () => team.statuses(id) == ["refused"])
+    next = post_follow_up(team.ann, id, "All clear.").int_at("id")
+    _ = post_approval(team.sam, next, 1)
+
+    set_peer("smtp", :down, optional: true)
+    (retry, approval) = simulate(only: [], () => {
+      tasks.all(
+        () => team.sam.post("/alerts/{id}/retry", ""),
+        () => post_approval(team.sue, next, 1),
+      )
+    })
+
+    outcome = (retry.status(), team.statuses(id).join(" "))
+    expect approval.status() == 201
+    expect outcome == (200, "superseded") or outcome == (409, "refused")
   })
 }

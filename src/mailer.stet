@@ -35,7 +35,7 @@ data Retried is Json { retried: Int }
 fn retry_refused(_: Supervisor, edit tx: Tx, id: Int) -> Retried {
   state =
     error.found(tx.one<State>("select state from {history.summaries()} summary where id = {id}"))
-  if state is :expired {
+  if state is :superseded | :expired {
     fail error.conflict("The alert is {state}.", code: "{state}")
   }
 

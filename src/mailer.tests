@@ -6,8 +6,8 @@ import server/scenarios {
 }
 import server/test_db
 import ./desk {
-  Team, draft_expiring, from_now, headline, post_approval, post_draft, post_edit, river_list,
-  subscribe, with_team,
+  Team, draft_expiring, from_now, headline, post_approval, post_draft, post_edit, post_follow_up,
+  river_list, subscribe, with_team,
 }
 
 with scenarios
@@ -200,13 +200,14 @@ fn begin_try() -> Try? {
   })
 }
 
-type Meanwhile = nothing | replaced | replaced_and_sent | canceled | expired
+type Meanwhile = nothing | replaced | replaced_and_sent | canceled | expired | superseded
 
 // A server that stalls in a try loses it to another. To choose the order, the test plays both.
 test "a try that's been replaced or canceled doesn't complete its mail" {
   with_team(team => {
     set_peer("smtp", :down)
-    _ = team.queue(draft_expiring(team.ann, from_now(1h)))
+    id = team.queue(draft_expiring(team.ann, from_now(1h)))
+    follow_up = post_follow_up(team.ann, id, "All clear.").int_at("id")
     wait(1s)
     kill()
     set_peer("smtp", :ok)
@@ -229,6 +230,18 @@ test "a try that's been replaced or canceled doesn't complete its mail" {
           expect begin_try() is none
         }
         :expired => move_clock(1h)
+
+        // This leaves the earlier mail waiting, so only the try's own check can stop it.
+        :superseded => db.transaction(tx => {
+          tx.execute("""
+            insert into approval (alert_id, revision, approver_id)
+            select {follow_up}, 1, id from st_member where role = 1
+            """)
+          tx.execute("update alert set is_queued = true where id = {follow_up}")
+          tx.execute(
+            "insert into delivery (alert_id, revision, address) values ({follow_up}, 1, 'a@b.example')"
+          )
+        })
       }
 
       expect (send(relay, sender, stalled).outcome is :accepted) == (meanwhile is :nothing)

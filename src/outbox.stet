@@ -43,6 +43,15 @@ pub fn add(edit tx: Tx, alert_id: Int, revision: Int, area: Str) {
     """)
 }
 
+// Call this in the transaction that queues the alert's follow-up. Mail that's sending is left to
+// its try.
+pub fn supersede_waiting(edit tx: Tx, alert_id: Int) {
+  tx.execute("""
+    update {Deliveries.rows()} set status = 'superseded', due_at = null
+    where alert_id = {alert_id} and status = 'waiting'
+    """)
+}
+
 // A try finds out for itself that its mail has expired. This is for the mail that won't be tried
 // soon, because the relay asked for a long wait or every connection is busy.
 pub fn expire_waiting(edit tx: Tx) {
@@ -57,7 +66,8 @@ pub fn expire_waiting(edit tx: Tx) {
 
 fn obstacles_to(edit tx: Tx, entry: Entry) -> Obstacles {
   row.required(tx.one<Obstacles>("""
-    select expires_at from {alert_store.revisions()}
+    select superseded_by is not null as is_superseded, expires_at from {alert_store.revisions()}
+    join {alert_store.links()} link using (alert_id)
     where alert_id = {entry.alert_id} and number = {entry.revision}
     """))
 }
