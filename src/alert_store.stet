@@ -64,6 +64,17 @@ fn followed_by(edit tx: Tx, id: Int) -> Earlier? {
   as_earlier(edit tx, follows)
 }
 
+// Returns the ids of the alert that this one follows, of the one that that follows, and so on.
+pub fn chain_before(edit tx: Tx, id: Int) -> List<Int> {
+  tx.all<Int>("""
+    with recursive chain (id) as (
+      select follows from {alerts()} where id = {id}
+      union all
+      select follows from {alerts()} join chain using (id))
+    select id from chain where id is not null
+    """)
+}
+
 // Returns the id of a new alert, which the same transaction has to give its first revision.
 pub fn add(edit tx: Tx, follows: Int? = none) -> Int {
   progress = alert.unwritten(current_setting()).progress
@@ -104,6 +115,12 @@ pub fn update(
     (outbox.supersede_waiting called) == (outbox.add called and followed_by returned some(_))
   }
 
+  claim if succeeds {
+    after outbox.supersede_waiting(_, _) returned _ {
+      outbox.hold_behind_chain(alert_id: id) returned _
+    }
+  }
+
   (lapsed, setting) = (lapsed_approvals(edit tx, id), current_setting())
   context = Context { earlier: followed_by(edit tx, id), now: Clock.now() }
   (was_queued, saved) = db_group.update(
@@ -125,8 +142,11 @@ pub fn update(
   if saved.progress.is_queued and not was_queued {
     number = saved.progress.revision
     approved = saved.revisions.get(number) else panic("only a stored revision can be approved")
-    if context.earlier is some(earlier) { outbox.supersede_waiting(edit tx, earlier.id) }
     outbox.add(edit tx, id, number, approved.wording.area)
+    if context.earlier is some(earlier) {
+      outbox.supersede_waiting(edit tx, earlier.id)
+      outbox.hold_behind_chain(edit tx, id)
+    }
   }
 
   saved

@@ -203,5 +203,23 @@ pub Migrations is db.Schema {
         where is_queued and follows is not null
         """,
     ),
+
+    // This is the mail of an earlier alert in the chain that was sending to the same address when
+    // this one was queued.
+    db.step(
+      "add_delivery_waits_for",
+      "alter table delivery add column waits_for bigint references delivery",
+    ).block_rollback(),
+    db_rules.on_update(
+      "sent_in_order",
+      "delivery",
+      """
+        new.status <> 'sending' or old.status = 'sending' or (
+          not exists (select 1 from alert where alert.follows = new.alert_id and alert.is_queued)
+          and not exists (
+            select 1 from delivery earlier
+            where earlier.id = new.waits_for and earlier.status = 'sending'))
+        """,
+    ).ignorable(),
   ]
 }

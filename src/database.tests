@@ -2,7 +2,7 @@
 import error
 import sql
 import server/db { Db }
-import server/scenarios { kill, move_clock }
+import server/scenarios { kill, move_clock, set_peer, wait }
 import server/test_db
 import ./desk {
   appoint_admin, draft_expiring, from_now, id_of, post_approval, post_draft, post_edit,
@@ -148,5 +148,19 @@ test "the database refuses to queue two follow-ups of one alert" {
       ])
       expect is_saved == (index == 0)
     }
+  })
+}
+
+test "the database refuses to begin sending a superseded mail, or a held one" {
+  with_team(team => {
+    set_peer("smtp", :stall)
+    earlier = team.queue(post_draft(team.ann, "Leave now."))
+    wait(1s)
+    later = team.queue(post_follow_up(team.ann, earlier, "All clear."))
+    kill()
+    expect not can_send(later)
+
+    expect can_commit(["update delivery set status = 'waiting' where alert_id = {earlier}"])
+    expect can_send(later) and not can_send(earlier)
   })
 }

@@ -25,8 +25,14 @@ pub type Event =
   | cancel
   | retry
 
-// What can keep a mail from going, besides its own status.
-pub data Obstacles { is_superseded: Bool = false, expires_at: Moment? = none }
+// What can keep a mail from going, besides its own status. It's held while the mail of an earlier
+// alert in its chain is sending to the same address.
+pub data Obstacles {
+  is_superseded: Bool = false,
+  expires_at: Moment? = none,
+  is_held: Bool = false,
+}
+
 pub Obstacles is Row
 
 // Returns the status that takes the place of `waiting`, if the mail's alert is over.
@@ -35,7 +41,7 @@ fn Obstacles.ending(self, now: Moment) -> Status? {
   if expiry.has_come(@expires_at, now) { :expired } else { none }
 }
 
-fn Obstacles.is_clear(self, now: Moment) -> Bool { @ending(now) is none }
+fn Obstacles.is_clear(self, now: Moment) -> Bool { @ending(now) is none and not @is_held }
 
 spec fn Delivery.is_scheduled(self) -> Bool {
   @status is not :waiting | :sending or @due_at is not none
@@ -46,7 +52,7 @@ spec fn Delivery.is_scheduled(self) -> Bool {
 pub fn Delivery.apply(edit self, event: Event, obstacles: Obstacles, now: Moment) -> Bool {
   spec is_expired = obstacles.expires_at is some(ends) and ends <= now
   spec is_over = obstacles.is_superseded or is_expired
-  spec may_go = not is_over
+  spec may_go = not is_over and not obstacles.is_held
 
   // However it comes about, no mail begins to go once it shouldn't.
   claim if @status is :sending and old @status is not :sending { may_go }
@@ -108,6 +114,12 @@ pub fn Delivery.apply(edit self, event: Event, obstacles: Obstacles, now: Moment
   match (@status, event) {
     (:waiting, :begin_try) if obstacles.ending(now) is some(status) => {
       @settle(status)
+      return false
+    }
+
+    // A held mail takes no connection, and looks again soon.
+    (:waiting, :begin_try) if obstacles.is_held => {
+      @wait_until(now + 1s)
       return false
     }
     (:waiting, :begin_try) => @tries += 1

@@ -58,3 +58,12 @@ test "a superseded or expired mail doesn't go, but one that's sending runs to it
   expect meeting(over, sending, :begin_try) is :unknown
   expect meeting(over, [:begin_try, :end_try(1, :rejected)], :retry) is :refused
 }
+
+test "a held mail uses no try, and is due again within a second" {
+  held = Obstacles { is_held: true }
+  var delivery = after([])
+  expect not delivery.apply(:begin_try, held, start)
+  expect delivery == Delivery { status: :waiting, tries: 0, due_at: start + 1s }
+  expect meeting(held, [:begin_try], :hand_over(1)) is :waiting
+  expect meeting(Obstacles { ..held, expires_at: start }, [], :begin_try) is :expired
+}

@@ -176,3 +176,97 @@ test "a retry that races with a follow-up leaves none of the earlier mail waitin
     expect outcome == (200, "superseded") or outcome == (409, "refused")
   })
 }
+
+// Queues an alert for Riverside, whose mail the relay has all of but doesn't answer.
+fn queue_stuck_alert(team: Team) -> Int {
+  set_peer("smtp", :stall)
+  id = team.queue(post_draft(team.ann, "F"))
+  expect becomes_true(10s, () => team.statuses(id) == ["sending"])
+  wait(1s)
+  set_peer("smtp", :ok, optional: true)
+  id
+}
+
+test "mail that's sending holds back only the later mail of its chain to its address" {
+  with_team(team => {
+    set_peer("smtp", :slow(30s))
+    f = team.queue(post_draft(team.ann, "F"))
+    wait(1s)
+    set_peer("smtp", :ok)
+    _ = subscribe(team.admin, "Riverside", r2)
+    since = checkpoint()
+    g = team.queue(post_follow_up(team.ann, f, "G"))
+    wait(1s)
+    _ = team.queue(post_draft(team.ann, "Unrelated"))
+    wait(20s)
+    expect team.statuses(f) == ["sending"] and team.statuses(g) == ["waiting", "sent"]
+    expect mailed(since, river_list) == ["Unrelated"] and mailed(since, r2) == ["G", "Unrelated"]
+
+    expect becomes_true(20s, () => team.statuses(f) == ["sent"])
+    wait(2s)
+    expect team.statuses(g) == ["sent", "sent"]
+    expect team.ann.get("/alerts/{g}").int_at("deliveries.0.tries") == 1
+  })
+}
+
+test "a mail is held by any earlier alert in its chain, even if its list has been added again" {
+  with_team(team => {
+    first = queue_stuck_alert(team)
+    _ = subscribe(team.admin, "Riverside", r2)
+    expect team.admin.delete("/lists/1").status() == 204
+    second = team.queue(post_follow_up(team.ann, first, "G"))
+    _ = subscribe(team.admin, "Riverside", river_list.upper_ascii())
+    third = team.queue(post_follow_up(team.ann, second, "H"))
+    wait(10s)
+    expect team.statuses(third) == ["sent", "waiting"]
+  })
+}
+
+test "a crash leaves the earlier mail unknown, which holds nothing back" {
+  with_team(team => {
+    f = queue_stuck_alert(team)
+    since = checkpoint()
+    g = team.queue(post_follow_up(team.ann, f, "G"))
+    h = team.queue(post_follow_up(team.ann, g, "H"))
+    kill()
+    start([])
+    wait(5s)
+    expect [f, g, h].map(id => team.statuses(id).join(" ")) == ["sending", "superseded", "waiting"]
+
+    expect becomes_true(1m, () => team.statuses(h) == ["sent"])
+    expect team.statuses(f) == ["unknown"] and mailed(since, river_list) == ["H"]
+  })
+}
+
+test "whatever fails, a list never gets an alert after its follow-up" {
+  set_time_limit(5m)
+  with_team(team => {
+    since = checkpoint()
+    set_peer("smtp", :slow(300ms), optional: true)
+    earlier = team.queue(post_draft(team.ann, "Boil water"))
+    later = post_follow_up(team.ann, earlier, "All clear").int_at("id")
+    _ = post_approval(team.sam, later, 1)
+    simulate(() => {
+      // The earlier mail is waiting, and then sending, in this time.
+      wait(each(0ms, 400ms))
+      _ = post_approval(team.sue, later, 1)
+      wait(1s)
+    })
+
+    // The approval may have been cut off, so Sue sends it again.
+    _ = post_approval(team.sue, later, 1)
+    expect becomes_true(20m, () => team.statuses(later)[0] is "sent" | "unknown")
+    wait(10s)
+    received = mailed(since, river_list).join(", ")
+    expect match (team.statuses(earlier)[0][..], team.statuses(later)[0][..]) {
+      ("superseded", "sent") => received == "All clear"
+      ("superseded", "unknown") => received is "All clear" | ""
+      ("sent", "sent") => received == "Boil water, All clear"
+      ("sent", "unknown") => received is "Boil water, All clear" | "Boil water"
+      ("unknown", "sent") => received is "Boil water, All clear" | "All clear"
+      ("unknown", "unknown") =>
+        received is "Boil water, All clear" | "Boil water" | "All clear" | ""
+      else => false
+    }
+  })
+}

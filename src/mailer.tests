@@ -231,7 +231,7 @@ test "a try that's been replaced or canceled doesn't complete its mail" {
         }
         :expired => move_clock(1h)
 
-        // This leaves the earlier mail waiting, so only the try's own check can stop it.
+        // This leaves the earlier mail waiting, so it's the hand-over that has to stop it.
         :superseded => db.transaction(tx => {
           tx.execute("""
             insert into approval (alert_id, revision, approver_id)

@@ -14,13 +14,15 @@ Deliveries is tables.Shared {
   fixed = ["alert_id", "revision", "address"]
 }
 
-// `list_id` is none once the list has been removed.
+// `list_id` is none once the list has been removed. `waits_for` is the id of another delivery,
+// which holds this one for as long as it's sending.
 pub data Entry {
   id: Int,
   alert_id: Int,
   revision: Int,
   list_id: Int?,
   address: Text,
+  waits_for: Int?,
   delivery: Delivery,
 }
 
@@ -52,6 +54,21 @@ pub fn supersede_waiting(edit tx: Tx, alert_id: Int) {
     """)
 }
 
+// Call this once a follow-up's deliveries are added. No more of its chain's earlier mail can begin
+// to send, so what's sending now is all that they'll ever wait for. That may belong to any earlier
+// alert, since those in between may have been held themselves, or had other lists.
+pub fn hold_behind_chain(edit tx: Tx, alert_id: Int) {
+  chain = alert_store.chain_before(edit tx, alert_id)
+  for earlier in tx.all<Entry>(
+    "select * from {deliveries()} where alert_id = any({chain}) and status = 'sending'"
+  ) {
+    tx.execute("""
+      update {Deliveries.rows()} set waits_for = {earlier.id}
+      where alert_id = {alert_id} and lower(address) = lower({earlier.address})
+      """)
+  }
+}
+
 // A try finds out for itself that its mail has expired. This is for the mail that won't be tried
 // soon, because the relay asked for a long wait or every connection is busy.
 pub fn expire_waiting(edit tx: Tx) {
@@ -66,7 +83,10 @@ pub fn expire_waiting(edit tx: Tx) {
 
 fn obstacles_to(edit tx: Tx, entry: Entry) -> Obstacles {
   row.required(tx.one<Obstacles>("""
-    select superseded_by is not null as is_superseded, expires_at from {alert_store.revisions()}
+    select superseded_by is not null as is_superseded, expires_at,
+      exists (select 1 from {deliveries()} where id = {entry.waits_for} and status = 'sending')
+        as is_held
+    from {alert_store.revisions()}
     join {alert_store.links()} link using (alert_id)
     where alert_id = {entry.alert_id} and number = {entry.revision}
     """))
