@@ -221,5 +221,12 @@ pub Migrations is db.Schema {
             where earlier.id = new.waits_for and earlier.status = 'sending'))
         """,
     ).ignorable(),
+    db.step(
+      "index_undelivered",
+      """
+        create index concurrently if not exists undelivered_by_alert on delivery (alert_id)
+        where status in ('waiting', 'sending', 'refused', 'unknown')
+        """,
+    ),
   ]
 }

@@ -27,6 +27,8 @@ fn standing(team: Team, id: Int) -> Text {
   "{shown.text_at("state")} {shown.json_at("follows")} {shown.json_at("superseded_by")}"
 }
 
+fn undelivered(team: Team, id: Int) -> Int { team.ann.get("/alerts/{id}").int_at("undelivered") }
+
 test "a follow-up is approved and mailed like any alert, and then supersedes the earlier one" {
   with_lists(team => {
     (sid, since) = (hire(team.admin, "sid", :supervisor), checkpoint())
@@ -128,10 +130,10 @@ test "after an outage, each list gets only the latest word of its chain" {
     d = post_follow_up(team.ann, c, "D").int_at("id")
     _ = post_approval(team.sam, d, 1)
     wait(1s)
-    expect team.statuses(c) == ["waiting", "waiting"]
+    expect team.statuses(c) == ["waiting", "waiting"] and undelivered(team, c) == 2
 
     _ = post_approval(team.sue, d, 1)
-    expect team.statuses(c) == ["superseded", "superseded"]
+    expect team.statuses(c) == ["superseded", "superseded"] and undelivered(team, c) == 0
     _ = team.queue(post_follow_up(team.ann, d, "E"))
 
     kill()
@@ -232,9 +234,11 @@ test "a crash leaves the earlier mail unknown, which holds nothing back" {
     start([])
     wait(5s)
     expect [f, g, h].map(id => team.statuses(id).join(" ")) == ["sending", "superseded", "waiting"]
+    expect [f, g, h].map(id => undelivered(team, id)) == [1, 0, 1]
 
     expect becomes_true(1m, () => team.statuses(h) == ["sent"])
     expect team.statuses(f) == ["unknown"] and mailed(since, river_list) == ["H"]
+    expect [f, g, h].map(id => undelivered(team, id)) == [1, 0, 0]
   })
 }
 

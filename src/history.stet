@@ -32,6 +32,7 @@ pub data Summary is Row {
   follows: Int?,
   superseded_by: Int?,
   expires_at: Moment?,
+  undelivered: Int,
 }
 
 Summary is Json { writes_null = true }
@@ -47,7 +48,8 @@ pub fn summaries() -> sql.Rows<Summary> {
         when latest.expires_at <= {Clock.now()} then 'expired'
         when alert.is_queued then 'current'
         else 'draft'
-      end as state
+      end as state,
+      (select count(*) from {outbox.undelivered()} where alert_id = alert.id) as undelivered
     from {alert_store.alerts()}
     join {alert_store.revisions()} latest
       on latest.alert_id = alert.id and latest.number = alert.revision
@@ -57,9 +59,26 @@ pub fn summaries() -> sql.Rows<Summary> {
 
 data Filter is http.Query { is_queued: Bool? = none }
 
-fn list_alerts(_: SignedIn<Text>, filter: Filter, paging: owned.Wanted<100>) -> Page<Summary> {
+// A Bool would take other spellings too, such as 0.
+type TrueOrFalse = Text where it is "true" | "false", "must be true or false"
+
+// Unlike an empty `is_queued`, an empty one of these is refused.
+data StandingFilter { state: State? = none, has_undelivered: TrueOrFalse? = none }
+StandingFilter is http.Query { null_is_none = false }
+
+fn list_alerts(
+  _: SignedIn<Text>,
+  filter: Filter,
+  standing: StandingFilter,
+  paging: owned.Wanted<100>,
+) -> Page<Summary> {
   var rows = summaries()
   if filter.is_queued is some(is_queued) { rows = rows.where("is_queued = {is_queued}") }
+  if standing.state is some(state) { rows = rows.where("state = {state}") }
+  if standing.has_undelivered is some(has_any) {
+    rows = rows.where("(undelivered > 0) = {has_any == "true"}")
+  }
+
   db.page<Summary>(rows, "id desc", paging.page())
 }
 
@@ -94,6 +113,7 @@ data AlertView {
   follows: Int?,
   superseded_by: Int?,
   expires_at: Moment?,
+  undelivered: Int,
   revisions: List<RevisionView>,
   approvals: List<ApprovalView>,
   deliveries: List<DeliveryView>,
@@ -113,6 +133,7 @@ fn show_alert(_: SignedIn<Text>, edit tx: Tx, id: Int) -> AlertView {
     follows: summary.follows,
     superseded_by: summary.superseded_by,
     expires_at: summary.expires_at,
+    undelivered: summary.undelivered,
     revisions: tx.all<RevisionView>("""
       select number, headline, area, text, expires_at, person.name as author, written_at
       from {alert_store.revisions()}

@@ -1,5 +1,9 @@
-import server/scenarios { anonymous }
-import ./desk { email_of, hire, post_approval, post_draft, post_edit, subscribe, with_team }
+import json
+import server/scenarios { anonymous, set_peer, wait }
+import ./desk {
+  Team, draft_expiring, email_of, from_now, hire, post_approval, post_draft, post_edit,
+  post_follow_up, subscribe, with_team,
+}
 
 with scenarios
 
@@ -55,5 +59,55 @@ test "the list shows each alert's latest headline and area" {
       expect listed.text_at("items.0.headline") == headline
       expect listed.text_at("items.0.area") == area
     }
+  })
+}
+
+// Returns the ids that a query lists, reading them one page of one at a time.
+fn listed(team: Team, query: Str) -> List<Int> {
+  var ids = List<Int>(), after = ""
+  loop {
+    page = team.ann.get("/alerts?{query}&limit=1&after={after}")
+    if page.int_at("items.size") == 1 { ids.push(page.int_at("items.0.id")) }
+    after = json.parse(page.body).at("next").opt_text() else return ids
+  }
+}
+
+test "alerts can be narrowed by their state and by whether any mail is undelivered" {
+  with_team(team => {
+    superseded = team.queue(post_draft(team.ann, "One"))
+    loser = post_follow_up(team.ann, superseded, "Two").int_at("id")
+    sent = team.queue(post_follow_up(team.ann, superseded, "Three"))
+    wait(1s)  // The mail goes out in this time.
+
+    set_peer("smtp", :status(552))
+    refused = team.queue(draft_expiring(team.ann, from_now(5s)))
+    lapsed = draft_expiring(team.ann, from_now(5s)).int_at("id")
+    wait(5s)
+    set_peer("smtp", :down, optional: true)
+    waiting = team.queue(post_draft(team.ann, "Four"))
+    draft = post_draft(team.ann, "Five").int_at("id")
+
+    expect listed(team, "state=superseded") == [loser, superseded]
+    expect listed(team, "state=superseded&is_queued=false") == [loser]
+    expect listed(team, "state=expired") == [lapsed, refused]
+    expect listed(team, "state=current") == [waiting, sent]
+    expect listed(team, "state=draft") == [draft]
+    expect listed(team, "has_undelivered=true") == [waiting, refused]
+    expect listed(team, "has_undelivered=false") == [draft, lapsed, sent, loser, superseded]
+    expect listed(team, "state=current&has_undelivered=false&is_queued=true") == [sent]
+    expect listed(team, "state=draft&is_queued=true").is_empty()
+  })
+}
+
+test "any other state or has_undelivered is refused" {
+  with_team(team => {
+    for value in ["old", "", "Draft", "0", "1", "on", "off", "yes", "TRUE", "null", "true,false"] {
+      for field in ["state", "has_undelivered"] {
+        reply = team.ann.get("/alerts?{field}={value}")
+        expect reply.status() == 400 and reply.text_at("field") == field
+      }
+    }
+
+    expect team.ann.get("/alerts?is_queued=").status() == 200
   })
 }

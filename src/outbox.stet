@@ -30,6 +30,11 @@ pub Entry is Row
 
 pub fn deliveries() -> sql.Rows<Deliveries> { Deliveries.rows().read_only() }
 
+// The index undelivered_by_alert has the same condition.
+pub fn undelivered() -> sql.Rows<Deliveries> {
+  deliveries().where("status in ('waiting', 'sending', 'refused', 'unknown')")
+}
+
 // For the job runner, which has to lock them.
 pub fn unsettled() -> sql.Writable<Deliveries, sql.Everyone> {
   Deliveries.rows().where("due_at is not null")
