@@ -2,9 +2,9 @@
 // NOTES.md and shares no code with it. After each step, they have to show and have mailed the same.
 import json { Json }
 import random
-import server/scenarios { Checkpoint, TestClient, checkpoint, wait }
+import server/scenarios { Checkpoint, TestClient, checkpoint, move_clock, set_peer, wait }
 import ./desk {
-  email_of, give_role, hire, id_of, post_approval, post_edit, restart_requiring, sign_in, subscribe,
+  email_of, give_role, hire, id_of, post_approval, restart_requiring, sign_in, subscribe,
   with_server,
 }
 import ./access
@@ -16,7 +16,15 @@ const areas: List<Text> = ["Riverside", "Hilltop"]
 const addresses: List<Text> = ["one@lists.example", "two@lists.example"]
 
 // The names of the fields are those that the routes show.
-data Revision is Json { number: Int, headline: Text, area: Text, text: Text, author: Text }
+data Revision is Json {
+  number: Int,
+  headline: Text,
+  area: Text,
+  text: Text,
+  expires_at: Moment?,
+  author: Text,
+}
+
 data Approval is Json { revision: Int, approver: Text, is_withdrawn: Bool, counts: Bool }
 data Delivery is Json { address: Text, status: Text }
 
@@ -24,6 +32,8 @@ data Alert is Json {
   id: Int,
   required_approvals: Int,
   is_queued: Bool,
+  follows: Int? = none,
+  superseded_by: Int? = none,
   revisions: List<Revision>,
   approvals: List<Approval>,
   deliveries: List<Delivery>,
@@ -36,6 +46,11 @@ data Summary is Json {
   area: Text,
   required_approvals: Int,
   is_queued: Bool,
+  state: Text,
+  follows: Int?,
+  superseded_by: Int?,
+  expires_at: Moment?,
+  undelivered: Int,
 }
 
 data Summaries is Json { items: List<Summary> }
@@ -50,6 +65,7 @@ data Model {
   setting: Int = 2,
   lists: List<SubscriberList> = [],
   alerts: List<Alert> = [],
+  is_relay_down: Bool = false,
 }
 
 fn Alert.latest(self) -> Revision { @revisions[@revisions.size - 1] }
@@ -58,31 +74,61 @@ fn Alert.needs(self, setting: Int) -> Int {
   if @is_queued { @required_approvals } else { max(@required_approvals, setting) }
 }
 
-// No two steps write the same words.
+fn now() -> Moment { Moment.from_ms(checkpoint().at) }
+
+fn Alert.state(self) -> Text {
+  if @superseded_by is not none { return "superseded" }
+  if @latest().expires_at is some(at) and at <= now() { return "expired" }
+  if @is_queued { "current" } else { "draft" }
+}
+
+fn Alert.end_waiting(edit self, status: Str) {
+  for edit delivery in @deliveries {
+    if delivery.status == "waiting" { delivery.status = status }
+  }
+}
+
+// No two steps write the same words. A third of them expire, once the clock has skipped a day.
 fn revision(number: Int, author: Person, area: Str, step: Int) -> Revision {
   Revision {
     number,
     headline: "Headline {step}",
     area,
     text: "Text {step}",
+    expires_at: if step % 3 == 2 { now() + 12h } else { none },
     author: email_of(author.name),
   }
+}
+
+fn Revision.words(self) -> json.Writer {
+  body = json.object().put("headline", @headline).put("text", @text)
+  if @expires_at is some(at) { body.put("expires_at", at) } else { body }
 }
 
 fn Model.has_lists(self, area: Str) -> Bool { @lists.any(list => list.area == area) }
 
 fn Model.draft(edit self, who: Int, area: Str, step: Int) {
   first = revision(1, @people[who], area, step)
-  body = json.object().put("headline", first.headline).put("area", area).put("text", first.text)
-  reply = @people[who].client.post("/alerts", body.finish())
+  reply = @people[who].client.post("/alerts", first.words().put("area", area).finish())
   expect reply.status() == if @has_lists(area) { 201 } else { 409 }
-  if reply.status() != 201 { return }
+  if reply.status() == 201 { @add(reply.int_at("id"), first, follows: none) }
+}
 
-  id = reply.int_at("id")
+fn Model.follow_up(edit self, who: Int, at: Int, step: Int) {
+  earlier = @alerts[at]
+  first = revision(1, @people[who], earlier.latest().area, step)
+  reply = @people[who].client.post("/alerts/{earlier.id}/follow-ups", first.words().finish())
+  is_allowed = earlier.is_queued and earlier.state() != "superseded" and @has_lists(first.area)
+  expect reply.status() == if is_allowed { 201 } else { 409 }
+  if is_allowed { @add(reply.int_at("id"), first, follows: earlier.id) }
+}
+
+fn Model.add(edit self, id: Int, first: Revision, follows: Int?) {
   @alerts.push(Alert {
     id,
     required_approvals: @setting,
     is_queued: false,
+    follows,
     revisions: [first],
     approvals: [],
     deliveries: [],
@@ -93,8 +139,13 @@ fn Model.revise(edit self, who: Int, at: Int, area: Str, step: Int) {
   has_lists = @has_lists(area)
   edit alert = @alerts[at]
   next = revision(alert.revisions.size + 1, @people[who], area, step)
-  reply = post_edit(@people[who].client, alert.id, next.number - 1, next.text, area, next.headline)
-  expect reply.status() == if has_lists and not alert.is_queued { 201 } else { 409 }
+  body = next.words().put("area", area).put("replaces_revision", next.number - 1)
+  reply = @people[who].client.post("/alerts/{alert.id}/revisions", body.finish())
+  is_allowed = has_lists
+    and not alert.is_queued
+    and alert.state() != "superseded"
+    and (alert.follows is none or area == alert.latest().area)
+  expect reply.status() == if is_allowed { 201 } else { 409 }
   if reply.status() != 201 { return }
 
   alert.required_approvals = alert.needs(@setting)
@@ -110,7 +161,7 @@ fn Model.approve(edit self, who: Int, at: Int) {
   is_last = alert.approvals.count(approval => approval.counts) + 1 >= alert.needs(@setting)
   lists = @lists.filter(list => list.area == latest.area)
   is_allowed = person.is_supervisor
-    and not alert.is_queued
+    and alert.state() == "draft"
     and alert.revisions.all(written => written.author != approver)
     and not alert.approvals.any(given => given.counts and given.approver == approver)
     and not (is_last and lists.is_empty())
@@ -132,9 +183,44 @@ fn Model.approve(edit self, who: Int, at: Int) {
 
   if is_last {
     alert.is_queued = true
-    alert.deliveries = lists.map(list => Delivery { address: list.address, status: "sent" })
+    status = if @is_relay_down { "waiting" } else { "sent" }
+    alert.deliveries = lists.map(list => Delivery { address: list.address, status })
+    if alert.follows is some(earlier_id) { @supersede(earlier_id, alert.id) }
     wait(1s)  // The mail goes out in this time.
   }
+}
+
+fn Model.supersede(edit self, earlier_id: Int, winner_id: Int) {
+  for edit alert in @alerts {
+    if alert.id == earlier_id or (alert.follows == earlier_id and alert.id != winner_id) {
+      alert.superseded_by = winner_id
+      alert.end_waiting("superseded")
+    }
+  }
+}
+
+// Makes all of the waiting mail due, and lets it be tried.
+fn skip(time: Duration) {
+  move_clock(time)
+  wait(3s)
+}
+
+fn Model.skip_a_day(edit self) {
+  skip(24h)
+  @admin = sign_in("admin")
+  for edit person in @people { person.client = sign_in(person.name) }
+  for edit alert in @alerts {
+    if alert.state() == "expired" { alert.end_waiting("expired") }
+  }
+}
+
+fn Model.switch_relay(edit self) {
+  @is_relay_down = not @is_relay_down
+  set_peer("smtp", if @is_relay_down { :down } else { :ok }, optional: true)
+  if @is_relay_down { return }
+
+  skip(5m)
+  for edit alert in @alerts { alert.end_waiting("sent") }
 }
 
 fn Model.switch_role(edit self, who: Int) {
@@ -159,6 +245,13 @@ fn Model.switch_role(edit self, who: Int) {
 fn Model.switch_list(edit self, area: Str, address: Str) {
   if @lists.find_where(list => list.area == area and list.address == address) is some(at) {
     expect @admin.delete("/lists/{@lists.remove(at).id}").status() == 204
+    if @is_relay_down { skip(5m) }
+    for edit alert in @alerts {
+      if alert.latest().area != area { continue }
+      for edit delivery in alert.deliveries {
+        if delivery == Delivery { address, status: "waiting" } { delivery.status = "canceled" }
+      }
+    }
   } else {
     @lists.push(SubscriberList { id: subscribe(@admin, area, address).int_at("id"), area, address })
   }
@@ -178,6 +271,11 @@ fn Model.expect_same(self, since: Checkpoint) {
       area: alert.latest().area,
       required_approvals: alert.needs(@setting),
       is_queued: alert.is_queued,
+      state: alert.state(),
+      follows: alert.follows,
+      superseded_by: alert.superseded_by,
+      expires_at: alert.latest().expires_at,
+      undelivered: alert.deliveries.count(delivery => delivery.status == "waiting"),
     })
 
   for alert in @alerts {
@@ -189,7 +287,7 @@ fn Model.expect_same(self, since: Checkpoint) {
     mailed = since.outgoing_calls("MAIL {address}")
       .map(mail => "{mail.header("subject")}: {mail.body.trim()}")
     approved = @alerts
-      .filter(alert => alert.deliveries.any(sent => sent.address == address))
+      .filter(alert => alert.deliveries.has(Delivery { address, status: "sent" }))
       .map(alert => "{alert.latest().headline}: {alert.latest().text}")
     expect mailed.sorted() == approved.sorted()
   }
@@ -210,15 +308,24 @@ test "the server agrees with a plain model of the desk" (seed: u64) {
     model.draft(0, areas[0], 0)
 
     since = checkpoint()
-    for step in 1..=45 {
+    if seed % 2 == 0 { model.switch_relay() }
+    for step in 1..=60 {
       (who, area) = (rng.below(names.size), areas[rng.below(areas.size)])
       recent = max(model.alerts.size - 1 - rng.below(2), 0)
-      match rng.below(18) {
+      match rng.below(27) {
         0..=1 => model.draft(who, area, step)
         2..=3 => model.revise(who, recent, area, step)
         4..=5 => model.switch_role(who)
         6..=7 => model.switch_list(area, addresses[rng.below(addresses.size)])
         8..=9 => model.restart(1 + rng.below(3))
+        10..=13 => model.follow_up(
+          who,
+          model.alerts.find_last_where(alert => alert.is_queued) else recent,
+          step,
+        )
+        14 => model.follow_up(who, rng.below(model.alerts.size), step)
+        15 => model.skip_a_day()
+        16 => model.switch_relay()
         else => model.approve(who, recent)
       }
 
