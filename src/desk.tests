@@ -1,5 +1,6 @@
 // Helpers for the tests that run the real server, beside an empty database.
 import json
+import sql
 import server/db { Schema }
 import server/scenarios {
   Checkpoint, Reply, TestClient, anonymous, as_user, becomes_true, checkpoint, kill, last_as_reply,
@@ -10,14 +11,23 @@ import ./access { Role }
 import ./database
 import ./main
 
-pub fn with_server(scene: fn()) {
+pub fn with_server(scene: fn()) { with_server_on(database.Migrations.steps, [], scene) }
+
+// The database starts with these migrations and rows, and the server runs the other migrations.
+pub fn with_server_on(migrations: [db.Step], inserts: [Sql], scene: fn()) {
   settings = [
     "ADMIN_EMAIL={email_of("admin")}",
     "ADMIN_PASSWORD={password_of("admin")}",
     "SMTP={mail_relay_address("smtp")}",
     "MAIL_FROM=alerts@county.example",
   ]
-  test_db.run(main.main, database.Migrations.steps, settings: settings.map(line => line[..]), scene)
+  test_db.run(
+    main.main,
+    migrations,
+    settings: settings.map(line => line[..]),
+    inserts: inserts,
+    scene,
+  )
 }
 
 pub fn restart_requiring(approvals: Int) {

@@ -1,8 +1,14 @@
-// Earlier builds stored words that can't be seen, and no revision can ever be changed.
-import server/db { Db }
-import server/scenarios { becomes_true }
+// What earlier builds stored. That includes words that can't be seen, and no revision can ever be
+// changed.
+import sql
+import server/db { Db, Schema }
+import server/scenarios { becomes_true, checkpoint, set_peer, wait }
 import server/test_db
-import ./desk { Team, id_of, post_approval, post_edit, with_team }
+import ./database
+import ./desk {
+  Team, hire, id_of, mailed, post_approval, post_edit, post_follow_up, sign_in, subscribe,
+  with_server_on, with_team,
+}
 
 with scenarios
 
@@ -47,5 +53,50 @@ test "a stored alert that nobody can see is still mailed if it's approved" {
       10s,
       () => team.ann.get("/alerts/{id}").text_at("deliveries.0.status") == "sent",
     )
+  })
+}
+
+// The last build without follow-ups had this many migrations.
+const before_follow_ups = 26
+
+// That build left this alert waiting for r1 and r2, which the relay had put off.
+const queued_by_old_build: Sql = """
+  insert into st_member (id, name, stamp) values ('old', 'old', '0');
+  insert into subscriber_list (area, address)
+  values ('Riverside', 'r1@lists.example'), ('Riverside', 'r2@lists.example');
+  insert into alert (required_approvals, revision, is_queued) values (2, 1, true);
+  insert into revision (alert_id, number, author_id, headline, area, text)
+  values (1, 1, 'old', 'Flood', 'Riverside', 'P');
+  insert into delivery (alert_id, revision, list_id, address, tries, due_at)
+  select 1, 1, id, address, 3, now() + interval '61 minutes' from subscriber_list
+  """
+
+test "an alert from before follow-ups can be followed, which supersedes its waiting mail" {
+  with_server_on(database.Migrations.steps[..before_follow_ups], [queued_by_old_build], () => {
+    admin = sign_in("admin")
+    team = Team {
+      admin,
+      ann: hire(admin, "ann", :author),
+      sam: hire(admin, "sam", :supervisor),
+      sue: hire(admin, "sue", :supervisor),
+    }
+
+    since = checkpoint()
+    set_peer("smtp", :down)
+    shown = team.ann.get("/alerts/1")
+    expect shown.text_at("state") == "current" and shown.int_at("undelivered") == 2
+    for field in ["follows", "superseded_by", "expires_at"] {
+      expect shown.json_at(field) == "null"
+    }
+
+    expect admin.delete("/lists/2").status() == 204
+    _ = subscribe(admin, "Riverside", "r3@lists.example")
+    _ = team.queue(post_follow_up(team.ann, 1, "Q"))
+    expect team.statuses(1) == ["superseded", "superseded"]
+
+    wait(1s)
+    set_peer("smtp", :ok)
+    wait(90s)
+    expect [1, 2, 3].map(list => mailed(since, "r{list}@lists.example").join(" ")) == ["Q", "", "Q"]
   })
 }
