@@ -70,7 +70,8 @@ pub fn chain_before(edit tx: Tx, id: Int) -> List<Int> {
     with recursive chain (id) as (
       select follows from {alerts()} where id = {id}
       union all
-      select follows from {alerts()} join chain using (id))
+      select (select follows from {alerts()} where alert.id = chain.id) from chain
+      where chain.id is not null)
     select id from chain where id is not null
     """)
 }

@@ -170,7 +170,7 @@ pub Migrations is db.Schema {
     db.step("add_revision_expires_at", "alter table revision add column expires_at timestamptz")
       .block_rollback(),
 
-    // A transaction can be held up after it has read the time, so these read it at the commit.
+    // A transaction can be held up after it has read the time, so this reads it at the commit.
     db_rules.on_update(
       "queued_before_expiry",
       "alert",
@@ -181,16 +181,6 @@ pub Migrations is db.Schema {
             and revision.expires_at <= clock_timestamp())
         """,
       message: "The alert has expired.",
-    ).ignorable(),
-    db_rules.on_update(
-      "sent_before_expiry",
-      "delivery",
-      """
-        new.status <> 'sending' or old.status = 'sending' or not exists (
-          select 1 from revision
-          where revision.alert_id = new.alert_id and revision.number = new.revision
-            and revision.expires_at <= clock_timestamp())
-        """,
     ).ignorable(),
 
     // An alert is superseded once a follow-up of it is queued, so its own row never has to change.
@@ -210,15 +200,28 @@ pub Migrations is db.Schema {
       "add_delivery_waits_for",
       "alter table delivery add column waits_for bigint references delivery",
     ).block_rollback(),
-    db_rules.on_update(
-      "sent_in_order",
-      "delivery",
+
+    // This is checked at the commit too. One of db_rules would have all changes to an alert's
+    // deliveries take turns, which makes mail four times slower.
+    db.step(
+      "sending_is_allowed",
       """
-        new.status <> 'sending' or old.status = 'sending' or (
-          not exists (select 1 from alert where alert.follows = new.alert_id and alert.is_queued)
-          and not exists (
-            select 1 from delivery earlier
-            where earlier.id = new.waits_for and earlier.status = 'sending'))
+        create function check_sending() returns trigger language plpgsql as $$ begin
+          if exists (select 1 from alert where follows = new.alert_id and is_queued)
+            or exists (
+              select 1 from revision
+              where alert_id = new.alert_id and number = new.revision
+                and expires_at <= clock_timestamp())
+            or new.waits_for is not null
+              and exists (select 1 from delivery where id = new.waits_for and status = 'sending')
+          then
+            raise 'the mail is superseded, expired or held';
+          end if;
+          return null;
+        end $$;
+        create constraint trigger sending_is_allowed after update on delivery initially deferred
+        for each row when (new.status = 'sending' and old.status <> 'sending')
+        execute function check_sending()
         """,
     ).ignorable(),
     db.step(

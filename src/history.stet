@@ -76,7 +76,11 @@ fn list_alerts(
   if filter.is_queued is some(is_queued) { rows = rows.where("is_queued = {is_queued}") }
   if standing.state is some(state) { rows = rows.where("state = {state}") }
   if standing.has_undelivered is some(has_any) {
-    rows = rows.where("(undelivered > 0) = {has_any == "true"}")
+    rows = if has_any == "true" {
+      rows.where("id in (select alert_id from {outbox.undelivered()})")
+    } else {
+      rows.where("undelivered = 0")
+    }
   }
 
   db.page<Summary>(rows, "id desc", paging.page())
