@@ -143,11 +143,11 @@ pub fn update(
   if saved.progress.is_queued and not was_queued {
     number = saved.progress.revision
     approved = saved.revisions.get(number) else panic("only a stored revision can be approved")
+
+    // This can conflict with the mail that's going out, so it comes before the slow part.
+    if context.earlier is some(earlier) { outbox.supersede_waiting(edit tx, earlier.id) }
     outbox.add(edit tx, id, number, approved.wording.area)
-    if context.earlier is some(earlier) {
-      outbox.supersede_waiting(edit tx, earlier.id)
-      outbox.hold_behind_chain(edit tx, id)
-    }
+    if context.earlier is not none { outbox.hold_behind_chain(edit tx, id) }
   }
 
   saved

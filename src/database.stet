@@ -224,12 +224,5 @@ pub Migrations is db.Schema {
         execute function check_sending()
         """,
     ).ignorable(),
-    db.step(
-      "index_undelivered",
-      """
-        create index concurrently if not exists undelivered_by_alert on delivery (alert_id)
-        where status in ('waiting', 'sending', 'refused', 'unknown')
-        """,
-    ),
   ]
 }

@@ -79,7 +79,7 @@ fn list_alerts(
     rows = if has_any == "true" {
       rows.where("id in (select alert_id from {outbox.undelivered()})")
     } else {
-      rows.where("undelivered = 0")
+      rows.where("undelivered < 1")
     }
   }
 

@@ -30,7 +30,8 @@ pub Entry is Row
 
 pub fn deliveries() -> sql.Rows<Deliveries> { Deliveries.rows().read_only() }
 
-// The index undelivered_by_alert has the same condition.
+// Don't give these a partial index. Postgres would search it for each change of a status, in place
+// of the primary key, which makes mail three times slower.
 pub fn undelivered() -> sql.Rows<Deliveries> {
   deliveries().where("status in ('waiting', 'sending', 'refused', 'unknown')")
 }
