@@ -4,6 +4,7 @@ import email
 import email.policy
 import json
 import os
+import queue
 import socketserver
 import subprocess
 import threading
@@ -12,6 +13,7 @@ import urllib.error
 import urllib.request
 from concurrent.futures import ThreadPoolExecutor
 from contextlib import contextmanager
+from datetime import datetime, timedelta, timezone
 
 PORTS = [int(os.environ["PORT"]), int(os.environ["PORT"]) + 1]
 PASSWORD = "a password for the script"
@@ -19,6 +21,8 @@ PASSWORD = "a password for the script"
 received = []  # Each mail that the relay kept, as (address, message).
 # What the relay does at the end of the first mail to an address. It accepts any later one.
 troubles = {"deferred@lists.example": "defer", "silent@lists.example": "keep and hang up"}
+recipient_replies = {}  # What the relay answers to RCPT for an address, if it isn't 250.
+held_answers = {}  # For an address, the queue from which its next mail's trouble is awaited.
 
 
 class Relay(socketserver.StreamRequestHandler):
@@ -27,6 +31,8 @@ class Relay(socketserver.StreamRequestHandler):
         for line in self.rfile:
             if line.startswith(b"RCPT"):
                 address = line.decode().split("<")[1].split(">")[0]
+                self.wfile.write(recipient_replies.get(address, b"250 ok\r\n"))
+                continue
             if line.startswith(b"DATA"):
                 self.wfile.write(b"354 go on\r\n")
                 return self.take_mail(address)
@@ -40,6 +46,8 @@ class Relay(socketserver.StreamRequestHandler):
             content += line.removeprefix(b".")
 
         trouble = troubles.pop(address, None)
+        if held := held_answers.pop(address, None):
+            trouble = held.get(timeout=60)
         if trouble == "defer":
             self.wfile.write(b"451 try again later\r\n")
             return
@@ -69,8 +77,8 @@ def succeed(*arguments, **options):
     return reply
 
 
-def wait_for(condition):
-    deadline = time.monotonic() + 60
+def wait_for(condition, seconds=60):
+    deadline = time.monotonic() + seconds
     while not (result := condition()):
         assert time.monotonic() < deadline, "gave up waiting"
         time.sleep(0.05)
@@ -91,6 +99,14 @@ def is_up(server):
 
 def mail_to(address):
     return [message for to, message in received if to == address]
+
+
+def subjects_to(address):
+    return [message["subject"] for message in mail_to(address)]
+
+
+def from_now(seconds):
+    return (datetime.now(timezone.utc) + timedelta(seconds=seconds)).isoformat()
 
 
 def as_lines(text):
@@ -139,9 +155,13 @@ class Desk:
     def subscribe(self, area, address):
         succeed(self.admin, "POST", "/lists", {"area": area, "address": address})
 
-    def draft(self, area, headline="Flood", text="Leave now."):
-        wording = {"headline": headline, "area": area, "text": text}
+    def draft(self, area, headline="Flood", text="Leave now.", **more):
+        wording = {"headline": headline, "area": area, "text": text, **more}
         return succeed(self.author, "POST", "/alerts", wording)["id"]
+
+    def follow(self, alert, headline="All clear", text="Go home."):
+        wording = {"headline": headline, "text": text}
+        return succeed(self.author, "POST", f"/alerts/{alert}/follow-ups", wording)["id"]
 
     def approve(self, index, alert, revision=1):
         path = f"/alerts/{alert}/revisions/{revision}/approvals"

@@ -106,6 +106,10 @@ def test_largest_alert(desk):
     assert len(desk.show(alert)["revisions"]) == 100
     desk.expect_mailed(alert, "largest@lists.example", wording["headline"], wording["text"])
 
+    later = desk.follow(alert, wording["headline"], wording["text"])
+    desk.queue(later)
+    wait_for(lambda: desk.statuses(later) == ["sent"])
+
 
 def add_approved_copies(model, approver, drafts, revisions):
     """Through the routes, so many drafts would take up to an hour to write."""
