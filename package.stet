@@ -16,6 +16,7 @@ limits src/main.stet
   nobody may use db.all_read_committed
 
   // An alert is only queued by its last approval, and only mailed from the queue.
-  only src/alert_store may use src/outbox.add, src/outbox.supersede_waiting, src/outbox.hold_behind_chain
+  only src/alert_store may use src/outbox.add
+  only src/alert_store may use src/outbox.supersede_waiting, src/outbox.hold_behind_chain
   only src/mailer may use src/outbox.apply, src/outbox.expire_waiting, src/outbox.unsettled
   only src/main, src/mail_settings, src/mailer may use server/mail
