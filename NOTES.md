@@ -1,7 +1,9 @@
 # Notes
 
 ## Open questions
-None.
+- **Which code does following a draft get, if the draft is also expired or superseded?** The rules
+  give two answers. It gets `not_queued` if it's expired, since it never went out, and `superseded`
+  if a rival was queued in its place.
 
 ## Rules that must always hold
 1. No alert goes out until the required number of different supervisors have approved it.
@@ -52,15 +54,18 @@ None.
   it gets `already_queued`, even once it's superseded or expired. A draft can't be discarded.
 - A follow-up keeps the earlier alert's area, and starts with no approvals. Having written the
   earlier alert doesn't stop anyone from approving it.
-- Only a queued alert can be followed, even if it has expired. Following an expired draft gets
-  `not_queued`, and following a draft that another has superseded gets `superseded`.
+- Only a queued alert can be followed. It may have expired, but can't be superseded.
+- A follow-up that's held behind a mail that a crash left `sending` waits until that's found to be
+  `unknown`, which takes about 20 seconds.
 - Drafting a follow-up stops nothing. Queuing it supersedes the earlier alert and its other
   follow-ups for good, even if it later expires with its own mail unsent.
-- A superseded alert's `waiting` mail is `superseded` at once. An expired alert's is `expired` within
-  a minute, and stays so if the alert is then followed. Mail that's `sending` runs to its end, and if
-  it's put off, takes the alert's state.
+- A superseded alert's `waiting` mail is `superseded` at once. An expired alert's is `expired`
+  within a minute, and stays so if the alert is then followed. Mail that's `sending` runs to its
+  end, and if it's put off, takes the alert's state.
 - An expiry has to be in the future, and is part of the revision. An edit that leaves it out, or
-  gives null, has none. It's kept to the microsecond, and has come at that very time.
+  gives null, has none. It's kept to the microsecond, and has come at that very time. An offset
+  needs its colon and minutes, as in `-05:00`.
+- An empty `?state=` or `?has_undelivered=` gets 400, though an empty `?is_queued=` filters nothing.
 - Retrying a superseded or expired alert gets 409 even if none of its mail was refused. Any that was
   stays `refused`.
 - An alert has at most 100 revisions. A headline has up to 200 characters, an area 100 and a text
@@ -79,10 +84,10 @@ None.
   end, unless it expires or is superseded. So an alert can arrive late. A mail is only `refused` if
   the relay blames its address or its content, such as its size. After another refusal, as for spam
   or a quota, it stays `waiting`.
-- One alert's mail never waits for an unrelated alert's to be retried or to arrive. So a list can get
-  alerts out of order, unless they're in one chain of follow-ups.
-- Mail may wait for a free connection to the relay. Only a few mails are sent at once, so an alert to
-  hundreds of lists can delay the next while its own mails go out.
+- One alert's mail never waits for an unrelated alert's to be retried or to arrive. So a list can
+  get alerts out of order, unless they're in one chain of follow-ups.
+- Mail may wait for a free connection to the relay. Only a few mails are sent at once, so an alert
+  to hundreds of lists can delay the next while its own mails go out.
 - A mail that may have arrived is never sent again, so the list may never get it. Its delivery is
   shown as `unknown` on that alert's own page, and nobody is told.
 - Restoring a backup forgets what was sent since it was made, so those mails may go again. They

@@ -32,6 +32,9 @@ A restored backup brings back the roles, passwords and sessions of its time. So 
 starts on one, run `update st_origin set is_copy = true` there, which ends its sessions and codes.
 Then repeat any later demotions and disablings, which are in the log.
 
+When you upgrade from a build without follow-ups, replace every copy before anyone gives an expiry
+or drafts one. That build won't start again on the database.
+
 ## Replacing an admin
 1. Restart with the new admin's address in `ADMIN_EMAIL`, and their password in `ADMIN_PASSWORD`.
    The address can't already have an account.
@@ -65,6 +68,34 @@ Each is mailed a code. Copy those from the log into `ann_code` and `sam_code`, a
     api $sam /alerts/1/revisions/1/approvals '{}'
     api $ann /alerts/1
 
+## Following up, and expiry
+To correct a queued alert or call it off, draft a follow-up. It's a new alert for the same area, and
+needs its own approvals. Once it's queued, the earlier alert is superseded: its waiting mail is
+never sent, and nor is any other follow-up of it. To say more after that, follow the follow-up.
+
+**A follow-up must make sense alone.** A list may never get the earlier alert, and nothing is added
+to the mail. So write "Riverside's water is safe to drink again", and not "Ignore our last message".
+
+If an earlier mail in the chain is already `sending`, the follow-up waits for it to end, at that
+address only. **An `unknown` mail holds nothing back,** so if the relay did take it and is slow to
+pass it on, it can still arrive after the follow-up. The desk only orders what it hands to the
+relay.
+
+A draft, a follow-up or an edit may give `expires_at`, as in `2099-01-01T12:00:00-05:00`. It's
+approved with the words, so repeat it in each edit. From that time on, the draft can't be approved
+until it's edited, and no more of the alert's mail begins to go. The mail doesn't mention it, so say
+in the text when the alert ends.
+
+The list and an alert's page show where it stands:
+
+| Field | Meaning |
+|-|-|
+| `state` | The first that applies of `superseded`, `expired`, `current` (it's queued) and `draft` |
+| `follows` | The earlier alert's id, or null |
+| `superseded_by` | The id of the follow-up that superseded it, or null |
+| `expires_at` | In UTC, or null. Each revision shows its own too |
+| `undelivered` | How many of its deliveries are `waiting`, `sending`, `refused` or `unknown` |
+
 ## Routes
 Bodies are JSON. Send the token from `/login` as `Authorization: Bearer TOKEN`.
 
@@ -75,13 +106,14 @@ Bodies are JSON. Send the token from `/login` as `Authorization: Bearer TOKEN`.
 | `POST /password` | Anyone | `code`, `password` |
 | `GET /healthz` | Anyone | 200, or 503 while the database can't be reached. It doesn't check the relay |
 | `GET /me`, `POST /logout` | Signed in | Shows the caller, or ends this session |
-| `GET /alerts` | Signed in | Newest first. `?is_queued=false` leaves just the drafts |
+| `GET /alerts` | Signed in | Newest first. Narrow it by `?state=`, or by `?is_queued=` or `?has_undelivered=`, which are `true` or `false` |
 | `GET /alerts/:id` | Signed in | Every revision, approval and delivery |
 | `GET /lists` | Signed in | The subscriber lists |
-| `POST /alerts` | Author, supervisor | `headline`, `area`, `text` |
+| `POST /alerts` | Author, supervisor | `headline`, `area`, `text`, and optionally `expires_at` |
 | `POST /alerts/:id/revisions` | Author, supervisor | The same, and `replaces_revision` |
+| `POST /alerts/:id/follow-ups` | Author, supervisor | `headline`, `text`, and optionally `expires_at` |
 | `POST /alerts/:id/revisions/:number/approvals` | Supervisor | Approves that revision |
-| `POST /alerts/:id/retry` | Supervisor | Tries the refused deliveries again |
+| `POST /alerts/:id/retry` | Supervisor | Tries the refused deliveries again, unless the alert is superseded or expired |
 | `POST /lists`, `DELETE /lists/:id` | Admin | `area`, `address` |
 | `GET /people`, `POST /people` | Admin | `email`, `role`, which is `author` or `supervisor` |
 | `PUT /people/:id/role` | Admin | `role` |
@@ -89,10 +121,12 @@ Bodies are JSON. Send the token from `/login` as `Authorization: Bearer TOKEN`.
 
 Alerts and lists come 100 at a time: pass a reply's `next` as `?after=`. To make a write to an alert
 or a list safe to repeat, send an `Idempotency-Key` header. An error has an `error` and often a
-`code`, such as `own_text`, `already_approved`, `stale_revision`, `already_queued` or `no_lists`.
+`code`, such as `own_text`, `already_approved`, `stale_revision`, `already_queued`, `no_lists`,
+`not_queued`, `wrong_area`, `superseded` or `expired`.
 
 A delivery is `waiting`, `sending`, `sent` (the relay accepted it), `refused`, `canceled` (its list
-was removed) or `unknown` (it may have gone, so it's never sent again).
+was removed), `superseded` or `expired` (its alert was, before it could go) or `unknown` (it may
+have gone, so it's never sent again).
 
 Nobody can approve an alert that they wrote or edited, but words aren't traced from one alert to
 another. So if someone else copies a supervisor's words into a new alert, that supervisor can
@@ -112,31 +146,44 @@ For every change that any route makes to a stored alert:
 - No revision is rewritten, no approval is erased or moved to another person or revision, and
   nothing changes once the alert is queued.
 - Any deliveries that it asks for are of the approved revision, and for that revision's area.
+- It isn't queued once its revision's expiry has come.
+- A follow-up's new words have the earlier alert's area, and are only added if that was queued. Once
+  the earlier alert is superseded, a follow-up that's still a draft can't be changed or queued.
+- It calls the code that supersedes the earlier alert's waiting mail exactly when it asks for a
+  follow-up's deliveries, and then also the code that holds those back. What each does is only
+  tested.
 
-These take the setting and the caller's id and role as given, and start from an alert that keeps the
-rules. They don't cover inserting a new, empty alert, or the library that locks, loads and saves
-one.
+These take the setting, the time, the caller's id and role, and what was found about the earlier
+alert as given, and start from an alert that keeps the rules. They don't cover inserting a new,
+empty alert, or the library that locks, loads and saves one.
 
 For an edit and an approval:
 - Each succeeds exactly when the alert's rules allow it, so a fair one is never turned down by them.
-- An edit stores the given words, and is only saved once its area has passed the check for lists.
+- An edit stores the given words and expiry, and is only saved once its area has passed the check
+  for lists.
 
 For mail:
 - A delivery allows a mail to be completed only by its latest try, and only if it's waiting: not
   canceled, and with no earlier mail that may have arrived. Only the try that completed it can take
   that back, by reporting that the relay didn't accept it.
+- No try begins, and no mail becomes `sending`, if its alert was found to be superseded or expired,
+  or if it was found to be held behind an earlier mail. Finding those is only tested.
+- A delivery takes no further try once it's `superseded` or `expired`, and a refused one stays
+  refused once its alert is either.
 - A try gives the mail library one mail at most, and tells it to complete that only if the delivery
   allowed this try to.
 - It reports the mail as not accepted, or as sent, only if the mail library said so.
 - A try reports a mail as put off if the library did, and that report from the latest try leaves it
-  waiting. It only stops waiting when it's canceled, or when its latest try completes it or reports
-  something else. A try only cancels it if its list is gone.
+  waiting, unless its alert is superseded or expired. Short of that, it only stops waiting when it's
+  canceled, or when its latest try completes it or reports something else. A try only cancels it if
+  its list is gone.
 - The mail has the headline and text that were loaded for it, and no other content. Its one
   recipient is the delivery's address.
 - Nothing else sends mail, apart from password codes.
 
 These stop at the mail library and the database. That the library obeys, that it reads the relay
-rightly and that a delivery's status is saved are only tested.
+rightly and that a delivery's status is saved are only tested. So are the two statements that mark
+all of an alert's waiting mail as superseded or expired.
 
 For people, a demotion or a disabling only succeeds once it has called both the library that ends
 the person's sessions and the code that withdraws their approvals. What those do is only tested.
@@ -149,6 +196,9 @@ At each commit, whoever makes it, the database refuses:
   whose giver has lost the role since.
 - A delivery of anything but a queued alert's approved revision, and a second delivery of one alert
   to one address.
+- To queue an alert whose expiry has come, or a second follow-up of one alert.
+- To change a delivery to `sending` once its alert has expired or has a queued follow-up, or while
+  the mail that it was set to wait for is `sending`.
 - To change or delete a revision or the record of a lost role, to delete an approval or a delivery,
   or to change an approval other than by withdrawing it.
 - To disable or demote the last enabled admin.
@@ -167,12 +217,16 @@ At each commit, whoever makes it, the database refuses:
 - Finding an area's lists, loading the approved text, and that it arrives unchanged over SMTP.
 - Reading the setting, and what the list of alerts and an alert's history show. Those and the mail
   are compared with a plain model of the desk, after each step of generated days, which include
-  restarts with other settings.
+  follow-ups, expiry, relay outages and restarts with other settings.
 - Locking and saving, with requests that race on one server and on two.
 - "At most once" from end to end, with crashes, lost replies, outages and a try that's been replaced.
+- That a list never gets an alert after its follow-up, with crashes, races and two servers, and that
+  only the chain's later mail to that address waits.
+- Reading `expires_at`, that waiting mail shows `expired` within a minute, and the list's filters.
+- That alerts from before follow-ups can be followed.
 - That a mail's Message-ID tells it from other alerts, even across a restore.
 - That `/healthz` tells of a database that refuses, hangs or hangs up, and recovers with it.
 - That generated requests never get a 500.
 
-`stet prove --thorough` and `stet test --thorough --scripts` run the proofs and the tests. The script
-needs Python 3 and `psql`.
+`stet prove --thorough` and `stet test --thorough --scripts` run the proofs and the tests. The
+scripts need Python 3 and `psql`.
