@@ -1,13 +1,16 @@
 # Notes
 
 ## Open questions
-- **Which code does following a draft get, if the draft is also expired or superseded?** The rules
-  give two answers. It gets `not_queued` if it's expired, since it never went out, and `superseded`
-  if a rival was queued in its place.
+- **May someone who wrote an alert approve a copy of it that someone else made?** Today they can't,
+  and get 403 `own_text`. The ticket on copies doesn't say. You ruled earlier that words copied into
+  another alert aren't traced, but SPEC.md says that no approver may have written the text that gets
+  sent. We took your ruling to be about retyping, since here the desk itself moves the words, and
+  the caller needn't have seen them. The cost is that a small desk may have too few supervisors left
+  to approve a copy, and then has to retype it.
 
 ## Rules that must always hold
 1. No alert goes out until the required number of different supervisors have approved it.
-2. Nobody's approval counts for an alert that they wrote or edited.
+2. Nobody's approval counts for an alert that they wrote or edited, or for a copy made of it since.
 3. Every edit makes a new revision, and approvals of earlier revisions stop counting.
 4. The text that is mailed is exactly the text that was approved.
 5. No list gets the same alert twice, whatever is retried.
@@ -22,6 +25,10 @@
     `sending`. That includes retries, crashes and several copies of the server.
 11. An alert never has two queued follow-ups.
 12. No alert is queued, and none of its mail becomes `sending`, once its expiry has come.
+13. A copy starts with exactly the headline, text and expiry of one revision of the alert, even if
+    that alert is being edited at the time.
+14. Copying changes nothing about the alert that's copied, and none of its approvals counts for the
+    copy.
 
 ## Other rules
 - A draft needs its own number of approvals or the current setting, whichever is higher, and
@@ -47,14 +54,15 @@
   mailed there, which ends the old one and lasts another week.
 - Any author or supervisor can edit any draft. An edit that changes nothing is still a revision.
 - The author of any revision can't approve that alert, even if none of their words are left. Words
-  that are copied into another alert aren't traced.
+  that are retyped or pasted into another alert aren't traced.
 - The "everyone" who sees alerts and approvals is everyone who is signed in, and not the public.
 - No revision, approval or delivery is ever deleted. The database refuses that, even by hand.
 - A queued alert can't be edited. It's corrected or called off by a follow-up. Editing or approving
   it gets `already_queued`, even once it's superseded or expired. A draft can't be discarded.
 - A follow-up keeps the earlier alert's area, and starts with no approvals. Having written the
   earlier alert doesn't stop anyone from approving it.
-- Only a queued alert can be followed. It may have expired, but can't be superseded.
+- Only a queued alert can be followed. It may have expired, but can't be superseded. Following an
+  expired draft gets `not_queued`, and following one that lost to a rival gets `superseded`.
 - A follow-up that's held behind a mail that a crash left `sending` waits until that's found to be
   `unknown`, which takes about 20 seconds.
 - Drafting a follow-up stops nothing. Queuing it supersedes the earlier alert and its other
@@ -65,6 +73,12 @@
 - An expiry has to be in the future, and is part of the revision. An edit that leaves it out, or
   gives null, has none. It's kept to the microsecond, and has come at that very time. An offset
   needs its colon and minutes, as in `-05:00`.
+- A draft or a current alert can be copied, to any area but that of its latest revision. Of
+  `superseded`, `expired`, `same_area` and `no_lists`, a refusal gives the first that applies.
+- A copy is a separate alert, and follows nothing. Its first revision is in the caller's name, and
+  its own number starts at the setting. It can be edited like any draft, even to the original's area.
+- A copy can't be approved by the author of the revision that was copied, or of an earlier one. That
+  goes back through copies of copies. Editing the original afterward bars nobody from the copy.
 - An empty `?state=` or `?has_undelivered=` gets 400, though an empty `?is_queued=` filters nothing.
 - Retrying a superseded or expired alert gets 409 even if none of its mail was refused. Any that was
   stays `refused`.
@@ -73,11 +87,12 @@
 - A new headline or text needs a character that's neither white space nor default ignorable in
   Unicode, or it gets 400. Invisible ones, such as a zero-width space, are accepted beside it and
   mailed unchanged. An alert that was stored without one can still be read, edited and approved.
+  A copy of it would be a new draft, so that gets the 400.
 - The mail's subject is the headline, and its body is the text, with nothing added. The area only
   chooses the lists. Mail may turn line endings into CR LF, and add one at the end.
 - A list is one ASCII address, whose own server reaches the subscribers. Addresses that differ only
   in case are the same list. An area's name has to match exactly.
-- A draft, an edit or a last approval is refused while its area has no lists.
+- A draft, a copy, an edit or a last approval is refused while its area has no lists.
 - An alert goes to the lists that its area has when it's queued. Removing a list cancels its waiting
   mail, unless a try is already under way.
 - While the relay is down or puts a mail off, it's tried again every few minutes or sooner, with no
