@@ -2,8 +2,8 @@
 import maps
 import sql { Row }
 import ./access { Actor }
-import ./expiry
-import ./wording { Area, NewWording, Wording }
+import ./expiry { Expiry }
+import ./wording { Area, NewBody, NewHeadline, NewWording, Wording }
 
 // Every change loads all of an alert's revisions, so their number needs a limit.
 pub const max_revisions = 100
@@ -79,6 +79,17 @@ pub fn Alert.is_valid(self) -> Bool {
 pub data Earlier { id: Int, area: Area, is_queued: Bool, is_superseded: Bool }
 pub Earlier is Row
 
+// An alert that's being copied, with its latest revision.
+pub data Original {
+  id: Int,
+  revision: Int,
+  wording: Wording,
+  expires_at: Moment?,
+  is_superseded: Bool,
+}
+
+pub Original is Row
+
 // What a change depends on, besides the alert's own rows.
 pub data Context { now: Moment, earlier: Earlier? = none }
 
@@ -100,6 +111,9 @@ pub type Refusal =
   | wrong_area
   | not_queued
   | superseded
+  | same_area
+  | invisible_headline
+  | invisible_text
 
 // `seen` is the revision that the author was looking at, so they can't overwrite an edit unseen.
 pub fn Alert.revise(edit self, author: Actor, seen: Int, new: NewWording, context: Context) {
@@ -141,6 +155,52 @@ pub fn Alert.revise(edit self, author: Actor, seen: Int, new: NewWording, contex
   wording = Wording { headline: new.headline, area: new.area, text: new.text }
   @progress.revision += 1
   @revisions[@progress.revision] = Revision { author_id: author.id, wording, expires_at }
+}
+
+// Gives a new alert the original's words and expiry, as its first revision.
+pub fn Alert.start_as_copy(
+  edit self,
+  author: Actor,
+  original: Original,
+  area: Area,
+  context: Context,
+) {
+  claim if identical(old self, unwritten(old @progress.required_approvals))
+      and context.earlier is none {
+    succeeds
+      == (author.role is :author | :supervisor
+        and not original.is_superseded
+        and (if original.expires_at is some(ends) { context.now < ends })
+        and area != original.wording.area
+        and NewHeadline.of(original.wording.headline) is not none
+        and NewBody.of(original.wording.text) is not none)
+  }
+
+  claim if succeeds {
+    @progress.revision == 1
+      and @revisions.get(1) is some(first)
+      and first.wording.headline == original.wording.headline
+      and first.wording.text == original.wording.text
+      and first.expires_at == original.expires_at
+      and first.wording.area == area
+      and first.author_id == author.id
+  }
+
+  claim if succeeds and (old self).is_valid() { @approval_count() == 0 and not @progress.is_queued }
+
+  if original.is_superseded { fail Refusal.superseded }
+  if expiry.has_come(original.expires_at, context.now) { fail Refusal.expired }
+  if area == original.wording.area { fail Refusal.same_area }
+
+  // An earlier build may have stored words that a new draft can't have.
+  new = NewWording {
+    headline: NewHeadline.of(original.wording.headline) else fail Refusal.invisible_headline,
+    area,
+    text: NewBody.of(original.wording.text) else fail Refusal.invisible_text,
+    expires_at: original.expires_at.map(at => Expiry { at }),
+  }
+
+  @revise(author, 0, new, context)
 }
 
 // An approval names its revision, so it can't land on text that the approver hasn't seen.

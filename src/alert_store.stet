@@ -10,7 +10,7 @@ import server/http { Staff }
 import server/row
 import server/tables
 import ./access { Actor }
-import ./alert { Alert, Context, Earlier, Refusal, RequiredApprovals }
+import ./alert { Alert, Context, Earlier, Original, Refusal, RequiredApprovals }
 import ./outbox
 
 pub type Alerts {}
@@ -58,6 +58,19 @@ pub fn as_earlier(edit tx: Tx, id: Int) -> Earlier {
     """))
 }
 
+// Returns what a copy of an alert starts from. It's all from one revision, and those never change,
+// so this needs no lock. Fails with 404 if there's no such alert.
+pub fn as_original(edit tx: Tx, id: Int) -> Original {
+  error.found(tx.one<Original>("""
+    select alert.id, alert.revision, headline, area, text, expires_at,
+      superseded_by is not null as is_superseded
+    from {alerts()}
+    join {revisions()} on revision.alert_id = alert.id and revision.number = alert.revision
+    join {links()} link on link.alert_id = alert.id
+    where alert.id = {id}
+    """))
+}
+
 fn followed_by(edit tx: Tx, id: Int) -> Earlier? {
   follows =
     try tx.one<Int>("select follows from {alerts()} where id = {id} and follows is not null")
@@ -77,11 +90,13 @@ pub fn chain_before(edit tx: Tx, id: Int) -> List<Int> {
 }
 
 // Returns the id of a new alert, which the same transaction has to give its first revision.
-pub fn add(edit tx: Tx, follows: Int? = none) -> Int {
+pub fn add(edit tx: Tx, follows: Int? = none, copy_of: Original? = none) -> Int {
   progress = alert.unwritten(current_setting()).progress
   row.required(tx.execute_one<Int>("""
-    insert into {Alerts.rows()} (required_approvals, revision, is_queued, follows)
-    values ({progress.required_approvals}, {progress.revision}, {progress.is_queued}, {follows})
+    insert into {Alerts.rows()}
+      (required_approvals, revision, is_queued, follows, copied_from, copied_revision)
+    values ({progress.required_approvals}, {progress.revision}, {progress.is_queued}, {follows},
+      {copy_of?.id}, {copy_of?.revision})
     returning id
     """))
 }
@@ -330,5 +345,10 @@ fn error_for(refusal: Refusal) -> error.Error {
     :wrong_area => error.conflict("A follow-up keeps the earlier alert's area.", code: "{refusal}")
     :not_queued => error.conflict("A draft can't be followed.", code: "{refusal}")
     :superseded => error.conflict("A follow-up has superseded the alert.", code: "{refusal}")
+    :same_area => error.conflict("The alert is already for that area.", code: "{refusal}")
+    :invisible_headline =>
+      error.with_field(error.bad_request("must have a character that can be seen"), "headline")
+    :invisible_text =>
+      error.with_field(error.bad_request("must have a character that can be seen"), "text")
   }
 }

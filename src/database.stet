@@ -224,5 +224,14 @@ pub Migrations is db.Schema {
         execute function check_sending()
         """,
     ).ignorable(),
+
+    // An older build would let the original's writers approve a copy.
+    db.step(
+      "add_alert_copied_from",
+      """
+        alter table alert add column copied_from bigint, add column copied_revision bigint,
+          add foreign key (copied_from, copied_revision) references revision match full
+        """,
+    ).block_rollback(),
   ]
 }

@@ -124,6 +124,22 @@ pub fn draft_expiring(writer: TestClient, expires_at: Str) -> Reply {
   writer.post("/alerts", body.finish())
 }
 
+pub fn edit_expiring(
+  writer: TestClient,
+  id: Int,
+  replaced: Int,
+  expires_at: Str,
+  text: Str = "Leave now.",
+) -> Reply {
+  body = json.object()
+    .put("replaces_revision", replaced)
+    .put("headline", headline)
+    .put("area", "Riverside")
+    .put("text", text)
+    .put("expires_at", expires_at)
+  writer.post("/alerts/{id}/revisions", body.finish())
+}
+
 pub fn post_edit(
   writer: TestClient,
   id: Int,
@@ -143,6 +159,10 @@ pub fn post_edit(
 pub fn post_follow_up(writer: TestClient, id: Int, text: Str) -> Reply {
   body = json.object().put("headline", "Update").put("text", text)
   writer.post("/alerts/{id}/follow-ups", body.finish())
+}
+
+pub fn post_copy(writer: TestClient, id: Int, area: Str) -> Reply {
+  writer.post("/alerts/{id}/copies", json.object().put("area", area).finish())
 }
 
 pub fn post_approval(supervisor: TestClient, id: Int, revision: Int) -> Reply {

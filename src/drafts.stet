@@ -1,4 +1,4 @@
-// The routes that draft, follow up, edit and approve alerts.
+// The routes that draft, follow up, copy, edit and approve alerts.
 import json { Json }
 import server/db { Tx }
 import server/http { Created }
@@ -13,6 +13,7 @@ import ./wording { Area, NewBody, NewHeadline, NewWording }
 pub fn add_routes(edit router: http.Router<Text>) {
   router.change("POST /alerts", draft)
   router.change("POST /alerts/:id/follow-ups", follow_up)
+  router.change("POST /alerts/:id/copies", copy_alert)
   router.change("POST /alerts/:id/revisions", edit_draft)
   router.change("POST /alerts/:id/revisions/:number/approvals", approve)
 }
@@ -52,6 +53,30 @@ fn follow_up(writer: Writer, edit tx: Tx, id: Int, sent: FollowUp) -> Created<Ou
 
   new_id = alert_store.add(edit tx, follows: id)
   Created(add_revision(edit tx, writer, new_id, 0, wording))
+}
+
+data Destination is Json { area: Area }
+
+fn copy_alert(writer: Writer, edit tx: Tx, id: Int, sent: Destination) -> Created<Outcome> {
+  // It only changes the alert that it has just added, which follows nothing.
+  claim never uses db.Db.write except [alert_store.add, alert_store.update]
+  claim before alert_store.update(_, changed, _, _) {
+    last alert_store.add(_, follows, _) returned added and added == changed and follows is none
+  }
+
+  claim if succeeds { lists.check_has_lists(area: sent.area) returned _ }
+
+  original = alert_store.as_original(edit tx, id)
+  new_id = alert_store.add(edit tx, copy_of: original)
+  saved = alert_store.update(
+    edit tx,
+    new_id,
+    writer.actor,
+    (stored, who, context) => stored.start_as_copy(who, original, sent.area, context),
+  )
+
+  lists.check_has_lists(edit tx, sent.area)
+  Created(outcome(new_id, saved))
 }
 
 data Edit is Json {

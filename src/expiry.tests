@@ -1,22 +1,10 @@
-import json
-import server/scenarios {
-  Reply, TestClient, becomes_true, checkpoint, kill, move_clock, set_peer, start, wait,
-}
+import server/scenarios { becomes_true, checkpoint, kill, move_clock, set_peer, start, wait }
 import ./desk {
-  draft_expiring, from_now, headline, post_approval, post_draft, post_edit, subscribe, with_team,
+  draft_expiring, edit_expiring, from_now, post_approval, post_draft, post_edit, subscribe,
+  with_team,
 }
 
 with scenarios
-
-fn edit_expiring(writer: TestClient, id: Int, replaced: Int, expires_at: Str) -> Reply {
-  body = json.object()
-    .put("replaces_revision", replaced)
-    .put("headline", headline)
-    .put("area", "Riverside")
-    .put("text", "Leave now.")
-    .put("expires_at", expires_at)
-  writer.post("/alerts/{id}/revisions", body.finish())
-}
 
 test "an expiry that's malformed or not in the future is refused, and voids no approval" {
   with_team(team => {

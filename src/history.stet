@@ -30,6 +30,7 @@ pub data Summary is Row {
   is_queued: Bool,
   state: State,
   follows: Int?,
+  copied_from: Int?,
   superseded_by: Int?,
   expires_at: Moment?,
   undelivered: Int,
@@ -40,7 +41,7 @@ Summary is Json { writes_null = true }
 pub fn summaries() -> sql.Rows<Summary> {
   """
     select alert.id, alert.revision, latest.headline, latest.area, alert.is_queued,
-      alert.follows, link.superseded_by, latest.expires_at,
+      alert.follows, alert.copied_from, link.superseded_by, latest.expires_at,
       case when alert.is_queued then alert.required_approvals
         else greatest(alert.required_approvals, {alert_store.current_setting()})
       end as required_approvals,
@@ -115,6 +116,7 @@ data AlertView {
   is_queued: Bool,
   state: State,
   follows: Int?,
+  copied_from: Int?,
   superseded_by: Int?,
   expires_at: Moment?,
   undelivered: Int,
@@ -135,6 +137,7 @@ fn show_alert(_: SignedIn<Text>, edit tx: Tx, id: Int) -> AlertView {
     is_queued: summary.is_queued,
     state: summary.state,
     follows: summary.follows,
+    copied_from: summary.copied_from,
     superseded_by: summary.superseded_by,
     expires_at: summary.expires_at,
     undelivered: summary.undelivered,

@@ -25,6 +25,7 @@ const routes: List<(Text, Allowed)> = [
   ("GET /lists", :signed_in),
   ("POST /alerts", :writers),
   ("POST /alerts/:id/follow-ups", :writers),
+  ("POST /alerts/:id/copies", :writers),
   ("POST /alerts/:id/revisions", :writers),
   ("POST /alerts/:id/revisions/:number/approvals", :supervisors),
   ("POST /alerts/:id/retry", :supervisors),

@@ -6,21 +6,21 @@ import server/scenarios { becomes_true, checkpoint, set_peer, wait }
 import server/test_db
 import ./database
 import ./desk {
-  Team, hire, id_of, mailed, post_approval, post_edit, post_follow_up, sign_in, subscribe,
-  with_server_on, with_team,
+  Team, hire, id_of, mailed, post_approval, post_copy, post_edit, post_follow_up, sign_in,
+  subscribe, with_server_on, with_team,
 }
 
 with scenarios
 
-// Returns the id of a draft whose headline and text are only a zero-width space.
-fn store_invisible_draft(team: Team) -> Int {
+// Returns the id of a draft whose text, and by default its headline, is only a zero-width space.
+fn store_invisible_draft(team: Team, headline: Str = "\u{200b}") -> Int {
   (ann_id, words) = (id_of(team.ann), "\u{200b}")
   with db.Pool = db.new_pool(), Db = test_db.of_scene() {
     db.transaction(tx => {
       tx.execute("insert into alert (required_approvals, revision, is_queued) values (2, 1, false)")
       tx.execute("""
         insert into revision (alert_id, number, author_id, headline, area, text)
-        select id, 1, {ann_id}, {words}, 'Riverside', {words} from alert
+        select id, 1, {ann_id}, {headline}, 'Riverside', {words} from alert
         """)
     })
   }
@@ -56,6 +56,20 @@ test "a stored alert that nobody can see is still mailed if it's approved" {
   })
 }
 
+test "a stored draft that nobody can see can't be copied until it's edited" {
+  with_team(team => {
+    _ = subscribe(team.admin, "Hilltop", "h1@lists.example")
+    (headline, field) = each(("\u{200b}", "headline"), ("Flood", "text"))
+    id = store_invisible_draft(team, headline)
+    reply = post_copy(team.ann, id, "Hilltop")
+    expect reply.status() == 400 and reply.text_at("field") == field
+    expect team.ann.get("/alerts").int_at("items.size") == 1
+
+    _ = post_edit(team.ann, id, 1, "Leave now.")
+    expect post_copy(team.ann, id, "Hilltop").status() == 201
+  })
+}
+
 // The last build without follow-ups had this many migrations.
 const before_follow_ups = 26
 
@@ -85,7 +99,7 @@ test "an alert from before follow-ups can be followed, which supersedes its wait
     set_peer("smtp", :down)
     shown = team.ann.get("/alerts/1")
     expect shown.text_at("state") == "current" and shown.int_at("undelivered") == 2
-    for field in ["follows", "superseded_by", "expires_at"] {
+    for field in ["follows", "copied_from", "superseded_by", "expires_at"] {
       expect shown.json_at(field) == "null"
     }
 

@@ -1,0 +1,175 @@
+import server/scenarios { TestClient, checkpoint, set_peer, wait }
+import ./desk {
+  Team, draft_expiring, edit_expiring, email_of, from_now, headline, hire, mailed, post_approval,
+  post_copy, post_draft, post_edit, post_follow_up, refusal_of, restart_requiring, river_list,
+  subscribe, with_team,
+}
+
+with scenarios
+
+const r2: Str = "r2@lists.example"
+const h1: Str = "h1@lists.example"
+const k1: Str = "k1@lists.example"
+
+// Like `with_team`, with two more areas. The scene is also given the author Al.
+fn with_areas(scene: fn(Team, TestClient)) {
+  with_team(team => {
+    for (area, address) in [("Riverside", r2), ("Hilltop", h1), ("Lakeside", k1)] {
+      expect subscribe(team.admin, area, address).status() == 201
+    }
+
+    scene(team, hire(team.admin, "al", :author))
+  })
+}
+
+// Returns an alert's state, what it was copied from and what it follows.
+fn standing(team: Team, id: Int) -> Text {
+  shown = team.ann.get("/alerts/{id}")
+  "{shown.text_at("state")} {shown.json_at("copied_from")} {shown.json_at("follows")}"
+}
+
+test "a copy is a new draft in the caller's name, and is mailed to its own area once approved" {
+  with_areas((team, al) => {
+    a = team.queue(post_draft(team.ann, "Leave now."))
+    wait(1s)  // The mail goes out in this time.
+    (before, since) = (team.ann.get("/alerts/{a}").body, checkpoint())
+
+    reply = post_copy(al, a, "Hilltop")
+    b = reply.int_at("id")
+    expect reply.status() == 201 and b != a and reply.int_at("revision") == 1
+    expect reply.int_at("approvals") == 0 and reply.json_at("is_queued") == "false"
+    shown = team.ann.get("/alerts/{b}")
+    expect ["headline", "text", "area", "author"].map(field => shown.text_at("revisions.0.{field}"))
+      == [headline, "Leave now.", "Hilltop", email_of("al")]
+    expect standing(team, b) == "draft {a} null" and standing(team, a) == "current null null"
+    expect team.ann.get("/alerts/{a}").body == before
+
+    expect post_approval(team.sam, b, 1).status() == 201
+    wait(10s)
+    expect mailed(since, h1).is_empty()
+
+    expect post_approval(team.sue, b, 1).status() == 201
+    wait(10s)
+    expect mailed(since, h1) == ["Leave now."]
+    expect since.outgoing_calls("MAIL").map(mail => mail.header("subject")) == [headline]
+    expect team.ann.get("/alerts/{a}").body == before
+  })
+}
+
+test "a copy has the latest revision's words and expiry, and none of its approvals or later edits" {
+  with_areas((team, al) => {
+    c = post_draft(team.ann, "Leave now.").int_at("id")
+    _ = edit_expiring(team.ann, c, 1, "2099-01-01T17:00:00Z", "Use Route 9.")
+    _ = post_approval(team.sam, c, 2)
+
+    d = post_copy(team.ann, c, "Hilltop").int_at("id")
+    shown = team.ann.get("/alerts/{d}")
+    expect shown.int_at("revisions.size") == 1 and shown.int_at("approvals.size") == 0
+    expect shown.text_at("revisions.0.text") == "Use Route 9."
+    expect shown.text_at("revisions.0.expires_at") == "2099-01-01T17:00:00.000Z"
+    expect team.ann.get("/alerts/{c}").json_at("approvals.0.counts") == "true"
+
+    expect post_edit(team.ann, c, 2, "Use Route 12.").status() == 201
+    expect team.ann.get("/alerts/{d}").body == shown.body
+
+    again = post_copy(al, d, "Lakeside").int_at("id")
+    expect team.ann.get("/alerts/{again}").text_at("revisions.0.text") == "Use Route 9."
+    expect standing(team, again) == "draft {d} null"
+    listed = team.ann.get("/alerts")
+    expect [0, 1, 2].map(at => listed.json_at("items.{at}.copied_from")) == ["{d}", "{c}", "null"]
+  })
+}
+
+test "a copy that's refused adds nothing, and one that's sent again under its key is saved once" {
+  with_areas((team, al) => {
+    a = team.queue(post_draft(team.ann, "Leave now."))
+    expect refusal_of(post_copy(al, a, "Riverside")) == "409 same_area"
+    for area in ["Nowhere", "hilltop"] {
+      expect refusal_of(post_copy(al, a, area)) == "409 no_lists"
+    }
+
+    for reply in [
+      al.post("/alerts/{a}/copies", `{}`),
+      post_copy(al, a, ""),
+      post_copy(al, a, "Hilltop "),
+    ] {
+      expect reply.status() == 400 and reply.text_at("field") == "area"
+    }
+
+    expect al.post("/alerts/{a}/copies", `{"area":"Hilltop","text":"Run."}`).status() == 400
+    expect post_copy(team.admin, a, "Hilltop").status() == 403
+    expect post_copy(al, 99, "Hilltop").status() == 404
+    expect al.get("/alerts").int_at("items.size") == 1
+
+    keyed = al.with_header("idempotency-key", "first")
+    expect post_copy(keyed, a, "Lakeside").int_at("id")
+      == post_copy(keyed, a, "Lakeside").int_at("id")
+    expect al.get("/alerts").int_at("items.size") == 2
+  })
+}
+
+test "a copy is no part of the original's chain, and a superseded alert can't be copied" {
+  with_areas((team, al) => {
+    a = team.queue(post_draft(team.ann, "Leave now."))
+    b = team.queue(post_copy(al, a, "Hilltop"))
+    rival = post_follow_up(team.ann, a, "Stay home.").int_at("id")
+    e = team.queue(post_follow_up(team.ann, a, "All clear"))
+    for id in [a, rival] {
+      for area in ["Lakeside", "Riverside", "Nowhere"] {
+        expect refusal_of(post_copy(al, id, area)) == "409 superseded"
+      }
+    }
+
+    expect standing(team, b) == "current {a} null"
+
+    since = checkpoint()
+    f = team.queue(post_copy(al, e, "Lakeside"))
+    wait(1s)  // The mail goes out in this time.
+    expect mailed(since, k1) == ["All clear"]
+    expect standing(team, f) == "current {e} null" and standing(team, e) == "current null {a}"
+
+    next = post_follow_up(team.ann, b, "Go home.").int_at("id")
+    expect team.ann.get("/alerts/{next}").text_at("revisions.0.area") == "Hilltop"
+    expect standing(team, next) == "draft null {b}"
+  })
+}
+
+test "an expired draft can be copied once it's edited, and both then wait out an outage" {
+  with_areas((team, al) => {
+    l = draft_expiring(team.ann, from_now(5s)).int_at("id")
+    queued = team.queue(draft_expiring(team.ann, from_now(5s)))
+    wait(5s)
+    for id in [l, queued] {
+      expect refusal_of(post_copy(al, id, "Hilltop")) == "409 expired"
+    }
+
+    in_an_hour = from_now(1h)
+    _ = edit_expiring(team.ann, l, 1, in_an_hour)
+    reply = post_copy(team.ann, l, "Hilltop")
+    expect team.ann.get("/alerts/{reply.int_at("id")}").text_at("expires_at") == in_an_hour
+
+    since = checkpoint()
+    set_peer("smtp", :down)
+    for supervisor in [team.sam, team.sue] { _ = post_approval(supervisor, l, 2) }
+    m = team.queue(reply)
+    wait(2m)
+    expect standing(team, l) == "current null null" and standing(team, m) == "current {l} null"
+    expect team.statuses(l) == ["waiting", "waiting"] and team.statuses(m) == ["waiting"]
+
+    set_peer("smtp", :ok)
+    wait(5m)
+    for address in [river_list, r2, h1] { expect mailed(since, address) == ["Leave now."] }
+  })
+}
+
+test "a copy's own number starts at the setting, and the original's isn't raised" {
+  with_areas((team, al) => {
+    original = post_draft(team.ann, "Leave now.").int_at("id")
+    for setting in [3, 1] {
+      restart_requiring(setting)
+      expect post_copy(al, original, "Hilltop").int_at("required_approvals") == setting
+    }
+
+    expect al.get("/alerts/{original}").int_at("required_approvals") == 2
+  })
+}
