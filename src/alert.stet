@@ -90,8 +90,9 @@ pub data Original {
 
 pub Original is Row
 
-// What a change depends on, besides the alert's own rows.
-pub data Context { now: Moment, earlier: Earlier? = none }
+// What a change depends on, besides the alert's own rows. For a copy, `original_writers` has the
+// ids of those who wrote its words before they were copied.
+pub data Context { now: Moment, earlier: Earlier? = none, original_writers: List<Text> = [] }
 
 // Whether this is a draft, and another follow-up of the same alert has been queued.
 fn Alert.is_superseded_draft(self, context: Context) -> Bool {
@@ -213,6 +214,7 @@ pub fn Alert.approve(edit self, approver: Actor, revision: Int, context: Context
       and revision == old @progress.revision
       and not old @progress.is_queued
       and (every _, written in old @revisions { written.author_id != approver.id })
+      and not context.original_writers.has(approver.id)
       and (every _, given in old @approvals {
         given.revision != revision or given.is_withdrawn or given.approver_id != approver.id
       }))
@@ -228,6 +230,7 @@ pub fn Alert.approve(edit self, approver: Actor, revision: Int, context: Context
 
   // The latest text may keep words from any earlier revision, so all of their authors wrote it.
   if @revisions.any((_, written) => written.author_id == approver.id) { fail Refusal.own_text }
+  if context.original_writers.has(approver.id) { fail Refusal.own_text }
   if @approvals.any((_, given) => @counts(given) and given.approver_id == approver.id) {
     fail Refusal.already_approved
   }

@@ -89,6 +89,24 @@ pub fn chain_before(edit tx: Tx, id: Int) -> List<Int> {
     """)
 }
 
+// Returns who had written or edited a copy's original by the time that it was copied, and the same
+// for the original's original, and so on.
+fn original_writers(edit tx: Tx, id: Int) -> List<Text> {
+  // With joins, Postgres may scan whole tables, and then changes to unrelated alerts conflict.
+  tx.all<Text>("""
+    with recursive original (id, revision) as (
+      select copied_from, copied_revision from {alerts()} where id = {id}
+      union all
+      select (select copied_from from {alerts()} where alert.id = original.id),
+        (select copied_revision from {alerts()} where alert.id = original.id)
+      from original where original.id is not null)
+    select distinct unnest(array(
+      select author_id from {revisions()}
+      where alert_id = original.id and number <= original.revision))
+    from original where original.id is not null
+    """)
+}
+
 // Returns the id of a new alert, which the same transaction has to give its first revision.
 pub fn add(edit tx: Tx, follows: Int? = none, copy_of: Original? = none) -> Int {
   progress = alert.unwritten(current_setting()).progress
@@ -138,7 +156,12 @@ pub fn update(
   }
 
   (lapsed, setting) = (lapsed_approvals(edit tx, id), current_setting())
-  context = Context { earlier: followed_by(edit tx, id), now: Clock.now() }
+  context = Context {
+    earlier: followed_by(edit tx, id),
+    original_writers: original_writers(edit tx, id),
+    now: Clock.now(),
+  }
+
   (was_queued, saved) = db_group.update(
     edit tx,
     db_group.key(["{id}"]),
@@ -227,6 +250,11 @@ fn keep_rules(
             or other.is_withdrawn
         }
     }
+  }
+
+  // Nobody gets to approve their own words by having them copied.
+  claim every id, given in stored.approvals {
+    (old stored).approvals.has(id) or not context.original_writers.has(given.approver_id)
   }
 
   // No draft is queued on fewer approvals than the setting asks for now, or than it needed before.

@@ -173,3 +173,46 @@ test "a copy's own number starts at the setting, and the original's isn't raised
     expect al.get("/alerts/{original}").int_at("required_approvals") == 2
   })
 }
+
+test "whoever wrote, edited or copied the words can't approve a copy of them" {
+  with_areas((team, al) => {
+    [sid, sol, sal] = ["sid", "sol", "sal"].map(name => hire(team.admin, name, :supervisor))
+      else panic("three were hired")
+    original = post_draft(sid, "Leave now.").int_at("id")
+    _ = post_edit(sol, original, 1, "Stay home.")
+    first = post_copy(sal, original, "Hilltop").int_at("id")
+    second = post_copy(al, first, "Lakeside").int_at("id")
+    _ = post_edit(team.ann, second, 1, "Stay upstairs.")
+
+    for (id, revision) in [(first, 1), (second, 2)] {
+      for writer in [sid, sol, sal] {
+        expect refusal_of(post_approval(writer, id, revision)) == "403 own_text"
+      }
+
+      expect post_approval(team.sam, id, revision).int_at("approvals") == 1
+    }
+
+    // Copying an alert isn't editing it.
+    expect post_approval(sal, original, 2).status() == 201
+  })
+}
+
+test "someone whose words weren't copied can approve the copy" {
+  with_areas((team, al) => {
+    original = post_draft(team.ann, "Leave now.").int_at("id")
+    first = post_copy(al, original, "Hilltop").int_at("id")
+    _ = post_edit(team.sam, original, 1, "Stay home.")
+    second = post_copy(al, first, "Lakeside")
+    expect post_approval(team.sam, first, 1).status() == 201
+    _ = post_edit(team.sue, first, 1, "Stay upstairs.")
+    _ = team.queue(second)
+
+    // A follow-up has words of its own, whether it follows a copy or is copied.
+    sid = hire(team.admin, "sid", :supervisor)
+    copied = team.queue(post_copy(al, post_draft(sid, "Boil water.").int_at("id"), "Hilltop"))
+    next = post_follow_up(team.ann, copied, "All clear.").int_at("id")
+    for id in [next, post_copy(al, next, "Lakeside").int_at("id")] {
+      expect post_approval(sid, id, 1).status() == 201
+    }
+  })
+}
