@@ -1,3 +1,4 @@
+import tasks
 import server/scenarios { TestClient, checkpoint, set_peer, wait }
 import ./desk {
   Team, draft_expiring, edit_expiring, email_of, from_now, headline, hire, mailed, post_approval,
@@ -214,5 +215,50 @@ test "someone whose words weren't copied can approve the copy" {
     for id in [next, post_copy(al, next, "Lakeside").int_at("id")] {
       expect post_approval(sid, id, 1).status() == 201
     }
+  })
+}
+
+test "a copy that races with an edit has all of one revision, and knows who wrote that" {
+  with_areas((team, al) => {
+    n = team.ann.post(
+      "/alerts",
+      `{"headline":"One","area":"Riverside","text":"First.","expires_at":"2099-01-01T00:00:00Z"}`,
+    ).int_at("id")
+    (revision, reply) = simulate(only: [], () => {
+      tasks.all(
+        () => post_edit(team.sam, n, 1, "Second.", new_headline: "Two"),
+        () => post_copy(al, n, "Hilltop"),
+      )
+    })
+
+    expect revision.status() == 201 and reply.status() == 201
+    shown = al.get("/alerts/{reply.int_at("id")}")
+    words = ["headline", "text", "expires_at"].map(field => shown.json_at("revisions.0.{field}"))
+    outcome = (words.join(" "), post_approval(team.sam, reply.int_at("id"), 1).status())
+    expect outcome == (`"One" "First." "2099-01-01T00:00:00.000Z"`, 201)
+      or outcome == (`"Two" "Second." null`, 403)
+  })
+}
+
+test "an alert that expires during the request is copied with its expiry, or refused as expired" {
+  with_areas((team, al) => {
+    // A copy takes 9 to 15 round trips, so the time comes at each point along them, and after.
+    var statuses = Set<Int>()
+    for round_trips in 1..=20 {
+      expires_at = from_now(1s + 200ms * round_trips)
+      id = draft_expiring(team.ann, expires_at).int_at("id")
+      wait(1s)
+      set_peer("sql", :slow(200ms))
+      reply = post_copy(al, id, "Hilltop")
+      set_peer("sql", :ok)
+      statuses.add(reply.status())
+      if reply.status() == 201 {
+        expect al.get("/alerts/{reply.int_at("id")}").text_at("expires_at") == expires_at
+      } else {
+        expect refusal_of(reply) == "409 expired" and standing(team, id) == "expired null null"
+      }
+    }
+
+    expect statuses == Set.of([201, 409])
   })
 }

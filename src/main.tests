@@ -5,8 +5,9 @@ import server/scenarios { TestClient, anonymous, fill_in_path, served_routes }
 import server/two_worlds
 import ./access { Role }
 import ./desk {
-  appoint_admin, choose_password, give_role, hire, id_of, post_approval, post_draft, post_edit,
-  post_follow_up, send_invitation, sign_in, subscribe, try_sign_in, with_server, with_team,
+  appoint_admin, choose_password, give_role, hire, id_of, post_approval, post_copy, post_draft,
+  post_edit, post_follow_up, send_invitation, sign_in, subscribe, try_sign_in, with_server,
+  with_team,
 }
 
 with scenarios
@@ -116,6 +117,8 @@ fn set_up_desk(name: Str) -> Customer {
 
   _ = post_approval(sue, ids[0], 2)
   _ = post_approval(sam, post_follow_up(ann, ids[0], "All clear.").int_at("id"), 1)
+  _ = subscribe(admin, "{name} north", "{name}.north@lists.example")
+  _ = post_copy(ann, ids[0], "{name} north")
   _ = give_role(admin, id_of(sue), :supervisor)
   Customer { people: [admin, sam, sue, ann] }
 }

@@ -4,8 +4,8 @@ import json { Json }
 import random
 import server/scenarios { Checkpoint, TestClient, checkpoint, move_clock, set_peer, wait }
 import ./desk {
-  email_of, give_role, hire, id_of, post_approval, restart_requiring, sign_in, subscribe,
-  with_server,
+  email_of, give_role, hire, id_of, post_approval, post_copy, refusal_of, restart_requiring,
+  sign_in, subscribe, with_server,
 }
 import ./access
 
@@ -33,6 +33,7 @@ data Alert is Json {
   required_approvals: Int,
   is_queued: Bool,
   follows: Int? = none,
+  copied_from: Int? = none,
   superseded_by: Int? = none,
   revisions: List<Revision>,
   approvals: List<Approval>,
@@ -48,6 +49,7 @@ data Summary is Json {
   is_queued: Bool,
   state: Text,
   follows: Int?,
+  copied_from: Int?,
   superseded_by: Int?,
   expires_at: Moment?,
   undelivered: Int,
@@ -59,12 +61,14 @@ data Person { name: Text, client: TestClient, is_supervisor: Bool }
 data SubscriberList { id: Int, area: Text, address: Text }
 
 // Each of `alerts` has its own number of required approvals, which may be less than it shows.
+// `original_writers` has, for each copy's id, those who wrote its words before they were copied.
 data Model {
   admin: TestClient,
   people: List<Person>,
   setting: Int = 2,
   lists: List<SubscriberList> = [],
   alerts: List<Alert> = [],
+  original_writers: Map<Int, List<Text>> = Map(),
   is_relay_down: Bool = false,
 }
 
@@ -123,12 +127,34 @@ fn Model.follow_up(edit self, who: Int, at: Int, step: Int) {
   if is_allowed { @add(reply.int_at("id"), first, follows: earlier.id) }
 }
 
-fn Model.add(edit self, id: Int, first: Revision, follows: Int?) {
+fn Model.writers(self, alert: Alert) -> List<Text> {
+  alert.revisions.map(written => copy written.author) + (@original_writers.get(alert.id) else [])
+}
+
+fn Model.copy_to(edit self, who: Int, at: Int, area: Str) {
+  original = @alerts[at]
+  reply = post_copy(@people[who].client, original.id, area)
+  if original.state() is "superseded" | "expired" {
+    expect refusal_of(reply) == "409 {original.state()}"
+  } else if area == original.latest().area {
+    expect refusal_of(reply) == "409 same_area"
+  } else if not @has_lists(area) {
+    expect refusal_of(reply) == "409 no_lists"
+  } else {
+    expect reply.status() == 201
+    first = Revision { ..original.latest(), number: 1, area, author: email_of(@people[who].name) }
+    @original_writers[reply.int_at("id")] = @writers(original)
+    @add(reply.int_at("id"), first, follows: none, copied_from: original.id)
+  }
+}
+
+fn Model.add(edit self, id: Int, first: Revision, follows: Int?, copied_from: Int? = none) {
   @alerts.push(Alert {
     id,
     required_approvals: @setting,
     is_queued: false,
     follows,
+    copied_from,
     revisions: [first],
     approvals: [],
     deliveries: [],
@@ -155,6 +181,7 @@ fn Model.revise(edit self, who: Int, at: Int, area: Str, step: Int) {
 }
 
 fn Model.approve(edit self, who: Int, at: Int) {
+  writers = @writers(@alerts[at])
   edit alert = @alerts[at]
   (person, latest) = (@people[who], alert.latest())
   approver = email_of(person.name)
@@ -162,7 +189,7 @@ fn Model.approve(edit self, who: Int, at: Int) {
   lists = @lists.filter(list => list.area == latest.area)
   is_allowed = person.is_supervisor
     and alert.state() == "draft"
-    and alert.revisions.all(written => written.author != approver)
+    and not writers.has(approver)
     and not alert.approvals.any(given => given.counts and given.approver == approver)
     and not (is_last and lists.is_empty())
 
@@ -273,6 +300,7 @@ fn Model.expect_same(self, since: Checkpoint) {
       is_queued: alert.is_queued,
       state: alert.state(),
       follows: alert.follows,
+      copied_from: alert.copied_from,
       superseded_by: alert.superseded_by,
       expires_at: alert.latest().expires_at,
       undelivered: alert.deliveries.count(delivery => delivery.status == "waiting"),
@@ -309,10 +337,10 @@ test "the server agrees with a plain model of the desk" (seed: u64) {
 
     since = checkpoint()
     if seed % 2 == 0 { model.switch_relay() }
-    for step in 1..=60 {
+    for step in 1..=70 {
       (who, area) = (rng.below(names.size), areas[rng.below(areas.size)])
       recent = max(model.alerts.size - 1 - rng.below(2), 0)
-      match rng.below(27) {
+      match rng.below(32) {
         0..=1 => model.draft(who, area, step)
         2..=3 => model.revise(who, recent, area, step)
         4..=5 => model.switch_role(who)
@@ -326,6 +354,8 @@ test "the server agrees with a plain model of the desk" (seed: u64) {
         14 => model.follow_up(who, rng.below(model.alerts.size), step)
         15 => model.skip_a_day()
         16 => model.switch_relay()
+        17..=18 => model.copy_to(who, recent, area)
+        19 => model.copy_to(who, rng.below(model.alerts.size), area)
         else => model.approve(who, recent)
       }
 

@@ -114,3 +114,14 @@ test "an alert from before follow-ups can be followed, which supersedes its wait
     expect [1, 2, 3].map(list => mailed(since, "r{list}@lists.example").join(" ")) == ["Q", "", "Q"]
   })
 }
+
+test "an alert from before copies can be copied" {
+  with_server_on(database.Migrations.steps[..before_follow_ups], [queued_by_old_build], () => {
+    admin = sign_in("admin")
+    ann = hire(admin, "ann", :author)
+    _ = subscribe(admin, "Hilltop", "h1@lists.example")
+    shown = ann.get("/alerts/{post_copy(ann, 1, "Hilltop").int_at("id")}")
+    expect shown.int_at("copied_from") == 1 and shown.text_at("revisions.0.text") == "P"
+    expect ann.get("/alerts").json_at("items.1.copied_from") == "null"
+  })
+}
