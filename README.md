@@ -32,8 +32,9 @@ A restored backup brings back the roles, passwords and sessions of its time. So 
 starts on one, run `update st_origin set is_copy = true` there, which ends its sessions and codes.
 Then repeat any later demotions and disablings, which are in the log.
 
-When you upgrade from a build without follow-ups, replace every copy before anyone gives an expiry
-or drafts one. That build won't start again on the database.
+When you upgrade from a build without follow-ups or copying, replace every running server before
+anyone gives an expiry, drafts a follow-up or copies an alert. That build won't start again on the
+database.
 
 ## Replacing an admin
 1. Restart with the new admin's address in `ADMIN_EMAIL`, and their password in `ADMIN_PASSWORD`.
@@ -96,6 +97,19 @@ The list and an alert's page show where it stands:
 | `expires_at` | In UTC, or null. Each revision shows its own too |
 | `undelivered` | How many of its deliveries are `waiting`, `sending`, `refused` or `unknown` |
 
+## Copying to another area
+To give another area the same warning, copy the alert:
+
+    api $admin /lists '{"area": "Hilltop", "address": "hilltop@lists.example"}'
+    api $ann /alerts/1/copies '{"area": "Hilltop"}'
+
+That makes a new draft in your name, with the headline, text and `expires_at` of the latest
+revision. It needs its own approvals. The list and its page show the original's id as `copied_from`,
+which is null for any other alert. A superseded or expired alert can't be copied.
+
+The two are separate from then on. **Following one doesn't correct or call off the other,** so
+follow each. The words are copied exactly, so edit any that name the first area.
+
 ## Routes
 Bodies are JSON. Send the token from `/login` as `Authorization: Bearer TOKEN`.
 
@@ -112,6 +126,7 @@ Bodies are JSON. Send the token from `/login` as `Authorization: Bearer TOKEN`.
 | `POST /alerts` | Author, supervisor | `headline`, `area`, `text`, and optionally `expires_at` |
 | `POST /alerts/:id/revisions` | Author, supervisor | The same, and `replaces_revision` |
 | `POST /alerts/:id/follow-ups` | Author, supervisor | `headline`, `text`, and optionally `expires_at` |
+| `POST /alerts/:id/copies` | Author, supervisor | `area`, which can't be the alert's own |
 | `POST /alerts/:id/revisions/:number/approvals` | Supervisor | Approves that revision |
 | `POST /alerts/:id/retry` | Supervisor | Tries the refused deliveries again, unless the alert is superseded or expired |
 | `POST /lists`, `DELETE /lists/:id` | Admin | `area`, `address` |
@@ -122,20 +137,22 @@ Bodies are JSON. Send the token from `/login` as `Authorization: Bearer TOKEN`.
 Alerts and lists come 100 at a time: pass a reply's `next` as `?after=`. To make a write to an alert
 or a list safe to repeat, send an `Idempotency-Key` header. An error has an `error` and often a
 `code`, such as `own_text`, `already_approved`, `stale_revision`, `already_queued`, `no_lists`,
-`not_queued`, `wrong_area`, `superseded` or `expired`.
+`not_queued`, `wrong_area`, `same_area`, `superseded` or `expired`.
 
 A delivery is `waiting`, `sending`, `sent` (the relay accepted it), `refused`, `canceled` (its list
 was removed), `superseded` or `expired` (its alert was, before it could go) or `unknown` (it may
 have gone, so it's never sent again).
 
-Nobody can approve an alert that they wrote or edited, but words aren't traced from one alert to
-another. So if someone else copies a supervisor's words into a new alert, that supervisor can
-approve it.
+Nobody can approve an alert that they wrote or edited, or a copy that was made of it afterward.
+Words aren't traced from one alert to another in any other way. So if someone else retypes or pastes
+a supervisor's words into a new alert, that supervisor can approve it.
 
 ## What's proved
 For every change that any route makes to a stored alert:
 - It's queued exactly when its latest revision has the required number of approvals, all from
   different accounts, none of which wrote any of its revisions.
+- No approval is added to a copy by anyone who was found to have written or edited its original.
+  Finding those people is only tested.
 - A draft's own number becomes the setting if that's higher, and otherwise stays. So it's never
   queued on fewer approvals than either.
 - Only a supervisor adds an approval, in their own name and to the latest revision. An admin never
@@ -153,14 +170,25 @@ For every change that any route makes to a stored alert:
   follow-up's deliveries, and then also the code that holds those back. What each does is only
   tested.
 
-These take the setting, the time, the caller's id and role, and what was found about the earlier
-alert as given, and start from an alert that keeps the rules. They don't cover inserting a new,
-empty alert, or the library that locks, loads and saves one.
+These take the setting, the time, the caller's id and role, and what was found about other alerts
+as given, and start from an alert that keeps the rules. They don't cover inserting a new, empty
+alert, or the library that locks, loads and saves one.
 
 For an edit and an approval:
 - Each succeeds exactly when the alert's rules allow it, so a fair one is never turned down by them.
 - An edit stores the given words and expiry, and is only saved once its area has passed the check
   for lists.
+
+For a copy:
+- Its first revision has exactly the headline, text and expiry that were found for the original, and
+  the given area. No approval counts for it yet.
+- The alert's rules let a writer make one exactly when the original was found to be neither
+  superseded nor expired, for another area, and with words that a new draft could have.
+- It's only saved once its area has passed the check for lists.
+- The route only asks to change the alert that it has just added, and adds that as following nothing.
+
+Finding the original's latest revision and passing it on, and recording `copied_from`, are only
+tested.
 
 For mail:
 - A delivery allows a mail to be completed only by its latest try, and only if it's waiting: not
@@ -217,13 +245,15 @@ At each commit, whoever makes it, the database refuses:
 - Finding an area's lists, loading the approved text, and that it arrives unchanged over SMTP.
 - Reading the setting, and what the list of alerts and an alert's history show. Those and the mail
   are compared with a plain model of the desk, after each step of generated days, which include
-  follow-ups, expiry, relay outages and restarts with other settings.
+  follow-ups, copies, expiry, relay outages and restarts with other settings.
 - Locking and saving, with requests that race on one server and on two.
 - "At most once" from end to end, with crashes, lost replies, outages and a try that's been replaced.
 - That a list never gets an alert after its follow-up, with crashes, races and two servers, and that
   only the chain's later mail to that address waits.
 - Reading `expires_at`, that waiting mail shows `expired` within a minute, and the list's filters.
-- That alerts from before follow-ups can be followed.
+- That a copy has all of one revision, even if it races with an edit on one server or on two, and
+  that the original's page stays as it was.
+- That alerts from before follow-ups can be followed and copied.
 - That a mail's Message-ID tells it from other alerts, even across a restore.
 - That `/healthz` tells of a database that refuses, hangs or hangs up, and recovers with it.
 - That generated requests never get a 500.
