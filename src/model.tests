@@ -228,6 +228,8 @@ fn Model.supersede(edit self, earlier_id: Int, winner_id: Int) {
 
 // Makes all of the waiting mail due, and lets it be tried.
 fn skip(time: Duration) {
+  // A try that ended after the jump would put its mail off from the new time.
+  wait(1s)
   move_clock(time)
   wait(3s)
 }
