@@ -148,88 +148,84 @@ Words aren't traced from one alert to another in any other way. So if someone el
 a supervisor's words into a new alert, that supervisor can approve it.
 
 ## What's proved
-For every change that any route makes to a stored alert:
-- It's queued exactly when its latest revision has the required number of approvals, all from
-  different accounts, none of which wrote any of its revisions.
-- No approval is added to a copy by anyone who was found to have written or edited its original.
-  Finding those people is only tested.
-- A draft's own number becomes the setting if that's higher, and otherwise stays. So it's never
-  queued on fewer approvals than either.
-- Only a supervisor adds an approval, in their own name and to the latest revision. An admin never
-  adds a revision.
-- A draft's approval is withdrawn exactly when its giver was found to have lost the role since, and
-  it then stays withdrawn. Finding those approvals is only tested.
-- New words are always the next revision, in their writer's name, and start with no approvals.
-- No revision is rewritten, no approval is erased or moved to another person or revision, and
-  nothing changes once the alert is queued.
-- Any deliveries that it asks for are of the approved revision, and for that revision's area.
-- It isn't queued once its revision's expiry has come.
-- A follow-up's new words have the earlier alert's area, and are only added if that was queued. Once
-  the earlier alert is superseded, a follow-up that's still a draft can't be changed or queued.
-- It calls the code that supersedes the earlier alert's waiting mail exactly when it asks for a
-  follow-up's deliveries, and then also the code that holds those back. What each does is only
-  tested.
+The proofs cover the rules that decide what may happen to an alert or a mail. **What's given to
+those rules, and saving what they decide, is only tested.** That includes:
+- Passing on a request's words, expiry and revision number, the caller, the time and the setting.
+- Looking up an area's lists, who has lost their role, the alert that's followed or copied and who
+  wrote it, and whether a mail is superseded, expired or held behind an earlier one.
+- Adding a new alert, with its `follows` and `copied_from`, and locking, loading and saving one. The
+  proofs start from a stored alert that keeps the rules.
 
-These take the setting, the time, the caller's id and role, and what was found about other alerts
-as given, and start from an alert that keeps the rules. They don't cover inserting a new, empty
-alert, or the library that locks, loads and saves one.
+Whichever route changes an alert:
+- It's queued exactly when its latest revision has the required number of approvals. They're all
+  from different accounts, and none is withdrawn or from the author of any of its revisions.
+- It's never queued on fewer approvals than the setting or its own number. That number rises to the
+  setting, and never falls.
+- It isn't queued once its expiry has come.
+- Only a supervisor adds an approval, in their own name and to the latest revision.
+- Nobody approves a copy if they had written or edited its original when it was copied.
+- A draft's approval is withdrawn exactly when its giver has lost the role since, and it stays so.
+- New words are always the next revision, in their writer's name, and start with no approvals. An
+  admin never writes one.
+- No revision is rewritten, and no approval is erased or moved to another person or revision. Once
+  the alert is queued, its revisions and approvals don't change at all.
+- It only asks for deliveries of the approved revision, to that revision's area. That every list
+  there gets one is only tested.
+- A follow-up has the earlier alert's area, and can only be written if that alert was queued. Once
+  one follow-up is queued, the others can't be edited, approved or queued.
+- Queuing a follow-up always runs two steps: one supersedes the earlier alert's waiting mail, and
+  one holds the follow-up's mail behind any that's `sending`. What they do is only tested.
 
-For an edit and an approval:
-- Each succeeds exactly when the alert's rules allow it, so a fair one is never turned down by them.
-- An edit stores the given words and expiry, and is only saved once its area has passed the check
-  for lists.
-
-For a copy:
-- Its first revision has exactly the headline, text and expiry that were found for the original, and
-  the given area. No approval counts for it yet.
-- The alert's rules let a writer make one exactly when the original was found to be neither
-  superseded nor expired, for another area, and with words that a new draft could have.
-- It's only saved once its area has passed the check for lists.
-- The route only asks to change the alert that it has just added, and adds that as following nothing.
-
-Finding the original's latest revision and passing it on, and recording `copied_from`, are only
-tested.
+For an edit, an approval and a copy:
+- The rules accept an edit or an approval exactly when it's allowed, so they never turn down a fair
+  one. They accept a writer's copy exactly when it's for another area, and the original is neither
+  superseded nor expired, and has words that a new draft could have.
+- The new revision has exactly the words and expiry that the rules were given. For a copy, those are
+  the original's, with the new area, and no approval counts for it yet.
+- An edit or a copy is only saved once its area has passed the check for lists.
+- Copying only changes the new alert, which follows nothing.
 
 For mail:
-- A delivery allows a mail to be completed only by its latest try, and only if it's waiting: not
-  canceled, and with no earlier mail that may have arrived. Only the try that completed it can take
-  that back, by reporting that the relay didn't accept it.
-- No try begins, and no mail becomes `sending`, if its alert was found to be superseded or expired,
-  or if it was found to be held behind an earlier mail. Finding those is only tested.
-- A delivery takes no further try once it's `superseded` or `expired`, and a refused one stays
-  refused once its alert is either.
-- A try gives the mail library one mail at most, and tells it to complete that only if the delivery
-  allowed this try to.
-- It reports the mail as not accepted, or as sent, only if the mail library said so.
-- A try reports a mail as put off if the library did, and that report from the latest try leaves it
-  waiting, unless its alert is superseded or expired. Short of that, it only stops waiting when it's
-  canceled, or when its latest try completes it or reports something else. A try only cancels it if
-  its list is gone.
-- The mail has the headline and text that were loaded for it, and no other content. Its one
-  recipient is the delivery's address.
-- Nothing else sends mail, apart from password codes.
+- A mail has the headline and text that were loaded for it, and nothing else. It goes to the
+  delivery's address alone. **That those are the approved revision's words is only tested.**
+- A try sends one mail at most, and only hands it to the relay if the delivery has become `sending`
+  for that try.
+- Only a `waiting` delivery becomes `sending`, and only for its latest try. It can only go again if
+  that same try learns that the relay didn't accept it.
+- No try begins, and no mail becomes `sending`, while its alert is superseded or expired, or while
+  it's held behind an earlier mail.
+- A delivery that's `superseded` or `expired` is never tried again, and a `refused` one stays so
+  once its alert is either.
+- A mail is only called `sent` if the mail library said that the relay accepted it.
+- A mail that's put off goes back to `waiting`, unless its alert is superseded or expired. **That
+  it's tried again, and how soon, is only tested.**
+- A try only cancels a mail if its list has been removed.
+- Nothing else sends mail, apart from invitations and password codes.
 
-These stop at the mail library and the database. That the library obeys, that it reads the relay
-rightly and that a delivery's status is saved are only tested. So are the two statements that mark
-all of an alert's waiting mail as superseded or expired.
+That the mail library obeys, and reads the relay's replies rightly, is only tested. So is marking
+all of an alert's waiting mail as superseded or expired at once.
 
-For people, a demotion or a disabling only succeeds once it has called both the library that ends
-the person's sessions and the code that withdraws their approvals. What those do is only tested.
-The route that disables someone never passes that library the caller's own id.
+For people:
+- A demotion or a disabling always runs two steps: one ends the person's sessions, and one withdraws
+  their approvals. What they do is only tested.
+- An admin can't disable their own account.
 
 ## What's checked as it runs
 At each commit, whoever makes it, the database refuses:
 - To change an alert to queued with no delivery, or without enough approvals of its latest revision
   from different people who are supervisors at that moment and aren't disabled, or on an approval
   whose giver has lost the role since.
-- A delivery of anything but a queued alert's approved revision, and a second delivery of one alert
-  to one address.
+- To add a delivery of anything but a queued alert's approved revision, or a second delivery of one
+  alert to one address.
 - To queue an alert whose expiry has come, or a second follow-up of one alert.
 - To change a delivery to `sending` once its alert has expired or has a queued follow-up, or while
   the mail that it was set to wait for is `sending`.
 - To change or delete a revision or the record of a lost role, to delete an approval or a delivery,
   or to change an approval other than by withdrawing it.
 - To disable or demote the last enabled admin.
+
+It doesn't stop someone who changes a delivery by hand from sending it again, or from pointing it at
+a revision that wasn't approved.
 
 ## What's only tested
 - Signing in, finding the caller's role, and the ending of sessions. How long sessions, invitations
