@@ -1,5 +1,57 @@
 # Reviews
 
+## 2027-01-07, at 1ece209
+**One small bug found,** in invitations. This review looked where the one below didn't, and that
+one's questions are still open.
+
+### The bug: an invitation that hasn't been mailed yet can't be ended
+- **Input:** With the relay down, the admin sends `POST /people` with a new address and the role of
+  supervisor. They then send `PUT /people/:id/role` with `{"role": "author"}`, which gets 204. The
+  relay comes back, and the invitation arrives. Its reader sends the code to `POST /password`.
+- **The right answer:** No code that works, so 403 `bad_code` or no mail at all. NOTES.md says that
+  giving someone the role of author ends "any unused invitation". With the relay up, the same steps
+  do get 403.
+- **What it did:** The code got 204. That person signed in as an author, and drafted an alert.
+- Disabling and then enabling the person, in place of the `PUT`, differs in the same way. With the
+  relay up, the code gets 403. With it down, the code works, and they sign in as a supervisor.
+
+### What was tried
+Up to three built servers on one Postgres, with a scripted relay, and a proxy that could slow or cut
+the database. Nothing here was wrong, apart from the bug and the questions.
+- **Changes in the middle of a large mailing:** a follow-up with up to 3,000 lists, an expiry with
+  2,000, and removing 400 of 1,000 lists. The follow-up was queued within 0.4 s, and no list got a
+  mail twice or out of order.
+- **Retrying 3,000 refused mails:** 0.9 s, or 15 s with the database 2 ms away. Retrying up to 1,500
+  also worked while other mail was going out.
+- **The database lost for 5 to 40 s** as the relay answered, and a relay that takes 90 s to answer.
+- **A relay with STARTTLS and a login,** by PLAIN and by LOGIN. With an untrusted certificate or no
+  STARTTLS, neither the password nor any mail was sent.
+- **People:** inviting again with another role, 18 odd addresses, other spellings of an admin's own
+  id, and guessing passwords behind a proxy. Demotions and disablings are in the log, for a restore.
+- **Starting:** three servers at once on an empty database, 40 kills in the first 0.3 s, and 17 odd
+  settings. An upgrade from the build at 672af54 kept sessions, approvals, keys and waiting mail.
+- **Depth:** a chain of 1,500 follow-ups, and 1,500 copies of copies. The last of each took under
+  30 ms, and the first writer still couldn't approve the last copy.
+
+### For the owner to decide, worst first
+1. **Should a correction that expired unsent be easier to notice?** "Boil water" is sent. With the
+   relay down, queue its follow-up "Do not drink, even boiled", and let that expire. The list's last
+   word is still "Boil water". Both alerts show `undelivered` 0, and `?has_undelivered=true` finds
+   nothing. Only the follow-up's own page shows that its mail never went. The ticket asked for this.
+2. **Should a mail be lost when a server only loses the database for a while?** Run two servers, and
+   cut the one that's sending off from the database for 30 s, just as the relay answers 451. Its
+   four mails ended `unknown`, no list got them, and a retry sent nothing, though that server never
+   stopped and knew that they hadn't gone. Also, with both cut off for 30 s and a relay that took
+   70 s to accept "Flood", its follow-up "All clear" was accepted first, and "Flood" stayed
+   `unknown`. NOTES.md allows this for an `unknown` mail, but only names a crash as a cause.
+3. **Should a wrong relay password pause all mail?** With a wrong `SMTP_LOGIN` and an alert to 200
+   lists, the desk made 600 failed logins in 130 s, since each mail tries for itself. A hosted relay
+   may lock the account for that, and then mending the password wouldn't get the alert out.
+4. **Should new mail go ahead of mail that keeps timing out?** Have the relay stall for 25 s on each
+   of one area's 40 addresses, and queue an alert there. A later alert to another area's 100 working
+   lists took 2 minutes, in place of 3 s, as it took turns with those retries. NOTES.md says that
+   mail may wait for a connection, but also that it never waits for an unrelated alert's retries.
+
 ## 2027-01-07, at 1f11e58
 **No bug found.** The questions below are gaps that could hurt someone, and each was seen to happen.
 
