@@ -1,7 +1,7 @@
 // Helpers for the tests that run the real server, beside an empty database.
 import json
 import sql
-import server/db { Schema }
+import server/db { Db, Schema }
 import server/scenarios {
   Checkpoint, Reply, TestClient, anonymous, as_user, becomes_true, checkpoint, kill, last_as_reply,
   mail_relay_address, start,
@@ -33,6 +33,18 @@ pub fn with_server_on(migrations: [db.Step], inserts: [Sql], scene: fn()) {
 pub fn restart_requiring(approvals: Int) {
   kill()
   start(["REQUIRED_APPROVALS={approvals}"])
+}
+
+pub fn commit(statement: sql.Statement) {
+  with db.Pool = db.new_pool(), Db = test_db.of_scene() {
+    db.transaction(tx => tx.execute(statement))
+  }
+}
+
+// Marks the stopped server's database as README.md says to after a restore, and starts it.
+pub fn start_as_restored() {
+  commit("update st_origin set is_copy = true")
+  start([])
 }
 
 pub fn email_of(name: Str) -> Text { "{name}@county.example" }
@@ -189,6 +201,10 @@ pub fn Team.queue(self, draft: Reply) -> Int {
 pub fn Team.statuses(self, id: Int) -> List<Text> {
   shown = @ann.get("/alerts/{id}")
   List.filled_by(shown.int_at("deliveries.size"), at => shown.text_at("deliveries.{at}.status"))
+}
+
+pub fn sign_in_team() -> Team {
+  Team { admin: sign_in("admin"), ann: sign_in("ann"), sam: sign_in("sam"), sue: sign_in("sue") }
 }
 
 // Like `with_desk`, with the author Ann and the supervisors Sam and Sue.

@@ -1,18 +1,12 @@
-// A restored database gives out the same ids again, but the lists remember what they were sent.
-// Many lists and mailboxes drop a mail whose Message-ID they've seen.
-import sql
-import server/db { Db }
-import server/scenarios { becomes_true, checkpoint, kill, start, wait }
-import server/test_db
-import ./desk { Team, post_approval, post_draft, river_list, with_team }
+// A restored database has forgotten what was sent since its backup, and gives out the same ids
+// again. The lists remember, and many drop a mail whose Message-ID they've seen.
+import server/scenarios { checkpoint, kill, move_clock, set_peer, start, wait }
+import ./desk {
+  Team, commit, mailed, post_approval, post_draft, post_follow_up, river_list, sign_in_team,
+  start_as_restored, subscribe, with_team,
+}
 
 with scenarios
-
-fn commit(statement: sql.Statement) {
-  with db.Pool = db.new_pool(), Db = test_db.of_scene() {
-    db.transaction(tx => tx.execute(statement))
-  }
-}
 
 fn back_up() {
   commit("""
@@ -24,7 +18,8 @@ fn back_up() {
     """)
 }
 
-fn restore() {
+// Stops the server, and puts back the alerts of the last backup.
+fn load_backup() {
   kill()
   commit("""
     do $$ declare name text; begin
@@ -39,7 +34,62 @@ fn restore() {
       end loop;
     end $$
     """)
-  start([])
+}
+
+// Returns the team, who have to sign in again.
+fn restore() -> Team {
+  load_backup()
+  start_as_restored()
+  sign_in_team()
+}
+
+test "a warning that was called off since the backup isn't mailed after a restore" {
+  with_team(before => {
+    lists = [river_list, "r2@lists.example"]
+    _ = subscribe(before.admin, "Riverside", lists[1])
+    since = checkpoint()
+    road = before.queue(post_draft(before.ann, "Road closed"))
+    wait(1s)  // The mail goes out in this time.
+    set_peer("smtp", :down)
+    a = before.queue(post_draft(before.ann, "Flood warning"))
+    wait(1s)
+    back_up()
+    _ = before.queue(post_follow_up(before.ann, a, "All clear"))
+    set_peer("smtp", :ok)
+    wait(10s)
+
+    team = restore()
+    wait(2m)
+    for list in lists { expect mailed(since, list) == ["Road closed", "All clear"] }
+    shown = team.ann.get("/alerts/{a}")
+    expect shown.text_at("state") == "current" and shown.int_at("undelivered") == 2
+    expect team.statuses(a) == ["unknown", "unknown"] and team.statuses(road) == ["sent", "sent"]
+    expect team.sam.post("/alerts/{a}/retry", "").int_at("retried") == 0
+
+    _ = team.queue(post_follow_up(team.ann, a, "Still clear"))
+    wait(10s)
+    for list in lists {
+      expect mailed(since, list) == ["Road closed", "All clear", "Still clear"]
+    }
+  })
+}
+
+test "only the first start after a restore gives up the waiting mail" {
+  with_team(before => {
+    _ = subscribe(before.admin, "Riverside", "r2@lists.example")
+    back_up()
+    (team, since) = (restore(), checkpoint())
+    set_peer("smtp", :down)
+    b = team.queue(post_draft(team.ann, "B"))
+    wait(1s)
+    kill()
+    start([])
+    expect team.statuses(b) == ["waiting", "waiting"]
+
+    set_peer("smtp", :ok)
+    wait(1m)
+    for list in [river_list, "r2@lists.example"] { expect mailed(since, list) == ["B"] }
+  })
 }
 
 // Approves a draft, and returns the Message-ID of its mail.
@@ -55,7 +105,8 @@ test "a new alert after a restore doesn't look like a repeat of one that the res
   with_team(team => {
     back_up()
     forgotten = approve_and_mail(team, post_draft(team.ann, "Leave now.").int_at("id"))
-    restore()
+    load_backup()
+    start([])
     expect approve_and_mail(team, post_draft(team.ann, "Boil water.").int_at("id")) != forgotten
   })
 }
@@ -83,7 +134,8 @@ fn expect_one_message_id_for_each_alert(steps: [Step]) {
           saved = copy drafts
         }
         :restores => {
-          restore()
+          load_backup()
+          start([])
           drafts = copy saved
         }
       }
