@@ -2,10 +2,10 @@
 // NOTES.md and shares no code with it. After each step, they have to show and have mailed the same.
 import json { Json }
 import random
-import server/scenarios { Checkpoint, TestClient, checkpoint, move_clock, set_peer, wait }
+import server/scenarios { Checkpoint, TestClient, checkpoint, kill, move_clock, set_peer, wait }
 import ./desk {
   email_of, give_role, hire, id_of, post_approval, post_copy, refusal_of, restart_requiring,
-  sign_in, subscribe, with_server,
+  sign_in, start_as_restored, subscribe, with_server,
 }
 import ./access
 
@@ -234,10 +234,14 @@ fn skip(time: Duration) {
   wait(3s)
 }
 
-fn Model.skip_a_day(edit self) {
-  skip(24h)
+fn Model.sign_in_again(edit self) {
   @admin = sign_in("admin")
   for edit person in @people { person.client = sign_in(person.name) }
+}
+
+fn Model.skip_a_day(edit self) {
+  skip(24h)
+  @sign_in_again()
   for edit alert in @alerts {
     if alert.state() == "expired" { alert.end_waiting("expired") }
   }
@@ -291,6 +295,14 @@ fn Model.restart(edit self, setting: Int) {
   @setting = setting
 }
 
+// As with a backup that was taken just now.
+fn Model.restore(edit self) {
+  kill()
+  start_as_restored()
+  @sign_in_again()
+  for edit alert in @alerts { alert.end_waiting("unknown") }
+}
+
 fn Model.expect_same(self, since: Checkpoint) {
   expect json.decode<Summaries>(@admin.get("/alerts").body).items
     == @alerts.reversed().map(alert => Summary {
@@ -305,7 +317,7 @@ fn Model.expect_same(self, since: Checkpoint) {
       copied_from: alert.copied_from,
       superseded_by: alert.superseded_by,
       expires_at: alert.latest().expires_at,
-      undelivered: alert.deliveries.count(delivery => delivery.status == "waiting"),
+      undelivered: alert.deliveries.count(delivery => delivery.status is "waiting" | "unknown"),
     })
 
   for alert in @alerts {
@@ -342,7 +354,7 @@ test "the server agrees with a plain model of the desk" (seed: u64) {
     for step in 1..=70 {
       (who, area) = (rng.below(names.size), areas[rng.below(areas.size)])
       recent = max(model.alerts.size - 1 - rng.below(2), 0)
-      match rng.below(32) {
+      match rng.below(33) {
         0..=1 => model.draft(who, area, step)
         2..=3 => model.revise(who, recent, area, step)
         4..=5 => model.switch_role(who)
@@ -358,6 +370,7 @@ test "the server agrees with a plain model of the desk" (seed: u64) {
         16 => model.switch_relay()
         17..=18 => model.copy_to(who, recent, area)
         19 => model.copy_to(who, rng.below(model.alerts.size), area)
+        20 => model.restore()
         else => model.approve(who, recent)
       }
 

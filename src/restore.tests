@@ -1,9 +1,10 @@
 // A restored database has forgotten what was sent since its backup, and gives out the same ids
 // again. The lists remember, and many drop a mail whose Message-ID they've seen.
-import server/scenarios { checkpoint, kill, move_clock, set_peer, start, wait }
+import server/scenarios { PeerResponse, checkpoint, kill, move_clock, set_peer, start, wait }
+import server/test_db
 import ./desk {
-  Team, commit, mailed, post_approval, post_draft, post_follow_up, river_list, sign_in_team,
-  start_as_restored, subscribe, with_team,
+  Team, commit, draft_expiring, from_now, mailed, post_approval, post_draft, post_follow_up,
+  river_list, sign_in_team, start_as_restored, subscribe, with_team,
 }
 
 with scenarios
@@ -89,6 +90,59 @@ test "only the first start after a restore gives up the waiting mail" {
     set_peer("smtp", :ok)
     wait(1m)
     for list in [river_list, "r2@lists.example"] { expect mailed(since, list) == ["B"] }
+  })
+}
+
+type Relay = works | is_down | stalls | defers | refuses
+
+// Queues an alert, or a follow-up of the newest, while the relay is like that.
+data Mailing { relay: Relay, follows_up: Bool, expires: Bool }
+
+fn Mailing.play(self, team: Team) {
+  response: PeerResponse = match @relay {
+    :works => :ok
+    :is_down => :down
+    :stalls => :stall
+    :defers => :status(451)
+    :refuses => :status(552)
+  }
+
+  set_peer("smtp", response, optional: true)
+  newest = team.ann.get("/alerts")
+  _ = team.queue(
+    if @follows_up and newest.int_at("items.size") > 0 {
+      post_follow_up(team.ann, newest.int_at("items.0.id"), "All clear.")
+    } else {
+      draft_expiring(team.ann, from_now(if @expires { 2s } else { 24h }))
+    }
+  )
+
+  wait(1s)  // The mail is tried in this time.
+}
+
+fn stored_statuses() -> List<Text> {
+  test_db.rows("select status from delivery order by id").map(row => row[0] else panic("not null"))
+}
+
+test "after a restore nothing is mailed, and no mail is left looking as if it will go" (
+  before: [Mailing; 4],
+  after: [Mailing; 2],
+) {
+  with_team(team => {
+    for mailing in before { mailing.play(team) }
+    back_up()
+    for mailing in after { mailing.play(team) }
+
+    load_backup()
+    (saved, since) = (stored_statuses(), checkpoint())
+    set_peer("smtp", :ok, optional: true)
+    start_as_restored()
+    expect stored_statuses()
+      == saved.map(status => if status is "waiting" | "sending" { "unknown" } else { copy status })
+
+    move_clock(10m)  // Any wait or lease is over by then.
+    wait(10s)
+    expect since.outgoing_calls("MAIL").is_empty()
   })
 }
 
