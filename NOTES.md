@@ -29,6 +29,7 @@
     that alert is being edited at the time.
 14. Copying changes nothing about the alert that's copied, and none of its approvals counts for the
     copy.
+15. After a restore, no alert's mail goes until someone approves or retries it.
 
 ## Other rules
 - A draft needs its own number of approvals or the current setting, whichever is higher, and
@@ -105,8 +106,9 @@
   to hundreds of lists can delay the next while its own mails go out.
 - A mail that may have arrived is never sent again, so the list may never get it. Its delivery is
   shown as `unknown` on that alert's own page, and nobody is told.
-- Restoring a backup forgets what was sent since it was made, so those mails may go again. They
-  keep their Message-IDs, so a list can drop the repeats. A different alert never has the same one.
+- A restore makes mail `unknown` even if it had never been tried, or its alert has expired since.
+- A mail that's repeated after a restore keeps its Message-ID, so a list can drop it. A different
+  alert never has the same one.
 - `/healthz` answers 503, with no details, if the database doesn't answer it within 3 seconds, even
   if that's only from load. An answer can be a second old. A server that's starting doesn't listen
   at all until it has reached the database.

@@ -28,13 +28,22 @@ stranger's wrong passwords can keep a supervisor from signing in.
 | `HOST`, `PORT`, `HOSTS` | Where to listen, and the names to answer to |
 | `STET_BEHIND_PROXY` | `https` behind such a proxy |
 
-A restored backup brings back the roles, passwords and sessions of its time. So before the server
-starts on one, run `update st_origin set is_copy = true` there, which ends its sessions and codes.
-Then repeat any later demotions and disablings, which are in the log.
-
 When you upgrade from a build without follow-ups or copying, replace every running server before
 anyone gives an expiry, drafts a follow-up or copies an alert. That build won't start again on the
 database.
+
+## Restoring a backup
+A backup brings back the roles, passwords and sessions of its time, and can't tell what was mailed
+since.
+1. Before any server starts on it, run `update st_origin set is_copy = true` there.
+2. Start this build, since an older one would use up that mark. The first start ends the sessions
+   and codes, and makes every `waiting` or `sending` delivery `unknown`, before any mail goes.
+3. Repeat any later demotions and disablings, which are in the log.
+4. **Look over the `unknown` mail, and follow it up.** None of it will go, and the lists may or may
+   not have had it. `GET /alerts?has_undelivered=true` finds those alerts.
+
+Approving a restored draft, or retrying restored mail that was `refused`, may repeat a mail that
+went after the backup was taken.
 
 ## Replacing an admin
 1. Restart with the new admin's address in `ADMIN_EMAIL`, and their password in `ADMIN_PASSWORD`.
@@ -241,7 +250,7 @@ a revision that wasn't approved.
 - Finding an area's lists, loading the approved text, and that it arrives unchanged over SMTP.
 - Reading the setting, and what the list of alerts and an alert's history show. Those and the mail
   are compared with a plain model of the desk, after each step of generated days, which include
-  follow-ups, copies, expiry, relay outages and restarts with other settings.
+  follow-ups, copies, expiry, relay outages, restores, and restarts with other settings.
 - Locking and saving, with requests that race on one server and on two.
 - "At most once" from end to end, with crashes, lost replies, outages and a try that's been replaced.
 - That a list never gets an alert after its follow-up, with crashes, races and two servers, and that
@@ -250,9 +259,10 @@ a revision that wasn't approved.
 - That a copy has all of one revision, even if it races with an edit on one server or on two, and
   that the original's page stays as it was.
 - That alerts from before follow-ups can be followed and copied.
+- That a restore sends none of the mail that its backup held, even if two servers start at once.
 - That a mail's Message-ID tells it from other alerts, even across a restore.
 - That `/healthz` tells of a database that refuses, hangs or hangs up, and recovers with it.
 - That generated requests never get a 500.
 
 `stet prove --thorough` and `stet test --thorough --scripts` run the proofs and the tests. The
-scripts need Python 3 and `psql`.
+scripts need Python 3, `psql` and `pg_dump`.

@@ -233,5 +233,10 @@ pub Migrations is db.Schema {
           add foreign key (copied_from, copied_revision) references revision match full
         """,
     ).block_rollback(),
+
+    // A backup can't tell which of these have gone since, or been called off.
+    db.clear_in_copies("""
+      update delivery set status = 'unknown', due_at = null where status in ('waiting', 'sending')
+      """),
   ]
 }

@@ -16,6 +16,7 @@ from contextlib import contextmanager
 from datetime import datetime, timedelta, timezone
 
 PORTS = [int(os.environ["PORT"]), int(os.environ["PORT"]) + 1]
+ADMINS = ["admin", "deputy"]
 PASSWORD = "a password for the script"
 
 received = []  # Each mail that the relay kept, as (address, message).
@@ -23,10 +24,13 @@ received = []  # Each mail that the relay kept, as (address, message).
 troubles = {"deferred@lists.example": "defer", "silent@lists.example": "keep and hang up"}
 recipient_replies = {}  # What the relay answers to RCPT for an address, if it isn't 250.
 held_answers = {}  # For an address, the queue from which its next mail's trouble is awaited.
+outage = threading.Event()  # While this is set, the relay hangs up on every caller.
 
 
 class Relay(socketserver.StreamRequestHandler):
     def handle(self):
+        if outage.is_set():
+            return
         self.wfile.write(b"220 relay\r\n")
         for line in self.rfile:
             if line.startswith(b"RCPT"):
@@ -152,6 +156,10 @@ class Desk:
         self.author = hire(self.admin, "ann", "author")
         self.supervisors = [hire(self.admin, name, "supervisor") for name in ["sam", "sue", "sid"]]
 
+    def sign_in_again(self):
+        self.admin, self.author = sign_in("admin"), sign_in("ann")
+        self.supervisors = [sign_in(name) for name in ["sam", "sue", "sid"]]
+
     def subscribe(self, area, address):
         succeed(self.admin, "POST", "/lists", {"area": area, "address": address})
 
@@ -183,27 +191,41 @@ class Desk:
         assert as_lines(message.get_content()) == as_lines(text), (message.get_content(), text)
 
 
+settings = {
+    **os.environ,
+    "SMTP_TLS": "false",
+    "MAIL_FROM": "alerts@county.example",
+    "ADMIN_PASSWORD": PASSWORD,
+}
+running = []
+
+
+def start_servers(*indexes):
+    """Starts these at the same moment, and waits until they're all up."""
+    for index in indexes:
+        own = {"PORT": str(PORTS[index]), "ADMIN_EMAIL": f"{ADMINS[index]}@county.example"}
+        running.append(subprocess.Popen([os.environ["PROGRAM"]], env={**settings, **own}))
+    wait_for(lambda: all(is_up(index) for index in indexes))
+
+
+def stop_servers():
+    while running:
+        server = running.pop()
+        server.kill()
+        server.wait()
+
+
 def run(names):
     """Runs the tests among a script's global names."""
     socketserver.ThreadingTCPServer.request_queue_size = 64
     relay = socketserver.ThreadingTCPServer(("127.0.0.1", 0), Relay)
     relay.daemon_threads = True
     threading.Thread(target=relay.serve_forever, daemon=True).start()
-    settings = {
-        **os.environ,
-        "SMTP": f"127.0.0.1:{relay.server_address[1]}",
-        "SMTP_TLS": "false",
-        "MAIL_FROM": "alerts@county.example",
-        "ADMIN_PASSWORD": PASSWORD,
-    }
+    settings["SMTP"] = f"127.0.0.1:{relay.server_address[1]}"
 
-    servers = []
     try:
-        for index, (port, admin) in enumerate(zip(PORTS, ["admin", "deputy"])):
-            environment = {**settings, "PORT": str(port), "ADMIN_EMAIL": f"{admin}@county.example"}
-            servers.append(subprocess.Popen([os.environ["PROGRAM"]], env=environment))
-            wait_for(lambda: is_up(index))
-
+        start_servers(0)
+        start_servers(1)
         desk = Desk()
         for name, test in list(names.items()):
             if name.startswith("test_"):
@@ -211,6 +233,4 @@ def run(names):
                 test(desk)
                 print(f"{name}: passed in {time.monotonic() - started:.1f} s", flush=True)
     finally:
-        for server in servers:
-            server.kill()
-            server.wait()
+        stop_servers()
