@@ -55,3 +55,50 @@ test "mail that's superseded while a slow relay is greeting never goes" {
     for list in lists { expect Relay.received(list) == ["G"] }
   })
 }
+
+type UpToAMinute = Int where 0 <= it <= 60
+
+test "a slow relay gets every mail, if it greets and gives each reply within a minute" (
+  greeting: UpToAMinute,
+  reply: UpToAMinute,
+  offers_pipelining: Bool,
+) {
+  expect_sent_at_first_try(Manner { greeting: 1s * greeting, reply: 1s * reply, offers_pipelining })
+}
+
+// The delays add up, so the slowest is the hardest, and mustn't be left to chance.
+test "a slow relay can take the whole minute at every step" {
+  expect_sent_at_first_try(Manner { greeting: 1m, reply: 1m, offers_pipelining: each(false, true) })
+}
+
+type UpToFourMinutes = Int where 0 <= it <= 240
+
+test "however a slow relay dawdles, no list gets an alert twice, late or after its follow-up" (
+  greeting: UpToFourMinutes,
+  reply: UpToAMinute,
+  lasts: UpToFourMinutes,
+  is_followed: Bool,
+) {
+  manner = Manner { greeting: 1s * greeting, reply: 1s * reply, offers_pipelining: true }
+  with_two_lists(manner, team => {
+    time = 1s + 1s * lasts
+    first = team.queue(draft_expiring(team.ann, from_now(if is_followed { 24h } else { time })))
+    wait(time)
+
+    // The tries that are under way go on as slowly as they began.
+    Relay.behave(Manner {})
+    if is_followed {
+      _ = team.queue(post_follow_up(team.ann, first, "All clear."))
+    }
+
+    has_gone = team.statuses(first).map(status => status is "sending" | "sent")
+    wait(max(manner.greeting + manner.reply * 5 - time, 0s) + 30s)
+    for index, list in lists {
+      ending = if has_gone[index] { "sent" } else if is_followed { "superseded" } else { "expired" }
+      expect team.statuses(first)[index] == ending
+      expect Relay.received(list).count(text => text == "Leave now.") == Int(has_gone[index])
+      expect Relay.received(list).size == Int(has_gone[index]) + Int(is_followed)
+      expect not is_followed or Relay.received(list).last() == "All clear."
+    }
+  })
+}
