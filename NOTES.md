@@ -13,7 +13,7 @@
 2. Nobody's approval counts for an alert that they wrote or edited, or for a copy made of it since.
 3. Every edit makes a new revision, and approvals of earlier revisions stop counting.
 4. The text that is mailed is exactly the text that was approved.
-5. No list gets the same alert twice, whatever is retried.
+5. No list gets the same alert twice, whatever is retried and however slow the relay is.
 6. A supervisor whose role is taken away is signed out at once.
 7. The record of who wrote and who approved each revision is never rewritten.
 8. No alert is queued on fewer approvals than the setting asks for at that moment, or than the
@@ -22,7 +22,7 @@
    from that moment on.
 10. Once a follow-up is queued, no mail of an earlier alert in its chain becomes `sending`, and the
     follow-up isn't handed to the relay for an address while an earlier one's mail to it is
-    `sending`. That includes retries, crashes and several copies of the server.
+    `sending`. That includes retries, crashes, a slow relay and several copies of the server.
 11. An alert never has two queued follow-ups.
 12. No alert is queued, and none of its mail becomes `sending`, once its expiry has come.
 13. A copy starts with exactly the headline, text and expiry of one revision of the alert, even if

@@ -32,6 +32,12 @@ When you upgrade from a build without follow-ups or copying, replace every runni
 anyone gives an expiry, drafts a follow-up or copies an alert. That build won't start again on the
 database.
 
+## The relay
+For an alert's mail, **the relay has at least 65 seconds for its greeting and for each reply.** A try
+ends once it has waited 195 seconds for one of those, or for three replies that it pipelined, or 10
+minutes for the one that accepts the mail. Connecting and the TLS handshake get 10 seconds each.
+Invitations and codes only wait 20 seconds for the greeting.
+
 ## Restoring a backup
 A backup brings back the roles, passwords and sessions of its time, and can't tell what was mailed
 since.
@@ -259,6 +265,8 @@ a revision that wasn't approved.
 - That a copy has all of one revision, even if it races with an edit on one server or on two, and
   that the original's page stays as it was.
 - That alerts from before follow-ups can be followed and copied.
+- That mail gets through a relay that takes a minute at each step, and that no slower one gets a
+  mail twice, after its expiry or after its follow-up.
 - That a restore sends none of the mail that its backup held, even if two servers start at once.
 - That a mail's Message-ID tells it from other alerts, even across a restore.
 - That `/healthz` tells of a database that refuses, hangs or hangs up, and recovers with it.

@@ -25,6 +25,10 @@ data Approved is Row { wording: Wording, written_at: Moment }
 
 data Report { try_number: Int, outcome: Outcome }
 
+// This gives the relay 65 seconds for each reply. The limit is on all that are awaited at once,
+// which with PIPELINING is three: those to MAIL, RCPT and DATA.
+const patience = mail.Options { command_timeout: 65s * 3 }
+
 pub fn add_routes(edit router: http.Router<Text>) {
   router.change("POST /alerts/:id/retry", retry_refused)
 }
@@ -60,7 +64,7 @@ pub fn run(relay: mail.Relay, sender: smtp.Address) {
     job => send(relay, sender, job.value),
     save,
     // Relays limit how many connections one client may have.
-    jobs.Options { max_concurrent: 8 },
+    jobs.Options { max_concurrent: 8, try_timeout: mail.try_timeout },
   )
 }
 
@@ -138,7 +142,7 @@ fn send(relay: mail.Relay, sender: smtp.Address, this: Try) -> Report {
   }
 
   // The relay discards the mail unless `confirm` has committed and returned true.
-  verdict = mail.try_send_smtp_if(relay, this.key, message, confirm: () => {
+  verdict = mail.try_send_smtp_if(relay, this.key, message, patience, confirm: () => {
     // A try that has been replaced, or whose delivery was canceled, is told no and stops here.
     claim if succeeds and result {
       last outbox.apply(_, id, event) returned true
