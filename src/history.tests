@@ -1,8 +1,8 @@
 import json
-import server/scenarios { anonymous, set_peer, wait }
+import server/scenarios { anonymous, becomes_true, set_peer, wait }
 import ./desk {
   Team, draft_expiring, email_of, from_now, hire, post_approval, post_draft, post_edit,
-  post_follow_up, subscribe, with_team,
+  post_follow_up, refusal_of, subscribe, with_team,
 }
 
 with scenarios
@@ -96,6 +96,39 @@ test "alerts can be narrowed by their state and by whether any mail is undeliver
     expect listed(team, "has_undelivered=false") == [draft, lapsed, sent, loser, superseded]
     expect listed(team, "state=current&has_undelivered=false&is_queued=true") == [sent]
     expect listed(team, "state=draft&is_queued=true").is_empty()
+  })
+}
+
+// Returns an alert's `undelivered`, which its page and the list have to agree on.
+fn undelivered(team: Team, id: Int) -> Int {
+  count = team.ann.get("/alerts/{id}").int_at("undelivered")
+  items = json.parse(team.ann.get("/alerts").body).at("items").items()
+  expect items.any(item => item.at("id").int() == id and item.at("undelivered").int() == count)
+  count
+}
+
+test "a correction that expired unsent is undelivered, even once it has been followed" {
+  with_team(team => {
+    _ = subscribe(team.admin, "Riverside", "r2@lists.example")
+    h = team.queue(post_draft(team.ann, "Boil water"))
+    wait(1s)  // The mail goes out in this time.
+    set_peer("smtp", :down)
+    correction = json.object()
+      .put("headline", "Update")
+      .put("text", "Do not drink")
+      .put("expires_at", from_now(5s))
+    j = team.queue(team.ann.post("/alerts/{h}/follow-ups", correction.finish()))
+    expect becomes_true(1m, () => team.statuses(j) == ["expired", "expired"])
+
+    expect undelivered(team, j) == 2 and undelivered(team, h) == 0
+    expect listed(team, "has_undelivered=true") == [j]
+      and listed(team, "has_undelivered=false") == [h]
+    expect refusal_of(team.sam.post("/alerts/{j}/retry", "")) == "409 expired"
+
+    set_peer("smtp", :ok)
+    next = team.queue(post_follow_up(team.ann, j, "All clear"))
+    wait(1s)
+    expect team.statuses(next) == ["sent", "sent"] and undelivered(team, j) == 2
   })
 }
 
