@@ -1,7 +1,8 @@
 import json
 import server/scenarios { anonymous, becomes_true, set_peer, wait }
+import ./delivery { Status }
 import ./desk {
-  Team, draft_expiring, email_of, from_now, hire, post_approval, post_draft, post_edit,
+  Team, commit, draft_expiring, email_of, from_now, hire, post_approval, post_draft, post_edit,
   post_follow_up, refusal_of, subscribe, with_team,
 }
 
@@ -129,6 +130,21 @@ test "a correction that expired unsent is undelivered, even once it has been fol
     next = team.queue(post_follow_up(team.ann, j, "All clear"))
     wait(1s)
     expect team.statuses(next) == ["sent", "sent"] and undelivered(team, j) == 2
+  })
+}
+
+// This covers any status that's added later, unless it's named here.
+test "a stored mail is undelivered unless it was sent, or someone decided that it shouldn't go" {
+  with_team(team => {
+    id = team.queue(post_draft(team.ann, "Leave now."))
+    wait(1s)  // The mail goes out in this time.
+    for status in Status.all {
+      commit("update delivery set status = {status.name}")
+      is_missed = status is not :sent | :superseded | :canceled
+      expect (status, undelivered(team, id)) == (status, Int(is_missed))
+      expect listed(team, "has_undelivered={is_missed}") == [id]
+      expect listed(team, "has_undelivered={not is_missed}").is_empty()
+    }
   })
 }
 

@@ -317,7 +317,9 @@ fn Model.expect_same(self, since: Checkpoint) {
       copied_from: alert.copied_from,
       superseded_by: alert.superseded_by,
       expires_at: alert.latest().expires_at,
-      undelivered: alert.deliveries.count(delivery => delivery.status is "waiting" | "unknown"),
+      undelivered: alert.deliveries.count(
+        delivery => delivery.status is not "sent" | "superseded" | "canceled"
+      ),
     })
 
   for alert in @alerts {

@@ -104,7 +104,7 @@ def test_expiry_of_refused_and_deferred_mail(desk):
     assert desk.show(alert)["undelivered"] == 2 and is_listed("state=current&has_undelivered=true")
 
     wait_for(lambda: desk.statuses(alert) == ["refused", "expired"])
-    assert desk.show(alert)["undelivered"] == 1
+    assert desk.show(alert)["undelivered"] == 2
     assert is_listed("state=expired") and not is_listed("state=current")
     assert retry() == (409, "expired")
 
