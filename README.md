@@ -110,7 +110,7 @@ The list and an alert's page show where it stands:
 | `follows` | The earlier alert's id, or null |
 | `superseded_by` | The id of the follow-up that superseded it, or null |
 | `expires_at` | In UTC, or null. Each revision shows its own too |
-| `undelivered` | How many of its deliveries are `waiting`, `sending`, `refused` or `unknown` |
+| `undelivered` | How many of its deliveries are `waiting`, `sending`, `refused`, `unknown` or `expired` |
 
 ## Copying to another area
 To give another area the same warning, copy the alert:
@@ -261,7 +261,8 @@ a revision that wasn't approved.
 - "At most once" from end to end, with crashes, lost replies, outages and a try that's been replaced.
 - That a list never gets an alert after its follow-up, with crashes, races and two servers, and that
   only the chain's later mail to that address waits.
-- Reading `expires_at`, that waiting mail shows `expired` within a minute, and the list's filters.
+- Reading `expires_at`, that waiting mail shows `expired` within a minute, which mail counts as
+  `undelivered`, and the list's filters.
 - That a copy has all of one revision, even if it races with an edit on one server or on two, and
   that the original's page stays as it was.
 - That alerts from before follow-ups can be followed and copied.

@@ -33,7 +33,7 @@ pub fn deliveries() -> sql.Rows<Deliveries> { Deliveries.rows().read_only() }
 // Don't give these a partial index. Postgres would search it for each change of a status, in place
 // of the primary key, which makes mail three times slower.
 pub fn undelivered() -> sql.Rows<Deliveries> {
-  deliveries().where("status in ('waiting', 'sending', 'refused', 'unknown')")
+  deliveries().where("status in ('waiting', 'sending', 'refused', 'unknown', 'expired')")
 }
 
 // For the job runner, which has to lock them.
