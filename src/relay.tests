@@ -6,12 +6,24 @@ import tasks
 import server/scenarios { kill, start }
 import ./desk { Team, with_team }
 
-pub data Manner { greeting: Duration = 0s, reply: Duration = 0s, offers_pipelining: Bool = false }
+// Given a `troubled` address, it answers with `complaint`, or never if that's none.
+pub data Manner {
+  greeting: Duration = 0s,
+  reply: Duration = 0s,
+  offers_pipelining: Bool = false,
+  troubled: List<Text> = [],
+  complaint: Text? = none,
+}
 
-pub shared port Relay = Mailroom { behave, manner, keep, received }
+pub shared port Relay = Mailroom { behave, manner, keep, received, count_open, open, most_open }
 
 // Each mail is an address and a text.
-pub type Mailroom { current: Manner = Manner {}, mails: List<(Text, Text)> = [] }
+pub type Mailroom {
+  current: Manner = Manner {},
+  mails: List<(Text, Text)> = [],
+  connections: Int = 0,
+  peak: Int = 0,
+}
 
 pub fn Mailroom.new() -> Mailroom { Mailroom {} }
 
@@ -25,6 +37,15 @@ pub fn Mailroom.keep(edit self, address: Str, text: Str) { @mails.push((address,
 pub fn Mailroom.received(self, address: Str) -> List<Text> {
   @mails.filter(mail => mail.0 == address).map(mail => copy mail.1)
 }
+
+pub fn Mailroom.count_open(edit self, change: Int) {
+  @connections += change
+  @peak = max(@peak, @connections)
+}
+
+pub fn Mailroom.open(self) -> Int { @connections }
+
+pub fn Mailroom.most_open(self) -> Int { @peak }
 
 fn answer(client: net.Conn, delay: Duration, reply: Str) {
   _ = tasks.sleep(delay)
@@ -40,6 +61,10 @@ fn converse(client: net.Conn) {
     command = lines.line().utf8_lossy()
     if command.starts_with("RCPT") {
       address = command.trim().trim_prefix("RCPT TO:<").trim_suffix(">")
+      if manner.troubled.has(address) {
+        if manner.complaint is some(complaint) { answer(client, manner.reply, complaint) }
+        continue
+      }
     }
 
     if command.starts_with("EHLO") and manner.offers_pipelining {
@@ -77,7 +102,9 @@ pub fn with_relay(scene: fn(Team)) {
       () => tasks.workers(
         () => listener.next_client(),
         client => {
+          Relay.count_open(1)
           converse(client) catch _ {}  // The server may hang up at any point.
+          Relay.count_open(-1)
         },
       ),
     )
