@@ -91,12 +91,14 @@ fn last_line_of_mail(client: net.Conn, edit lines: streams.LineReader) -> Text? 
   none
 }
 
+pub fn start_on_relay() { start(["SMTP=127.0.0.1:2525", "SMTP_TLS=false"]) }
+
 // Like `with_team`, where the alerts go through this relay.
 pub fn with_relay(scene: fn(Team)) {
   with_team(team => {
     listener = net.listen("127.0.0.1", 2525)
     kill()
-    start(["SMTP=127.0.0.1:2525", "SMTP_TLS=false"])
+    start_on_relay()
     tasks.cancel_when(
       () => scene(team),
       () => tasks.workers(
