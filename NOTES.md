@@ -100,10 +100,12 @@
   end, unless it expires or is superseded. So an alert can arrive late. A mail is only `refused` if
   the relay blames its address or its content, such as its size. After another refusal, as for spam
   or a quota, it stays `waiting`.
-- One alert's mail never waits for an unrelated alert's to be retried or to arrive. So a list can
-  get alerts out of order, unless they're in one chain of follow-ups.
-- Mail may wait for a free connection to the relay. Only a few mails are sent at once, so an alert
-  to hundreds of lists can delay the next while its own mails go out.
+- A mail's first try never waits for an unrelated alert's retries, even ones that are under way. So
+  a list can get alerts out of order, unless they're in one chain of follow-ups. A follow-up does
+  wait for an earlier mail to its address that's `sending`, even on a retry, as rule 10 requires.
+- A first try may wait for other first tries, so an alert to hundreds of lists can delay the next
+  while its own mails go out. A retry may wait for anything. Every try after a mail's first is a
+  retry, even if a crash cut the first short, or a supervisor asked for it.
 - A mail that may have arrived is never sent again, so the list may never get it. Its delivery is
   shown as `unknown` on that alert's own page, and nobody is told.
 - A restore makes mail `unknown` even if it had never been tried, or its alert has expired since.

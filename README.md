@@ -32,11 +32,18 @@ When you upgrade from a build without follow-ups or copying, replace every runni
 anyone gives an expiry, drafts a follow-up or copies an alert. That build won't start again on the
 database.
 
+When you upgrade from a build that had 8 connections to the relay, stop its servers before you start
+this one. Otherwise they cut each other's tries short, which can leave mail `unknown`. That build
+won't start again either.
+
 ## The relay
 For an alert's mail, **the relay has at least 65 seconds for its greeting and for each reply.** A try
 ends once it has waited 195 seconds for one of those, or for three replies that it pipelined, or 10
 minutes for the one that accepts the mail. Connecting and the TLS handshake get 10 seconds each.
 Invitations and codes only wait 20 seconds for the greeting.
+
+Each server opens up to 16 connections for alerts: 8 for first tries, and 8 for retries. So stuck
+addresses can hold up a new alert during their own first tries, but not after.
 
 ## Restoring a backup
 A backup brings back the roles, passwords and sessions of its time, and can't tell what was mailed
@@ -214,6 +221,8 @@ For mail:
 - A mail is only called `sent` if the mail library said that the relay accepted it.
 - A mail that's put off goes back to `waiting`, unless its alert is superseded or expired. **That
   it's tried again, and how soon, is only tested.**
+- A mail is always marked as a retry before it's tried again, and never before its first try. That
+  retries have their own connections is only tested.
 - A try only cancels a mail if its list has been removed.
 - Nothing else sends mail, apart from invitations and password codes.
 
@@ -268,6 +277,7 @@ a revision that wasn't approved.
 - That alerts from before follow-ups can be followed and copied.
 - That mail gets through a relay that takes a minute at each step, and that no slower one gets a
   mail twice, after its expiry or after its follow-up.
+- That a first try doesn't wait for stuck retries, and that a server keeps to 16 connections.
 - That a restore sends none of the mail that its backup held, even if two servers start at once.
 - That a mail's Message-ID tells it from other alerts, even across a restore.
 - That `/healthz` tells of a database that refuses, hangs or hangs up, and recovers with it.

@@ -234,6 +234,12 @@ pub Migrations is db.Schema {
         """,
     ).block_rollback(),
 
+    // An older build would try a mail again while this one is still retrying it.
+    db.step(
+      "add_delivery_is_retry",
+      "alter table delivery add column is_retry boolean not null default false",
+    ).block_rollback(),
+
     // A backup can't tell which of these have gone since, or been called off.
     db.clear_in_copies("""
       update delivery set status = 'unknown', due_at = null where status in ('waiting', 'sending')

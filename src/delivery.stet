@@ -11,8 +11,9 @@ pub type Status = waiting | sending | sent | unknown | refused | canceled | expi
 pub Status is Json
 pub Status is Row
 
-// `tries` counts the tries that have begun, and so is also the number of the latest.
-pub data Delivery { status: Status, tries: Size, due_at: Moment? }
+// `tries` counts the tries that have begun, and so is also the number of the latest. `is_retry`
+// says which connections the mail takes its turn on, and stays as it is while a try is under way.
+pub data Delivery { status: Status, tries: Size, due_at: Moment?, is_retry: Bool = false }
 pub Delivery is Row
 
 // How a try ended. A deferred mail wasn't accepted, and is tried again after at least that long.
@@ -83,9 +84,19 @@ pub fn Delivery.apply(edit self, event: Event, obstacles: Obstacles, now: Moment
   claim if old @status is :sent | :unknown { @status == old @status }
 
   // No two tries have the same number, so one that's been replaced can't pass for its successor.
-  spec begins = event is :begin_try and old @status is :waiting and may_go
+  spec is_in_place = old @is_retry or old @tries == 0
+  spec begins = event is :begin_try and old @status is :waiting and may_go and is_in_place
   claim @tries == old @tries + if begins { 1 } else { 0 }
   claim if event is :begin_try and old @status is :waiting { result == begins }
+
+  // Only first tries begin on the first tries' connections, and none is put among the retries.
+  claim if @tries > old @tries { @is_retry == old @is_retry and (@is_retry or @tries == 1) }
+  claim if @is_retry and not old @is_retry { old @tries > 0 }
+
+  // One that's in the wrong place is moved, and is due at once.
+  claim if event is :begin_try and old @status is :waiting and may_go and not is_in_place {
+    @is_retry and @due_at == now
+  }
 
   // Nobody is told that a mail was sent unless the relay accepted it.
   claim if @status is :sent { old @status is :sent or event is :end_try(_, :accepted) }
@@ -122,6 +133,12 @@ pub fn Delivery.apply(edit self, event: Event, obstacles: Obstacles, now: Moment
       @wait_until(now + 1s)
       return false
     }
+
+    // Its first try was cut short, or an older build made its tries.
+    (:waiting, :begin_try) if @tries > 0 and not @is_retry => {
+      @wait_until(now)
+      return false
+    }
     (:waiting, :begin_try) => @tries += 1
 
     // The last try was cut short after it had handed the mail over.
@@ -151,6 +168,7 @@ fn Delivery.end_try(edit self, outcome: Outcome, obstacles: Obstacles, now: Mome
 fn Delivery.wait_until(edit self, due_at: Moment) {
   @status = :waiting
   @due_at = due_at
+  @is_retry = @tries > 0
 }
 
 fn Delivery.settle(edit self, status: Status) {

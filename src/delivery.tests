@@ -18,14 +18,26 @@ test "a mail that the relay put off is tried again, no sooner than it asked" {
     and delivery.apply(:hand_over(2), Obstacles {}, start)
 }
 
+// After a first try that's cut short, one begin moves the mail to the retries, and the next tries
+// it.
+const replaced: List<Event> = [:begin_try, :begin_try, :begin_try]
+
+test "a mail is a retry from the end of its first try, however that ends" {
+  expect not after([:begin_try, :hand_over(1)]).is_retry
+  expect after([:begin_try, :end_try(1, :deferred(0s))]).is_retry
+  expect after([:begin_try, :end_try(1, :rejected), :retry]).is_retry
+  expect after([:begin_try, :begin_try])
+    == Delivery { status: :waiting, tries: 1, due_at: start, is_retry: true }
+}
+
 test "a try that's cut short is repeated only if it hadn't handed the mail over" {
-  expect after([:begin_try, :begin_try, :hand_over(2)]).status is :sending
+  expect after(replaced + [:hand_over(2)]).status is :sending
   expect after([:begin_try, :hand_over(1), :begin_try, :hand_over(2)]).status is :unknown
 }
 
 test "a try that has been replaced can neither send nor undo its successor's mark" {
-  expect after([:begin_try, :begin_try, :hand_over(1)]).status is :waiting
-  expect after([:begin_try, :begin_try, :hand_over(2), :end_try(1, :rejected)]).status is :sending
+  expect after(replaced + [:hand_over(1)]).status is :waiting
+  expect after(replaced + [:hand_over(2), :end_try(1, :rejected)]).status is :sending
 }
 
 test "only a refused mail can be retried, and only a waiting one canceled" {

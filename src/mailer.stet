@@ -53,11 +53,25 @@ fn retry_refused(_: Supervisor, edit tx: Tx, id: Int) -> Retried {
   Retried { retried }
 }
 
-// Runs until the server stops.
-pub fn run(relay: mail.Relay, sender: smtp.Address) {
+// First tries and retries each have their own connections, so that retries which hang can't hold up
+// a new alert. These two run until the server stops.
+pub fn run_first_tries(relay: mail.Relay, sender: smtp.Address) {
+  run("deliveries", () => outbox.unsettled().where("not is_retry"), relay, sender)
+}
+
+pub fn run_retries(relay: mail.Relay, sender: smtp.Address) {
+  run("delivery retries", () => outbox.unsettled().where("is_retry"), relay, sender)
+}
+
+fn run(
+  name: Literal,
+  rows: concurrent fn() -> sql.Writable<outbox.Deliveries, sql.Everyone>,
+  relay: mail.Relay,
+  sender: smtp.Address,
+) {
   jobs_sql.run_due(
-    "deliveries",
-    () => outbox.unsettled(),
+    name,
+    rows,
     "due_at",
     once_per: "id",
     begin,

@@ -69,7 +69,8 @@ fn add_routes(edit router: http.Router<Text>, relay: mail.Relay, sender: smtp.Ad
   history.add_routes(edit router)
   mailer.add_routes(edit router)
   router.background(() => passwords.mail_codes(sender))
-  router.background(() => mailer.run(relay, sender))
+  router.background(() => mailer.run_first_tries(relay, sender))
+  router.background(() => mailer.run_retries(relay, sender))
   router.background(() => mailer.expire_mail())
   health.add_routes(edit router)
 }

@@ -25,6 +25,8 @@ troubles = {"deferred@lists.example": "defer", "silent@lists.example": "keep and
 recipient_replies = {}  # What the relay answers to RCPT for an address, if it isn't 250.
 held_answers = {}  # For an address, the queue from which its next mail's trouble is awaited.
 outage = threading.Event()  # While this is set, the relay hangs up on every caller.
+stuck = set()  # The relay never answers when it's given one of these addresses.
+stalled = set()  # The connections on which that has happened, until the server hangs up.
 
 
 class Relay(socketserver.StreamRequestHandler):
@@ -35,12 +37,19 @@ class Relay(socketserver.StreamRequestHandler):
         for line in self.rfile:
             if line.startswith(b"RCPT"):
                 address = line.decode().split("<")[1].split(">")[0]
+                if address in stuck:
+                    return self.stall()
                 self.wfile.write(recipient_replies.get(address, b"250 ok\r\n"))
                 continue
             if line.startswith(b"DATA"):
                 self.wfile.write(b"354 go on\r\n")
                 return self.take_mail(address)
             self.wfile.write(b"250 ok\r\n")
+
+    def stall(self):
+        stalled.add(self.connection)
+        self.rfile.read()
+        stalled.remove(self.connection)
 
     def take_mail(self, address):
         content = b""
