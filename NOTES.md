@@ -30,6 +30,7 @@
 14. Copying changes nothing about the alert that's copied, and none of its approvals counts for the
     copy.
 15. After a restore, no alert's mail goes until someone approves or retries it.
+16. An invitation that has been ended never lets anyone in.
 
 ## Other rules
 - A draft needs its own number of approvals or the current setting, whichever is higher, and
@@ -46,7 +47,9 @@
 - A person is an account, one for each email address. The admin is trusted not to give one person two.
 - Someone who has left is disabled and never deleted, so their name stays on what they did.
 - Giving someone the role of author ends their sessions and any unused invitation, whatever their
-  role was. A promotion doesn't.
+  role was. So does disabling them, even if they're then enabled. A promotion doesn't.
+- Either also ends a code for a forgotten password. A code or an invitation that's ended before it
+  has been mailed is dropped. The log says that the person has a new name, though it's the same.
 - Losing the role, by a demotion or a disabling, withdraws that person's approvals of drafts.
 - A withdrawn approval stays on show, and doesn't count again if the role comes back. Its giver can
   then approve afresh.

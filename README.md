@@ -34,7 +34,7 @@ database.
 
 When you upgrade from a build that had 8 connections to the relay, stop its servers before you start
 this one. Otherwise they cut each other's tries short, which can leave mail `unknown`. That build
-won't start again either.
+won't start again either. If it ended an invitation whose mail has yet to go, end that again.
 
 ## The relay
 For an alert's mail, **the relay has at least 65 seconds for its greeting and for each reply.** A try
@@ -49,9 +49,11 @@ addresses can hold up a new alert during their own first tries, but not after.
 A backup brings back the roles, passwords and sessions of its time, and can't tell what was mailed
 since.
 1. Before any server starts on it, run `update st_origin set is_copy = true` there.
-2. Start this build, since an older one would use up that mark. The first start ends the sessions
-   and codes, and makes every `waiting` or `sending` delivery `unknown`, before any mail goes.
-3. Repeat any later demotions and disablings, which are in the log.
+2. Start this build, since an older one would use up that mark. The first start makes every
+   `waiting` or `sending` delivery `unknown`, before any mail goes. It also ends the sessions, codes
+   and invitations, whether or not they were mailed.
+3. Repeat any later demotions and disablings, which are in the log, and send again any invitations
+   that you still want.
 4. **Look over the `unknown` mail, and follow it up.** None of it will go, and the lists may or may
    not have had it. `GET /alerts?has_undelivered=true` finds those alerts.
 
@@ -230,8 +232,8 @@ That the mail library obeys, and reads the relay's replies rightly, is only test
 all of an alert's waiting mail as superseded or expired at once.
 
 For people:
-- A demotion or a disabling always runs two steps: one ends the person's sessions, and one withdraws
-  their approvals. What they do is only tested.
+- A demotion or a disabling always runs three steps, which end the person's sessions, end any code
+  that has yet to be mailed to them, and withdraw their approvals. What they do is only tested.
 - An admin can't disable their own account.
 
 ## What's checked as it runs
@@ -254,6 +256,7 @@ a revision that wasn't approved.
 ## What's only tested
 - Signing in, finding the caller's role, and the ending of sessions. How long sessions, invitations
   and codes last.
+- That an invitation works exactly until it's ended, even if the relay is down or slow.
 - Who may call each route. A new route fails the tests until it's in src/main.tests's table.
 - That a disabled admin can do nothing, that no admin's role changes, and that only one of two
   admins who disable each other succeeds.

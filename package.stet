@@ -8,7 +8,7 @@ limits src/main.stet
   // A statement can only reach a table through the module that keeps its rules.
   only src/alert_store, src/lists, src/outbox may use server/tables
   only src/alert_store may use db.unchecked
-  only src/history may use members_sql.member_names
+  only src/history, src/people may use members_sql.member_names
   only src/people may use members.allowed_by_app
   nobody may use other opt-outs
 

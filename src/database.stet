@@ -244,5 +244,9 @@ pub Migrations is db.Schema {
     db.clear_in_copies("""
       update delivery set status = 'unknown', due_at = null where status in ('waiting', 'sending')
       """),
+
+    // Nor can it tell which invitations have been ended. The library ends those that were mailed,
+    // and these are the rest. This is a library's table too.
+    db.clear_in_copies("delete from st_call where queue = 'st_password_reset/'"),
   ]
 }

@@ -5,7 +5,7 @@ import server/scenarios {
 }
 import ./access { Role }
 import ./desk {
-  choose_password, email_of, give_role, mailed, mailed_code, password_of, refusal_of,
+  choose_password, email_of, give_role, hire, id_of, mailed, mailed_code, password_of, refusal_of,
   send_invitation, sign_in, start_as_restored, try_sign_in, with_server,
 }
 
@@ -82,6 +82,40 @@ test "an invitation that isn't ended outlasts the relay's outage, and a promotio
       expect choose_password(code, password_of(name)).status() == 204
       expect sign_in(name).get("/me").text_at("role") == role
     }
+  })
+}
+
+test "a restore ends an invitation that had yet to be mailed" {
+  with_server(() => {
+    (admin, since) = (sign_in("admin"), checkpoint())
+    set_peer("smtp", :down)
+    _ = send_invitation(admin, "pat", :supervisor)
+    wait(2s)
+    kill()
+    start_as_restored()
+
+    catch_up()
+    ask_for_code("pat")
+    wait(3s)
+    expect_shut_out(since, "pat")
+  })
+}
+
+test "someone who is demoted or let back keeps their address, and can still ask for a code" {
+  with_server(() => {
+    admin = sign_in("admin")
+    id = id_of(hire(admin, "Sam", :supervisor))
+    before = admin.get("/people").text_at("items.1.email")
+    if each(false, true) {
+      expect give_role(admin, id, :author).status() == 204
+    } else {
+      disable_and_enable(admin, id)
+    }
+
+    expect admin.get("/people").text_at("items.1.email") == before
+    expect try_sign_in("Sam", password_of("Sam")).status() == 200
+    code = mailed_code("Sam", () => ask_for_code("Sam"))
+    expect choose_password(code, "a better password").status() == 204
   })
 }
 

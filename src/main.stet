@@ -57,6 +57,7 @@ claim never uses members.disable except [people.disable]
 
 // One admin can only disable or enable another, so none can change or take over another's account.
 claim never uses members.allowed_by_app except [people.disable, people.enable]
+claim never uses members.set_name except [people.end_unmailed_codes]
 
 fn add_routes(edit router: http.Router<Text>, relay: mail.Relay, sender: smtp.Address) {
   from relay

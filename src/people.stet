@@ -7,6 +7,7 @@ import server/http { Created, Staff }
 import server/members
 import server/members_sql
 import server/password_reset
+import server/row
 import server/row_ids
 import server/verbs { Verbs }
 import ./access { Role, accounts }
@@ -53,17 +54,29 @@ fn invite(admin: Staff<Text>, edit tx: Tx, invitation: Invitation) -> Created<In
 data NewRole is Json { role: DeskRole }
 
 fn set_role(admin: Staff<Text>, edit tx: Tx, id: Str, new: NewRole) {
-  // Whoever is left without the role loses their sessions and their approvals in the same change.
+  // Whoever is left without the role loses their sessions, codes and approvals in the same change.
   claim if succeeds and new.role != :supervisor {
     members.end_sessions(id: id) returned _
+      and end_unmailed_codes(id: id) returned _
       and alert_store.withdraw_approvals(approver_id: id) returned _
   }
 
   members.set_role(edit tx, id, Int(new.role), members.as_staff(admin), accounts)
   if new.role != :supervisor {
     members.end_sessions(edit tx, id, members.as_staff(admin), accounts)
+    end_unmailed_codes(edit tx, id, members.as_staff(admin))
     alert_store.withdraw_approvals(edit tx, admin, id)
   }
+}
+
+// Ending someone's sessions ends the codes that exist, but a mail that's still queued makes a new
+// one at its next try. The library only drops that mail when a name is set, so this sets the name
+// that they already have.
+fn end_unmailed_codes(edit tx: Tx, id: Str, permission: members.Permission) {
+  name = row.required(
+    tx.one<Text>("select name from {members_sql.member_names()} person where id = {id}")
+  )
+  members.set_name(edit tx, id, name, permission, accounts)
 }
 
 // Unlike `members.as_staff`, this covers other admins. It leaves out the caller, so whoever
@@ -81,6 +94,7 @@ fn permission_over_another(admin: Staff<Text>, id: Str) -> members.Permission {
 fn disable(admin: Staff<Text>, edit tx: Tx, id: Str) {
   claim if succeeds {
     members.disable(id: id) returned _
+      and end_unmailed_codes(id: id) returned _
       and alert_store.withdraw_approvals(approver_id: id) returned _
   }
 
@@ -88,6 +102,7 @@ fn disable(admin: Staff<Text>, edit tx: Tx, id: Str) {
   claim before members.disable(_, disabled_id, _, _) { disabled_id != admin.id }
 
   members.disable(edit tx, id, permission_over_another(admin, id), accounts)
+  end_unmailed_codes(edit tx, id, permission_over_another(admin, id))
   alert_store.withdraw_approvals(edit tx, admin, id)
 }
 
