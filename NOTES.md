@@ -1,12 +1,7 @@
 # Notes
 
 ## Open questions
-- **May someone who wrote an alert approve a copy of it that someone else made?** Today they can't,
-  and get 403 `own_text`. The ticket on copies doesn't say. You ruled earlier that words copied into
-  another alert aren't traced, but SPEC.md says that no approver may have written the text that gets
-  sent. We took your ruling to be about retyping, since here the desk itself moves the words, and
-  the caller needn't have seen them. The cost is that a small desk may have too few supervisors left
-  to approve a copy, and then has to retype it.
+None.
 
 ## Rules that must always hold
 1. No alert goes out until the required number of different supervisors have approved it.
@@ -54,8 +49,10 @@
 - A withdrawn approval stays on show, and doesn't count again if the role comes back. Its giver can
   then approve afresh.
 - A session lasts 24 hours, or 12 if it's left idle. An invitation lasts a week, and a code for a
-  forgotten password an hour. Anyone who asks for a code for an invited address has a new invitation
-  mailed there, which ends the old one and lasts another week.
+  forgotten password an hour.
+- Asking for a code for an invited address mails a new invitation there, which ends the old one and
+  lasts another week. But nothing is mailed within 10 minutes of an invitation, or once it has
+  ended or expired.
 - Any author or supervisor can edit any draft. An edit that changes nothing is still a revision.
 - The author of any revision can't approve that alert, even if none of their words are left. Words
   that are retyped or pasted into another alert aren't traced.
@@ -81,8 +78,9 @@
   `superseded`, `expired`, `same_area` and `no_lists`, a refusal gives the first that applies.
 - A copy is a separate alert, and follows nothing. Its first revision is in the caller's name, and
   its own number starts at the setting. It can be edited like any draft, even to the original's area.
-- A copy can't be approved by the author of the revision that was copied, or of an earlier one. That
-  goes back through copies of copies. Editing the original afterward bars nobody from the copy.
+- Whoever wrote or edited an alert can't approve a copy made of it since, even if someone else made
+  the copy, and gets 403 `own_text`. That goes back through copies of copies. Editing the original
+  afterward bars nobody from the copy.
 - An empty `?state=` or `?has_undelivered=` gets 400, though an empty `?is_queued=` filters nothing.
 - Retrying a superseded or expired alert gets 409 even if none of its mail was refused. Any that was
   stays `refused`.

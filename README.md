@@ -2,7 +2,7 @@
 
 An HTTP service on Postgres for a county warning desk. Authors draft alerts, supervisors approve
 them, and an alert with enough approvals is mailed to the subscriber lists for its area. Any number
-of copies can share the database. NOTES.md has the open questions and the finer rules.
+of copies can share the database. NOTES.md has the finer rules.
 
 ## Running it
 This builds it and serves it at http://127.0.0.1:8080, on a development database, with mail printed
@@ -133,6 +133,12 @@ which is null for any other alert. A superseded or expired alert can't be copied
 
 The two are separate from then on. **Following one doesn't correct or call off the other,** so
 follow each. The words are copied exactly, so edit any that name the first area.
+
+## Limits
+- A list that's in two areas gets both an alert and its copy, even after the other is called off.
+- Adding a removed list back doesn't bring back its mail.
+- If the relay's login is wrong, each mail tries it for itself, so the relay may see many failures.
+- Losing the database for a while can leave mail `unknown`.
 
 ## Routes
 Bodies are JSON. Send the token from `/login` as `Authorization: Bearer TOKEN`.
