@@ -65,7 +65,8 @@ None.
 - Only a queued alert can be followed. It may have expired, but can't be superseded. Following an
   expired draft gets `not_queued`, and following one that lost to a rival gets `superseded`.
 - A follow-up that's held behind a mail that a crash left `sending` waits until that's found to be
-  `unknown`, which takes about 20 seconds.
+  `unknown`, which takes about 20 seconds. It takes longer if all 8 connections for that mail's kind
+  of try are busy, so stuck retries can then delay the follow-up to that address by minutes.
 - Drafting a follow-up stops nothing. Queuing it supersedes the earlier alert and its other
   follow-ups for good, even if it later expires with its own mail unsent.
 - A superseded alert's `waiting` mail is `superseded` at once. An expired alert's is `expired`
