@@ -163,6 +163,30 @@ test "an expired draft can be copied once it's edited, and both then wait out an
   })
 }
 
+test "a copy and a retry of an alert that's over get the same code, each in its own words" {
+  with_areas((team, _) => {
+    expired = team.queue(draft_expiring(team.ann, from_now(2s)))
+    superseded = team.queue(post_draft(team.ann, "Leave now."))
+    _ = team.queue(post_follow_up(team.ann, superseded, "All clear."))
+    wait(2s)
+
+    for (id, code, for_copy, for_retry) in [
+      (expired, "expired", "The alert has expired.", "The alert is expired."),
+      (
+        superseded,
+        "superseded",
+        "A follow-up has superseded the alert.",
+        "The alert is superseded.",
+      ),
+    ] {
+      copied = post_copy(team.ann, id, "Hilltop")
+      expect refusal_of(copied) == "409 {code}" and copied.text_at("error") == for_copy
+      retried = team.sam.post("/alerts/{id}/retry", "")
+      expect refusal_of(retried) == "409 {code}" and retried.text_at("error") == for_retry
+    }
+  })
+}
+
 test "a copy's own number starts at the setting, and the original's isn't raised" {
   with_areas((team, al) => {
     original = post_draft(team.ann, "Leave now.").int_at("id")

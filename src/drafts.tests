@@ -4,7 +4,8 @@ import unicode
 import server/scenarios { Reply, TestClient, anonymous, checkpoint, wait }
 import server/test_db
 import ./desk {
-  hire, post_approval, post_draft, post_edit, restart_requiring, sign_in, with_desk, with_team,
+  hire, post_approval, post_draft, post_edit, refusal_of, restart_requiring, sign_in, with_desk,
+  with_team,
 }
 
 with scenarios
@@ -41,6 +42,14 @@ test "a draft needs a writer, and an area that has a list" {
     expect post_draft(ann, " ").status() == 400
     expect post_draft(ann, "Leave now.", area: "Rivreside").text_at("code") == "no_lists"
     expect test_db.rows("select id from alert").is_empty()
+  })
+}
+
+test "a new draft can't name a revision to replace" {
+  with_desk(admin => {
+    body = `{"headline":"Flood","area":"Riverside","text":"Leave now.","replaces_revision":0}`
+    reply = hire(admin, "ann", :author).post("/alerts", body)
+    expect refusal_of(reply) == "400 unknown_name" and reply.text_at("field") == "replaces_revision"
   })
 }
 

@@ -1,7 +1,7 @@
 import server/scenarios { becomes_true, checkpoint, kill, move_clock, set_peer, start, wait }
 import ./desk {
-  draft_expiring, edit_expiring, from_now, post_approval, post_draft, post_edit, subscribe,
-  with_team,
+  draft_expiring, edit_expiring, from_now, post_approval, post_draft, post_edit, refusal_of,
+  subscribe, with_team,
 }
 
 with scenarios
@@ -70,6 +70,15 @@ test "an expired draft can't be approved until an edit revives it" {
     wait(1s)  // The mail goes out in this time.
     expect team.ann.get("/alerts/{id}").text_at("state") == "current"
     expect since.outgoing_calls("MAIL").map(mail => copy mail.body.trim()) == ["Leave now."]
+  })
+}
+
+test "an expired draft's writer is told that it has expired, and not that it's their own" {
+  with_team(team => {
+    id = post_draft(team.sam, "Leave now.").int_at("id")
+    _ = edit_expiring(team.ann, id, 1, from_now(2s))
+    wait(2s)
+    expect refusal_of(post_approval(team.sam, id, 2)) == "409 expired"
   })
 }
 

@@ -1,3 +1,4 @@
+import json
 import tasks
 import server/scenarios { becomes_true, checkpoint, kill, set_peer, start, wait }
 import ./desk {
@@ -105,6 +106,62 @@ test "an alert can be followed once it has expired, unless it was never queued" 
     )
     expect team.ann.get("/alerts/{next}").text_at("expires_at") == "2099-01-01T00:00:00.000Z"
     expect standing(team, queued) == "superseded null {next}"
+  })
+}
+
+test "an approval that's wrong in several ways gets the first refusal that applies" {
+  with_team(team => {
+    a = post_draft(team.ann, "Leave now.").int_at("id")
+    _ = post_edit(team.ann, a, 1, "Stay home.")
+    for supervisor in [team.sam, team.sue] { _ = post_approval(supervisor, a, 2) }
+    loser = post_follow_up(team.ann, a, "Go home.").int_at("id")
+    _ = post_edit(team.ann, loser, 1, "Go home now.")
+    _ = team.queue(post_follow_up(team.ann, a, "All clear."))
+
+    expect refusal_of(post_approval(team.sam, a, 1)) == "409 stale_revision"
+    expect refusal_of(post_approval(team.sam, a, 2)) == "409 already_queued"
+    for revision in [1, 2] {
+      expect refusal_of(post_approval(team.sam, loser, revision)) == "409 superseded"
+    }
+
+    for id in [a, loser] { expect post_approval(team.sam, id, 3).status() == 404 }
+  })
+}
+
+test "an edit that's wrong in several ways gets the first refusal that applies" {
+  with_team(team => {
+    b = team.queue(post_draft(team.ann, "Leave now."))
+    f = post_follow_up(team.ann, b, "Go home.").int_at("id")
+    _ = post_edit(team.ann, f, 1, "Go home now.")
+
+    for (id, replaced, code) in [
+      (f, 1, "stale_revision"),
+      (f, 2, "wrong_area"),
+      (b, 1, "already_queued"),
+      (b, 2, "already_queued"),
+    ] {
+      expect refusal_of(post_edit(team.ann, id, replaced, "Run.", "Nowhere")) == "409 {code}"
+      body = json.object()
+        .put("replaces_revision", replaced)
+        .put("headline", "Flood")
+        .put("area", "Nowhere")
+        .put("text", "Run.")
+        .put("expires_at", "2020-01-01T00:00:00Z")
+      past = team.ann.post("/alerts/{id}/revisions", body.finish())
+      expect past.status() == 400 and past.text_at("field") == "expires_at"
+    }
+  })
+}
+
+test "a follow-up can't give an area, and its alert is looked for before its expiry is judged" {
+  with_team(team => {
+    id = team.queue(post_draft(team.ann, "Leave now."))
+    reply =
+      team.ann.post("/alerts/{id}/follow-ups", `{"headline":"A","area":"Riverside","text":"B"}`)
+    expect refusal_of(reply) == "400 unknown_name" and reply.text_at("field") == "area"
+
+    past = `{"headline":"A","text":"B","expires_at":"2020-01-01T00:00:00Z"}`
+    expect team.ann.post("/alerts/999/follow-ups", past).status() == 404
   })
 }
 

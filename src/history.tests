@@ -160,3 +160,32 @@ test "any other state or has_undelivered is refused" {
     expect team.ann.get("/alerts?is_queued=").status() == 200
   })
 }
+
+test "is_queued can be 1, 0 or empty, and is the first filter to be refused" {
+  with_team(team => {
+    queued = team.queue(post_draft(team.ann, "One"))
+    draft = post_draft(team.ann, "Two").int_at("id")
+    expect listed(team, "is_queued=1") == [queued]
+    expect listed(team, "is_queued=0") == [draft]
+    expect listed(team, "is_queued=&state=draft") == [draft]
+
+    reply = team.ann.get("/alerts?is_queued=maybe&state=old")
+    expect reply.status() == 400 and reply.text_at("field") == "is_queued"
+  })
+}
+
+fn field_names(object: Str) -> Text {
+  json.parse(object).root().entries().map(member => "{member.name}").join(" ")
+}
+
+test "a row of the list and an alert's page have exactly their own fields" {
+  with_team(team => {
+    id = team.queue(post_draft(team.ann, "Leave now."))
+    common =
+      "required_approvals is_queued state follows copied_from superseded_by expires_at undelivered"
+    expect field_names(team.ann.get("/alerts").json_at("items.0"))
+      == "id revision headline area {common}"
+    expect field_names(team.ann.get("/alerts/{id}").body)
+      == "id revision {common} revisions approvals deliveries"
+  })
+}

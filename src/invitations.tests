@@ -101,6 +101,22 @@ test "a restore ends an invitation that had yet to be mailed" {
   })
 }
 
+test "a demotion drops a code for a forgotten password that has yet to be mailed" {
+  with_server(() => {
+    admin = sign_in("admin")
+    id = id_of(hire(admin, "sam", :supervisor))
+    since = checkpoint()
+    set_peer("smtp", :down)
+    ask_for_code("sam")
+    wait(2s)
+    expect give_role(admin, id, :author).status() == 204
+
+    catch_up()
+    expect codes_of(since, "sam").is_empty()
+    expect sign_in("sam").get("/me").text_at("role") == "author"
+  })
+}
+
 test "someone who is demoted or let back keeps their address, and can still ask for a code" {
   with_server(() => {
     admin = sign_in("admin")

@@ -6,8 +6,8 @@ import server/scenarios {
 }
 import server/test_db
 import ./desk {
-  Team, draft_expiring, from_now, headline, post_approval, post_draft, post_edit, post_follow_up,
-  river_list, subscribe, with_team,
+  Team, draft_expiring, from_now, headline, mailed, post_approval, post_copy, post_draft, post_edit,
+  post_follow_up, river_list, subscribe, with_team,
 }
 
 with scenarios
@@ -100,9 +100,9 @@ test "when an edit races with the last approval, unapproved text is never mailed
     })
 
     wait(2s)
-    mailed = since.outgoing_calls("MAIL").map(call => copy call.body.trim())
+    texts = since.outgoing_calls("MAIL").map(call => copy call.body.trim())
     expect [approval.status(), revision.status()].sorted() == [201, 409]
-    expect mailed == if approval.status() == 201 { ["Leave now."] } else { [] }
+    expect texts == if approval.status() == 201 { ["Leave now."] } else { [] }
   })
 }
 
@@ -139,6 +139,29 @@ test "a list that's removed doesn't get the alerts that were waiting for it" {
     expect status_of(team, id) == "canceled"
     expect since.outgoing_calls("MAIL").size == 1
     expect since.outgoing_calls("MAIL schools@lists.example").size == 1
+  })
+}
+
+test "a list that's added back misses its old mail, and in two areas gets an alert and its copy" {
+  with_team(team => {
+    since = checkpoint()
+    set_peer("smtp", :down)
+    e = team.queue(post_draft(team.ann, "E"))
+    wait(1s)
+    expect team.admin.delete("/lists/1").status() == 204
+    expect subscribe(team.admin, "Riverside", river_list).status() == 201
+    set_peer("smtp", :ok)
+    expect becomes_true(2m, () => team.statuses(e) == ["canceled"])
+    expect team.ann.get("/alerts/{e}").int_at("undelivered") == 0
+    expect team.sam.post("/alerts/{e}/retry", "").int_at("retried") == 0
+
+    expect subscribe(team.admin, "Hilltop", river_list).status() == 201
+    g = team.queue(post_draft(team.ann, "G"))
+    _ = team.queue(post_copy(team.ann, g, "Hilltop"))
+    wait(1m)
+    expect mailed(since, river_list) == ["G", "G"]
+    message_ids = since.outgoing_calls("MAIL").map(call => call.header("message-id"))
+    expect message_ids[0] != message_ids[1]
   })
 }
 

@@ -1,6 +1,8 @@
 // A restored database has forgotten what was sent since its backup, and gives out the same ids
 // again. The lists remember, and many drop a mail whose Message-ID they've seen.
-import server/scenarios { PeerResponse, checkpoint, kill, move_clock, set_peer, start, wait }
+import server/scenarios {
+  PeerResponse, becomes_true, checkpoint, kill, move_clock, set_peer, start, wait,
+}
 import server/test_db
 import ./desk {
   Team, commit, draft_expiring, from_now, mailed, post_approval, post_draft, post_follow_up,
@@ -90,6 +92,30 @@ test "only the first start after a restore gives up the waiting mail" {
     set_peer("smtp", :ok)
     wait(1m)
     for list in [river_list, "r2@lists.example"] { expect mailed(since, list) == ["B"] }
+  })
+}
+
+test "a restore leaves refused mail to be retried, and makes mail unknown even if it has expired" {
+  with_team(before => {
+    set_peer("smtp", :status(552))
+    h = before.queue(post_draft(before.ann, "H"))
+    expect becomes_true(10s, () => before.statuses(h) == ["refused"])
+    set_peer("smtp", :down)
+    j = before.queue(draft_expiring(before.ann, from_now(5s)))
+    back_up()
+    wait(5s)
+
+    since = checkpoint()
+    set_peer("smtp", :ok)
+    team = restore()
+    wait(20s)
+    expect mailed(since, river_list).is_empty()
+    expect team.statuses(h) == ["refused"] and team.statuses(j) == ["unknown"]
+    expect team.ann.get("/alerts/{j}").text_at("state") == "expired"
+
+    expect team.sam.post("/alerts/{h}/retry", "").int_at("retried") == 1
+    wait(20s)
+    expect mailed(since, river_list) == ["H"]
   })
 }
 
