@@ -3,7 +3,6 @@
 import error
 import maps
 import settings
-import sql { Row }
 import server/db { Tx }
 import server/db_group
 import server/http { Staff }
@@ -12,15 +11,8 @@ import server/tables
 import ./access { Actor }
 import ./alert { Alert, Context, Earlier, Original, Refusal, RequiredApprovals }
 import ./outbox
-
-pub type Alerts {}
-Alerts is tables.Shared { name = "alert" }
-
-pub type Revisions {}
-Revisions is tables.Shared { name = "revision" }
-
-pub type Approvals {}
-Approvals is tables.Shared { name = "approval" }
+import ./alert_tables { alerts, approvals }
+import ./lineage
 
 type RoleLosses {}
 RoleLosses is tables.Shared { name = "role_loss" }
@@ -30,88 +22,11 @@ pub data Policy { required_approvals: RequiredApprovals }
 // The number of approvals that this copy of the server asks for.
 pub fn current_setting() -> RequiredApprovals { settings.Given<Policy>.get().required_approvals }
 
-pub fn alerts() -> sql.Rows<Alerts> { Alerts.rows().read_only() }
-
-pub fn revisions() -> sql.Rows<Revisions> { Revisions.rows().read_only() }
-
-pub fn approvals() -> sql.Rows<Approvals> { Approvals.rows().read_only() }
-
-pub data Link is Row { alert_id: Int, superseded_by: Int? }
-
-// Gives each alert the follow-up that superseded it, if any. For a queued alert, that's its queued
-// follow-up. For a draft, it's the one that was queued in the draft's place.
-pub fn links() -> sql.Rows<Link> {
-  """
-    select alert.id as alert_id, successor.id as superseded_by from {alerts()}
-    left join {alerts()} successor on successor.is_queued
-      and successor.follows = case when alert.is_queued then alert.id else alert.follows end
-    """
-}
-
-// Returns an alert as its follow-ups see it. Fails with 404 if there's no such alert.
-pub fn as_earlier(edit tx: Tx, id: Int) -> Earlier {
-  error.found(tx.one<Earlier>("""
-    select alert.id, area, is_queued, superseded_by is not null as is_superseded from {alerts()}
-    join {revisions()} on revision.alert_id = alert.id and revision.number = alert.revision
-    join {links()} link on link.alert_id = alert.id
-    where alert.id = {id}
-    """))
-}
-
-// Returns what a copy of an alert starts from. It's all from one revision, and those never change,
-// so this needs no lock. Fails with 404 if there's no such alert.
-pub fn as_original(edit tx: Tx, id: Int) -> Original {
-  error.found(tx.one<Original>("""
-    select alert.id, alert.revision, headline, area, text, expires_at,
-      superseded_by is not null as is_superseded
-    from {alerts()}
-    join {revisions()} on revision.alert_id = alert.id and revision.number = alert.revision
-    join {links()} link on link.alert_id = alert.id
-    where alert.id = {id}
-    """))
-}
-
-fn followed_by(edit tx: Tx, id: Int) -> Earlier? {
-  follows =
-    try tx.one<Int>("select follows from {alerts()} where id = {id} and follows is not null")
-  as_earlier(edit tx, follows)
-}
-
-// Returns the ids of the alert that this one follows, of the one that that follows, and so on.
-pub fn chain_before(edit tx: Tx, id: Int) -> List<Int> {
-  tx.all<Int>("""
-    with recursive chain (id) as (
-      select follows from {alerts()} where id = {id}
-      union all
-      select (select follows from {alerts()} where alert.id = chain.id) from chain
-      where chain.id is not null)
-    select id from chain where id is not null
-    """)
-}
-
-// Returns who had written or edited a copy's original by the time that it was copied, and the same
-// for the original's original, and so on.
-fn original_writers(edit tx: Tx, id: Int) -> List<Text> {
-  // With joins, Postgres may scan whole tables, and then changes to unrelated alerts conflict.
-  tx.all<Text>("""
-    with recursive original (id, revision) as (
-      select copied_from, copied_revision from {alerts()} where id = {id}
-      union all
-      select (select copied_from from {alerts()} where alert.id = original.id),
-        (select copied_revision from {alerts()} where alert.id = original.id)
-      from original where original.id is not null)
-    select distinct unnest(array(
-      select author_id from {revisions()}
-      where alert_id = original.id and number <= original.revision))
-    from original where original.id is not null
-    """)
-}
-
 // Returns the id of a new alert, which the same transaction has to give its first revision.
 pub fn add(edit tx: Tx, follows: Int? = none, copy_of: Original? = none) -> Int {
   progress = alert.unwritten(current_setting()).progress
   row.required(tx.execute_one<Int>("""
-    insert into {Alerts.rows()}
+    insert into {alert_tables.writable_alerts()}
       (required_approvals, revision, is_queued, follows, copied_from, copied_revision)
     values ({progress.required_approvals}, {progress.revision}, {progress.is_queued}, {follows},
       {copy_of?.id}, {copy_of?.revision})
@@ -142,11 +57,12 @@ pub fn update(
 
   // The earlier alert's waiting mail is stopped exactly when its follow-up's is added.
   claim before outbox.supersede_waiting(_, earlier_id) {
-    last followed_by(_, _) returned some(earlier) and earlier.id == earlier_id
+    last lineage.followed_by(_, _) returned some(earlier) and earlier.id == earlier_id
   }
 
   claim if succeeds {
-    (outbox.supersede_waiting called) == (outbox.add called and followed_by returned some(_))
+    (outbox.supersede_waiting called)
+      == (outbox.add called and lineage.followed_by returned some(_))
   }
 
   claim if succeeds {
@@ -157,8 +73,8 @@ pub fn update(
 
   (lapsed, setting) = (lapsed_approvals(edit tx, id), current_setting())
   context = Context {
-    earlier: followed_by(edit tx, id),
-    original_writers: original_writers(edit tx, id),
+    earlier: lineage.followed_by(edit tx, id),
+    original_writers: lineage.original_writers(edit tx, id),
     now: Clock.now(),
   }
 

@@ -9,6 +9,7 @@ import ./alert_store
 import ./expiry { Expiry }
 import ./lists
 import ./wording { Area, NewBody, NewHeadline, NewWording }
+import ./lineage
 
 pub fn add_routes(edit router: http.Router<Text>) {
   router.change("POST /alerts", draft)
@@ -46,7 +47,7 @@ data FollowUp is Json { headline: NewHeadline, text: NewBody, expires_at: Expiry
 fn follow_up(writer: Writer, edit tx: Tx, id: Int, sent: FollowUp) -> Created<Outcome> {
   wording = NewWording {
     headline: sent.headline,
-    area: alert_store.as_earlier(edit tx, id).area,
+    area: lineage.as_earlier(edit tx, id).area,
     text: sent.text,
     expires_at: sent.expires_at,
   }
@@ -66,7 +67,7 @@ fn copy_alert(writer: Writer, edit tx: Tx, id: Int, sent: Destination) -> Create
 
   claim if succeeds { lists.check_has_lists(area: sent.area) returned _ }
 
-  original = alert_store.as_original(edit tx, id)
+  original = lineage.as_original(edit tx, id)
   new_id = alert_store.add(edit tx, copy_of: original)
   saved = alert_store.update(
     edit tx,

@@ -8,8 +8,10 @@ import server/members_sql
 import server/owned
 import server/verbs { Verbs }
 import ./alert_store
+import ./alert_tables
 import ./delivery { Status }
 import ./outbox
+import ./lineage
 
 pub fn add_routes(edit router: http.Router<Text>) {
   router.read("GET /alerts", list_alerts)
@@ -51,10 +53,10 @@ pub fn summaries() -> sql.Rows<Summary> {
         else 'draft'
       end as state,
       (select count(*) from {outbox.undelivered()} where alert_id = alert.id) as undelivered
-    from {alert_store.alerts()}
-    join {alert_store.revisions()} latest
+    from {alert_tables.alerts()}
+    join {alert_tables.revisions()} latest
       on latest.alert_id = alert.id and latest.number = alert.revision
-    join {alert_store.links()} link on link.alert_id = alert.id
+    join {lineage.links()} link on link.alert_id = alert.id
     """
 }
 
@@ -143,7 +145,7 @@ fn show_alert(_: SignedIn<Text>, edit tx: Tx, id: Int) -> AlertView {
     undelivered: summary.undelivered,
     revisions: tx.all<RevisionView>("""
       select number, headline, area, text, expires_at, person.name as author, written_at
-      from {alert_store.revisions()}
+      from {alert_tables.revisions()}
       join {members_sql.member_names()} person on person.id = revision.author_id
       where alert_id = {id} order by number
       """),
@@ -152,7 +154,7 @@ fn show_alert(_: SignedIn<Text>, edit tx: Tx, id: Int) -> AlertView {
         is_withdrawn or approval.id = any({lapsed}) as is_withdrawn,
         approval.revision = {summary.revision} and not is_withdrawn and approval.id <> all({lapsed})
           as counts
-      from {alert_store.approvals()}
+      from {alert_tables.approvals()}
       join {members_sql.member_names()} person on person.id = approval.approver_id
       where alert_id = {id} order by approval.id
       """),

@@ -12,7 +12,7 @@ import server/mail
 import server/row
 import server/verbs { Verbs }
 import ./access { Supervisor }
-import ./alert_store
+import ./alert_tables
 import ./delivery { Outcome }
 import ./history { State }
 import ./outbox { Entry }
@@ -105,7 +105,7 @@ fn begin(edit tx: Tx, entry: Entry, _was_cut_short: Bool) -> Try? {
   if entry.delivery.status is not :waiting { return none }
 
   approved = row.required(tx.one<Approved>("""
-    select headline, area, text, written_at from {alert_store.revisions()}
+    select headline, area, text, written_at from {alert_tables.revisions()}
     where alert_id = {entry.alert_id} and number = {entry.revision}
     """))
   Try {

@@ -3,9 +3,10 @@ import sql { Row }
 import server/db { Tx }
 import server/row
 import server/tables
-import ./alert_store
+import ./alert_tables
 import ./delivery { Delivery, Event, Obstacles }
 import ./lists
+import ./lineage
 
 pub type Deliveries {}
 
@@ -64,7 +65,7 @@ pub fn supersede_waiting(edit tx: Tx, alert_id: Int) {
 // to send, so what's sending now is all that they'll ever wait for. That may belong to any earlier
 // alert, since those in between may have been held themselves, or had other lists.
 pub fn hold_behind_chain(edit tx: Tx, alert_id: Int) {
-  chain = alert_store.chain_before(edit tx, alert_id)
+  chain = lineage.chain_before(edit tx, alert_id)
   for earlier in tx.all<Entry>(
     "select * from {deliveries()} where alert_id = any({chain}) and status = 'sending'"
   ) {
@@ -81,7 +82,7 @@ pub fn expire_waiting(edit tx: Tx) {
   tx.execute("""
     update {unsettled()} set status = 'expired', due_at = null
     where status = 'waiting' and exists (
-      select 1 from {alert_store.revisions()}
+      select 1 from {alert_tables.revisions()}
       where revision.alert_id = delivery.alert_id and revision.number = delivery.revision
         and revision.expires_at <= {Clock.now()})
     """)
@@ -92,8 +93,8 @@ fn obstacles_to(edit tx: Tx, entry: Entry) -> Obstacles {
     select superseded_by is not null as is_superseded, expires_at,
       exists (select 1 from {deliveries()} where id = {entry.waits_for} and status = 'sending')
         as is_held
-    from {alert_store.revisions()}
-    join {alert_store.links()} link using (alert_id)
+    from {alert_tables.revisions()}
+    join {lineage.links()} link using (alert_id)
     where alert_id = {entry.alert_id} and number = {entry.revision}
     """))
 }
