@@ -6,7 +6,7 @@ limits src/main.stet
   may connect to $DATABASE_URL, $SMTP
 
   // A statement can only reach a table through the module that keeps its rules.
-  only src/alert_store, src/alert_tables, src/lists, src/outbox may use server/tables
+  only src/alert_tables, src/lists, src/outbox, src/role_losses may use server/tables
   only src/alert_store may use src/alert_tables.writable_alerts
   only src/alert_store may use db.unchecked
   only src/history, src/people may use members_sql.member_names

@@ -2,29 +2,20 @@
 // route passes in, so a new route that could break one can't be released.
 import error
 import maps
-import settings
 import server/db { Tx }
 import server/db_group
-import server/http { Staff }
 import server/row
-import server/tables
 import ./access { Actor }
-import ./alert { Alert, Context, Earlier, Original, Refusal, RequiredApprovals }
-import ./outbox
-import ./alert_tables { alerts, approvals }
+import ./alert { Alert, Context, Original, Refusal, RequiredApprovals }
+import ./alert_tables
 import ./lineage
-
-type RoleLosses {}
-RoleLosses is tables.Shared { name = "role_loss" }
-
-pub data Policy { required_approvals: RequiredApprovals }
-
-// The number of approvals that this copy of the server asks for.
-pub fn current_setting() -> RequiredApprovals { settings.Given<Policy>.get().required_approvals }
+import ./outbox
+import ./policy
+import ./role_losses
 
 // Returns the id of a new alert, which the same transaction has to give its first revision.
 pub fn add(edit tx: Tx, follows: Int? = none, copy_of: Original? = none) -> Int {
-  progress = alert.unwritten(current_setting()).progress
+  progress = alert.unwritten(policy.required_approvals()).progress
   row.required(tx.execute_one<Int>("""
     insert into {alert_tables.writable_alerts()}
       (required_approvals, revision, is_queued, follows, copied_from, copied_revision)
@@ -71,7 +62,7 @@ pub fn update(
     }
   }
 
-  (lapsed, setting) = (lapsed_approvals(edit tx, id), current_setting())
+  (lapsed, setting) = (role_losses.lapsed_approvals(edit tx, id), policy.required_approvals())
   context = Context {
     earlier: lineage.followed_by(edit tx, id),
     original_writers: lineage.original_writers(edit tx, id),
@@ -105,29 +96,6 @@ pub fn update(
   }
 
   saved
-}
-
-// Makes a person's approvals so far lapse, in all the alerts that are still drafts.
-//
-// This adds one row and touches no draft, so that it can't hold up or fail the person's sign-out.
-// Each draft's own rows catch up at its next change.
-pub fn withdraw_approvals(edit tx: Tx, _: Staff<Text>, approver_id: Str) {
-  tx.execute("""
-    insert into {RoleLosses.rows()} (approver_id, last_approval_id)
-    select approver_id, id from {approvals()} where approver_id = {approver_id}
-    order by id desc limit 1 on conflict do nothing
-    """)
-}
-
-// Returns the ids of a draft's approvals that would count, had their givers not lost the role
-// since. Treat them as withdrawn, whether or not their rows say so yet.
-pub fn lapsed_approvals(edit tx: Tx, alert_id: Int) -> List<Int> {
-  tx.all<Int>("""
-    select distinct approval.id from {alerts()}
-    join {approvals()} on approval.alert_id = alert.id and approval.revision = alert.revision
-    join {RoleLosses.rows()} on role_loss.approver_id = approval.approver_id
-    where alert.id = {alert_id} and not is_queued and approval.id <= last_approval_id
-    """)
 }
 
 fn connect_tables(edit stored: Alert, edit group: db_group.Tables) {

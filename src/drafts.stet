@@ -7,9 +7,9 @@ import ./access { Supervisor, Writer }
 import ./alert { Alert }
 import ./alert_store
 import ./expiry { Expiry }
+import ./lineage
 import ./lists
 import ./wording { Area, NewBody, NewHeadline, NewWording }
-import ./lineage
 
 pub fn add_routes(edit router: http.Router<Text>) {
   router.change("POST /alerts", draft)

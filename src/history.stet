@@ -7,11 +7,12 @@ import server/http { SignedIn }
 import server/members_sql
 import server/owned
 import server/verbs { Verbs }
-import ./alert_store
 import ./alert_tables
 import ./delivery { Status }
-import ./outbox
 import ./lineage
+import ./outbox
+import ./policy
+import ./role_losses
 
 pub fn add_routes(edit router: http.Router<Text>) {
   router.read("GET /alerts", list_alerts)
@@ -45,7 +46,7 @@ pub fn summaries() -> sql.Rows<Summary> {
     select alert.id, alert.revision, latest.headline, latest.area, alert.is_queued,
       alert.follows, alert.copied_from, link.superseded_by, latest.expires_at,
       case when alert.is_queued then alert.required_approvals
-        else greatest(alert.required_approvals, {alert_store.current_setting()})
+        else greatest(alert.required_approvals, {policy.required_approvals()})
       end as required_approvals,
       case when link.superseded_by is not null then 'superseded'
         when latest.expires_at <= {Clock.now()} then 'expired'
@@ -131,7 +132,7 @@ AlertView is Json { writes_null = true }
 
 fn show_alert(_: SignedIn<Text>, edit tx: Tx, id: Int) -> AlertView {
   summary = error.found(tx.one<Summary>("select * from {summaries()} summary where id = {id}"))
-  lapsed = alert_store.lapsed_approvals(edit tx, id)
+  lapsed = role_losses.lapsed_approvals(edit tx, id)
   AlertView {
     id,
     revision: summary.revision,

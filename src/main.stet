@@ -27,17 +27,19 @@ import ./mailer
 import ./outbox
 import ./passwords
 import ./people
+import ./policy { Policy }
+import ./role_losses
 import ./sessions
 
 // Only these functions write to the desk's tables, so no route can go around their rules.
 claim never uses Db.write except [
   alert_store.add,
   alert_store.update,
-  alert_store.withdraw_approvals,
   lists.add_list,
   lists.remove_list,
   outbox.apply,
   outbox.expire_waiting,
+  role_losses.withdraw_approvals,
 ]
 
 // Only the last two of these send mail, so no alert can go out around its delivery's rules.
@@ -116,8 +118,8 @@ pub fn main() {
     add_admin()
     cores.each(config.core_count(port), _ => {
       relay = mail_settings.relay()
-      policy = alert_store.Policy { required_approvals }
-      with mail.Transport = mail_settings.relay(), settings.Given = settings.give(policy) {
+      given = settings.give(Policy { required_approvals })
+      with mail.Transport = mail_settings.relay(), settings.Given = given {
         http.serve(
           host,
           port,

@@ -5,8 +5,8 @@ import server/row
 import server/tables
 import ./alert_tables
 import ./delivery { Delivery, Event, Obstacles }
-import ./lists
 import ./lineage
+import ./lists
 
 pub type Deliveries {}
 

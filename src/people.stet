@@ -11,7 +11,7 @@ import server/row
 import server/row_ids
 import server/verbs { Verbs }
 import ./access { Role, accounts }
-import ./alert_store
+import ./role_losses
 
 pub fn add_routes(edit router: http.Router<Text>) {
   router.read("GET /people", list_people)
@@ -58,14 +58,14 @@ fn set_role(admin: Staff<Text>, edit tx: Tx, id: Str, new: NewRole) {
   claim if succeeds and new.role != :supervisor {
     members.end_sessions(id: id) returned _
       and end_unmailed_codes(id: id) returned _
-      and alert_store.withdraw_approvals(approver_id: id) returned _
+      and role_losses.withdraw_approvals(approver_id: id) returned _
   }
 
   members.set_role(edit tx, id, Int(new.role), members.as_staff(admin), accounts)
   if new.role != :supervisor {
     members.end_sessions(edit tx, id, members.as_staff(admin), accounts)
     end_unmailed_codes(edit tx, id, members.as_staff(admin))
-    alert_store.withdraw_approvals(edit tx, admin, id)
+    role_losses.withdraw_approvals(edit tx, admin, id)
   }
 }
 
@@ -95,7 +95,7 @@ fn disable(admin: Staff<Text>, edit tx: Tx, id: Str) {
   claim if succeeds {
     members.disable(id: id) returned _
       and end_unmailed_codes(id: id) returned _
-      and alert_store.withdraw_approvals(approver_id: id) returned _
+      and role_losses.withdraw_approvals(approver_id: id) returned _
   }
 
   // Nobody disables themselves.
@@ -103,7 +103,7 @@ fn disable(admin: Staff<Text>, edit tx: Tx, id: Str) {
 
   members.disable(edit tx, id, permission_over_another(admin, id), accounts)
   end_unmailed_codes(edit tx, id, permission_over_another(admin, id))
-  alert_store.withdraw_approvals(edit tx, admin, id)
+  role_losses.withdraw_approvals(edit tx, admin, id)
 }
 
 fn enable(admin: Staff<Text>, edit tx: Tx, id: Str) {
