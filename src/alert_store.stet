@@ -1,6 +1,5 @@
 // The only way to change an alert. The claims on `keep_rules` are proved for every change that any
 // route passes in, so a new route that could break one can't be released.
-import error
 import maps
 import server/db { Tx }
 import server/db_group
@@ -11,6 +10,7 @@ import ./alert_tables
 import ./lineage
 import ./outbox
 import ./policy
+import ./refusals
 import ./role_losses
 
 // Returns the id of a new alert, which the same transaction has to give its first revision.
@@ -78,7 +78,7 @@ pub fn update(
     stored => {
       before = stored.progress
       keep_rules(edit stored, lapsed, setting, who, context, change) catch refusal {
-        fail error_for(refusal)
+        fail refusals.error_for(refusal)
       }
 
       before.is_queued
@@ -232,35 +232,4 @@ fn keep_rules(
   stored.withdraw(lapsed)
   stored.require_at_least(setting)
   change(edit stored, who, context)
-}
-
-// An approval that's too late only at its commit is refused by the database, which gives the
-// same words but no code.
-pub fn with_code_of_rule(e: error.Error) -> error.Error {
-  expired = error_for(:expired)
-  if e.cause is :rejected and e.reason == expired.reason { expired } else { e }
-}
-
-fn error_for(refusal: Refusal) -> error.Error {
-  match refusal {
-    :wrong_role => error.forbidden("Your role can't do that.")
-    :no_such_revision => error.not_found("The alert has no such revision.")
-    :already_queued =>
-      error.conflict("The alert is already approved and queued.", code: "{refusal}")
-    :stale_revision => error.conflict("That isn't the alert's latest revision.", code: "{refusal}")
-    :too_many_revisions =>
-      error.conflict("The alert has all the revisions it can.", code: "{refusal}")
-    :own_text => error.forbidden("You wrote or edited this alert.", code: "{refusal}")
-    :already_approved => error.conflict("You've already approved this revision.", code: "{refusal}")
-    :past_expiry => error.with_field(error.bad_request("must be in the future"), "expires_at")
-    :expired => error.conflict("The alert has expired.", code: "{refusal}")
-    :wrong_area => error.conflict("A follow-up keeps the earlier alert's area.", code: "{refusal}")
-    :not_queued => error.conflict("A draft can't be followed.", code: "{refusal}")
-    :superseded => error.conflict("A follow-up has superseded the alert.", code: "{refusal}")
-    :same_area => error.conflict("The alert is already for that area.", code: "{refusal}")
-    :invisible_headline =>
-      error.with_field(error.bad_request("must have a character that can be seen"), "headline")
-    :invisible_text =>
-      error.with_field(error.bad_request("must have a character that can be seen"), "text")
-  }
 }

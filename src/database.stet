@@ -7,6 +7,10 @@ import server/jobs_sql
 import server/members_sql
 import server/session_sql
 
+// refusals.stet recognizes the rule `queued_before_expiry` by these words. They're part of a step
+// that has run, so never change them.
+pub const expired_message: Literal = "The alert has expired."
+
 pub type Migrations {}
 
 pub Migrations is db.Schema {
@@ -180,7 +184,7 @@ pub Migrations is db.Schema {
           where revision.alert_id = new.id and revision.number = new.revision
             and revision.expires_at <= clock_timestamp())
         """,
-      message: "The alert has expired.",
+      message: expired_message,
     ).ignorable(),
 
     // An alert is superseded once a follow-up of it is queued, so its own row never has to change.

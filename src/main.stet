@@ -28,6 +28,7 @@ import ./outbox
 import ./passwords
 import ./people
 import ./policy { Policy }
+import ./refusals
 import ./role_losses
 import ./sessions
 
@@ -125,7 +126,7 @@ pub fn main() {
           port,
           http_config,
           request => members_sql.identify_caller(request, accounts),
-          (request, e) => http.json_errors(request, alert_store.with_code_of_rule(e)),
+          (request, e) => http.json_errors(request, refusals.with_code_of_rule(e)),
           router => add_routes(edit router, relay, sender),
         )
       }
