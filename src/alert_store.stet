@@ -5,7 +5,7 @@ import server/db { Tx }
 import server/db_group
 import server/row
 import ./access { Actor }
-import ./alert { Alert, Context, Original, Refusal, RequiredApprovals }
+import ./alert { Alert, Context, Refusal, RequiredApprovals }
 import ./alert_tables
 import ./lineage
 import ./outbox
@@ -13,14 +13,23 @@ import ./policy
 import ./refusals
 import ./role_losses
 
+// Where a new alert comes from. It's never both a follow-up and a copy.
+pub type Origin = fresh | follow_up_of(id: Int) | copy_of(id: Int, revision: Int)
+
 // Returns the id of a new alert, which the same transaction has to give its first revision.
-pub fn add(edit tx: Tx, follows: Int? = none, copy_of: Original? = none) -> Int {
+pub fn add(edit tx: Tx, origin: Origin) -> Int {
+  (follows, copied_from, copied_revision): (Int?, Int?, Int?) = match origin {
+    :fresh => (none, none, none)
+    :follow_up_of(id) => (id, none, none)
+    :copy_of(id, revision) => (none, id, revision)
+  }
+
   progress = alert.unwritten(policy.required_approvals()).progress
   row.required(tx.execute_one<Int>("""
     insert into {alert_tables.writable_alerts()}
       (required_approvals, revision, is_queued, follows, copied_from, copied_revision)
     values ({progress.required_approvals}, {progress.revision}, {progress.is_queued}, {follows},
-      {copy_of?.id}, {copy_of?.revision})
+      {copied_from}, {copied_revision})
     returning id
     """))
 }

@@ -38,7 +38,7 @@ fn outcome(id: Int, saved: Alert) -> Outcome {
 }
 
 fn draft(writer: Writer, edit tx: Tx, wording: NewWording) -> Created<Outcome> {
-  id = alert_store.add(edit tx)
+  id = alert_store.add(edit tx, :fresh)
   Created(add_revision(edit tx, writer, id, 0, wording))
 }
 
@@ -52,7 +52,7 @@ fn follow_up(writer: Writer, edit tx: Tx, id: Int, sent: FollowUp) -> Created<Ou
     expires_at: sent.expires_at,
   }
 
-  new_id = alert_store.add(edit tx, follows: id)
+  new_id = alert_store.add(edit tx, :follow_up_of(id))
   Created(add_revision(edit tx, writer, new_id, 0, wording))
 }
 
@@ -62,13 +62,13 @@ fn copy_alert(writer: Writer, edit tx: Tx, id: Int, sent: Destination) -> Create
   // It only changes the alert that it has just added, which follows nothing.
   claim never uses db.Db.write except [alert_store.add, alert_store.update]
   claim before alert_store.update(_, changed, _, _) {
-    last alert_store.add(_, follows, _) returned added and added == changed and follows is none
+    last alert_store.add(_, origin) returned added and added == changed and origin is :copy_of(_, _)
   }
 
   claim if succeeds { lists.check_has_lists(area: sent.area) returned _ }
 
   original = lineage.as_original(edit tx, id)
-  new_id = alert_store.add(edit tx, copy_of: original)
+  new_id = alert_store.add(edit tx, :copy_of(original.id, original.revision))
   saved = alert_store.update(
     edit tx,
     new_id,
