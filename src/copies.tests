@@ -1,9 +1,8 @@
 import tasks
 import server/scenarios { TestClient, checkpoint, set_peer, wait }
 import ./desk {
-  Team, draft_expiring, edit_expiring, email_of, from_now, headline, hire, mailed, post_approval,
-  post_copy, post_draft, post_edit, post_follow_up, refusal_of, restart_requiring, river_list,
-  subscribe, with_team,
+  Team, email_of, from_now, headline, hire, mailed, post_approval, post_copy, post_draft, post_edit,
+  post_follow_up, refusal_of, restart_requiring, river_list, subscribe, with_team,
 }
 
 with scenarios
@@ -60,7 +59,7 @@ test "a copy is a new draft in the caller's name, and is mailed to its own area 
 test "a copy has the latest revision's words and expiry, and none of its approvals or later edits" {
   with_areas((team, al) => {
     c = post_draft(team.ann, "Leave now.").int_at("id")
-    _ = edit_expiring(team.ann, c, 1, "2099-01-01T17:00:00Z", "Use Route 9.")
+    _ = post_edit(team.ann, c, 1, "Use Route 9.", expires_at: "2099-01-01T17:00:00Z")
     _ = post_approval(team.sam, c, 2)
 
     d = post_copy(team.ann, c, "Hilltop").int_at("id")
@@ -137,15 +136,15 @@ test "a copy is no part of the original's chain, and a superseded alert can't be
 
 test "an expired draft can be copied once it's edited, and both then wait out an outage" {
   with_areas((team, al) => {
-    l = draft_expiring(team.ann, from_now(5s)).int_at("id")
-    queued = team.queue(draft_expiring(team.ann, from_now(5s)))
+    l = post_draft(team.ann, expires_at: from_now(5s)).int_at("id")
+    queued = team.queue(post_draft(team.ann, expires_at: from_now(5s)))
     wait(5s)
     for id in [l, queued] {
       expect refusal_of(post_copy(al, id, "Hilltop")) == "409 expired"
     }
 
     in_an_hour = from_now(1h)
-    _ = edit_expiring(team.ann, l, 1, in_an_hour)
+    _ = post_edit(team.ann, l, 1, expires_at: in_an_hour)
     reply = post_copy(team.ann, l, "Hilltop")
     expect team.ann.get("/alerts/{reply.int_at("id")}").text_at("expires_at") == in_an_hour
 
@@ -165,7 +164,7 @@ test "an expired draft can be copied once it's edited, and both then wait out an
 
 test "a copy and a retry of an alert that's over get the same code, each in its own words" {
   with_areas((team, _) => {
-    expired = team.queue(draft_expiring(team.ann, from_now(2s)))
+    expired = team.queue(post_draft(team.ann, expires_at: from_now(2s)))
     superseded = team.queue(post_draft(team.ann, "Leave now."))
     _ = team.queue(post_follow_up(team.ann, superseded, "All clear."))
     wait(2s)
@@ -270,7 +269,7 @@ test "an alert that expires during the request is copied with its expiry, or ref
     var statuses = Set<Int>()
     for round_trips in 1..=20 {
       expires_at = from_now(1s + 200ms * round_trips)
-      id = draft_expiring(team.ann, expires_at).int_at("id")
+      id = post_draft(team.ann, expires_at: expires_at).int_at("id")
       wait(1s)
       set_peer("sql", :slow(200ms))
       reply = post_copy(al, id, "Hilltop")

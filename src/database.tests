@@ -5,8 +5,7 @@ import server/db { Db }
 import server/scenarios { kill, move_clock, set_peer, wait }
 import server/test_db
 import ./desk {
-  appoint_admin, draft_expiring, from_now, id_of, post_approval, post_draft, post_edit,
-  post_follow_up, with_team,
+  appoint_admin, from_now, id_of, post_approval, post_draft, post_edit, post_follow_up, with_team,
 }
 
 with scenarios
@@ -126,7 +125,7 @@ fn can_send(alert_id: Int) -> Bool {
 
 test "the database refuses to begin sending an alert that has expired" {
   with_team(team => {
-    id = team.queue(draft_expiring(team.ann, from_now(1h)))
+    id = team.queue(post_draft(team.ann, expires_at: from_now(1h)))
     kill()
     expect can_send(id)
     move_clock(1h)

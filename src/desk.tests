@@ -117,60 +117,44 @@ pub fn with_desk(scene: fn(TestClient)) {
   })
 }
 
-pub fn post_draft(writer: TestClient, text: Str, area: Str = "Riverside") -> Reply {
-  writer.post(
-    "/alerts",
-    json.object().put("headline", headline).put("area", area).put("text", text).finish(),
-  )
-}
-
 // Returns the scene's time once that long has passed, in RFC 3339.
 pub fn from_now(delay: Duration) -> Text { "{Moment.from_ms(checkpoint().at) + delay}" }
 
-pub fn draft_expiring(writer: TestClient, expires_at: Str) -> Reply {
-  body = json.object()
-    .put("headline", headline)
-    .put("area", "Riverside")
-    .put("text", "Leave now.")
-    .put("expires_at", expires_at)
-  writer.post("/alerts", body.finish())
+fn post_words(writer: TestClient, path: Str, take words: json.Writer, expires_at: Str?) -> Reply {
+  body = if expires_at is some(at) { words.put("expires_at", at) } else { words }
+  writer.post(path, body.finish())
 }
 
-pub fn edit_expiring(
+pub fn post_draft(
   writer: TestClient,
-  id: Int,
-  replaced: Int,
-  expires_at: Str,
   text: Str = "Leave now.",
+  area: Str = "Riverside",
+  expires_at: Str? = none,
 ) -> Reply {
-  body = json.object()
-    .put("replaces_revision", replaced)
-    .put("headline", headline)
-    .put("area", "Riverside")
-    .put("text", text)
-    .put("expires_at", expires_at)
-  writer.post("/alerts/{id}/revisions", body.finish())
+  words = json.object().put("headline", headline).put("area", area).put("text", text)
+  post_words(writer, "/alerts", words, expires_at)
 }
 
 pub fn post_edit(
   writer: TestClient,
   id: Int,
   replaced: Int,
-  text: Str,
+  text: Str = "Leave now.",
   area: Str = "Riverside",
   new_headline: Str = headline,
+  expires_at: Str? = none,
 ) -> Reply {
-  body = json.object()
+  words = json.object()
     .put("replaces_revision", replaced)
     .put("headline", new_headline)
     .put("area", area)
     .put("text", text)
-  writer.post("/alerts/{id}/revisions", body.finish())
+  post_words(writer, "/alerts/{id}/revisions", words, expires_at)
 }
 
-pub fn post_follow_up(writer: TestClient, id: Int, text: Str) -> Reply {
-  body = json.object().put("headline", "Update").put("text", text)
-  writer.post("/alerts/{id}/follow-ups", body.finish())
+pub fn post_follow_up(writer: TestClient, id: Int, text: Str, expires_at: Str? = none) -> Reply {
+  words = json.object().put("headline", "Update").put("text", text)
+  post_words(writer, "/alerts/{id}/follow-ups", words, expires_at)
 }
 
 pub fn post_copy(writer: TestClient, id: Int, area: Str) -> Reply {

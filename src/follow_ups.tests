@@ -1,9 +1,8 @@
-import json
 import tasks
 import server/scenarios { becomes_true, checkpoint, kill, set_peer, start, wait }
 import ./desk {
-  Team, draft_expiring, from_now, give_role, hire, id_of, mailed, post_approval, post_draft,
-  post_edit, post_follow_up, refusal_of, river_list, subscribe, with_team,
+  Team, from_now, give_role, hire, id_of, mailed, post_approval, post_draft, post_edit,
+  post_follow_up, refusal_of, river_list, subscribe, with_team,
 }
 
 with scenarios
@@ -92,18 +91,15 @@ test "of two follow-ups that are approved at once, one is queued and supersedes 
 
 test "an alert can be followed once it has expired, unless it was never queued" {
   with_team(team => {
-    queued = team.queue(draft_expiring(team.ann, from_now(5s)))
-    draft = draft_expiring(team.ann, from_now(5s)).int_at("id")
+    queued = team.queue(post_draft(team.ann, expires_at: from_now(5s)))
+    draft = post_draft(team.ann, expires_at: from_now(5s)).int_at("id")
     wait(5s)
     expect refusal_of(post_follow_up(team.ann, draft, "All clear.")) == "409 not_queued"
 
     // A follow-up's expiry is its own.
-    path = "/alerts/{queued}/follow-ups"
-    past = team.ann.post(path, `{"headline":"A","text":"B","expires_at":"2020-01-01T00:00:00Z"}`)
+    past = post_follow_up(team.ann, queued, "B", expires_at: "2020-01-01T00:00:00Z")
     expect past.status() == 400 and past.text_at("field") == "expires_at"
-    next = team.queue(
-      team.ann.post(path, `{"headline":"A","text":"B","expires_at":"2099-01-01T00:00:00Z"}`)
-    )
+    next = team.queue(post_follow_up(team.ann, queued, "B", expires_at: "2099-01-01T00:00:00Z"))
     expect team.ann.get("/alerts/{next}").text_at("expires_at") == "2099-01-01T00:00:00.000Z"
     expect standing(team, queued) == "superseded null {next}"
   })
@@ -141,13 +137,8 @@ test "an edit that's wrong in several ways gets the first refusal that applies" 
       (b, 2, "already_queued"),
     ] {
       expect refusal_of(post_edit(team.ann, id, replaced, "Run.", "Nowhere")) == "409 {code}"
-      body = json.object()
-        .put("replaces_revision", replaced)
-        .put("headline", "Flood")
-        .put("area", "Nowhere")
-        .put("text", "Run.")
-        .put("expires_at", "2020-01-01T00:00:00Z")
-      past = team.ann.post("/alerts/{id}/revisions", body.finish())
+      past =
+        post_edit(team.ann, id, replaced, "Run.", "Nowhere", expires_at: "2020-01-01T00:00:00Z")
       expect past.status() == 400 and past.text_at("field") == "expires_at"
     }
   })
@@ -160,8 +151,7 @@ test "a follow-up can't give an area, and its alert is looked for before its exp
       team.ann.post("/alerts/{id}/follow-ups", `{"headline":"A","area":"Riverside","text":"B"}`)
     expect refusal_of(reply) == "400 unknown_name" and reply.text_at("field") == "area"
 
-    past = `{"headline":"A","text":"B","expires_at":"2020-01-01T00:00:00Z"}`
-    expect team.ann.post("/alerts/999/follow-ups", past).status() == 404
+    expect post_follow_up(team.ann, 999, "B", expires_at: "2020-01-01T00:00:00Z").status() == 404
   })
 }
 

@@ -2,8 +2,8 @@ import json
 import server/scenarios { anonymous, becomes_true, set_peer, wait }
 import ./delivery { Status }
 import ./desk {
-  Team, commit, draft_expiring, email_of, from_now, hire, post_approval, post_draft, post_edit,
-  post_follow_up, refusal_of, subscribe, with_team,
+  Team, commit, email_of, from_now, hire, post_approval, post_draft, post_edit, post_follow_up,
+  refusal_of, subscribe, with_team,
 }
 
 with scenarios
@@ -81,8 +81,8 @@ test "alerts can be narrowed by their state and by whether any mail is undeliver
     wait(1s)  // The mail goes out in this time.
 
     set_peer("smtp", :status(552))
-    refused = team.queue(draft_expiring(team.ann, from_now(5s)))
-    lapsed = draft_expiring(team.ann, from_now(5s)).int_at("id")
+    refused = team.queue(post_draft(team.ann, expires_at: from_now(5s)))
+    lapsed = post_draft(team.ann, expires_at: from_now(5s)).int_at("id")
     wait(5s)
     set_peer("smtp", :down, optional: true)
     waiting = team.queue(post_draft(team.ann, "Four"))
@@ -114,11 +114,7 @@ test "a correction that expired unsent is undelivered, even once it has been fol
     h = team.queue(post_draft(team.ann, "Boil water"))
     wait(1s)  // The mail goes out in this time.
     set_peer("smtp", :down)
-    correction = json.object()
-      .put("headline", "Update")
-      .put("text", "Do not drink")
-      .put("expires_at", from_now(5s))
-    j = team.queue(team.ann.post("/alerts/{h}/follow-ups", correction.finish()))
+    j = team.queue(post_follow_up(team.ann, h, "Do not drink", expires_at: from_now(5s)))
     expect becomes_true(1m, () => team.statuses(j) == ["expired", "expired"])
 
     expect undelivered(team, j) == 2 and undelivered(team, h) == 0

@@ -6,8 +6,8 @@ import server/scenarios {
 }
 import server/test_db
 import ./desk {
-  Team, draft_expiring, from_now, headline, mailed, post_approval, post_copy, post_draft, post_edit,
-  post_follow_up, river_list, subscribe, with_team,
+  Team, from_now, headline, mailed, post_approval, post_copy, post_draft, post_edit, post_follow_up,
+  river_list, subscribe, with_team,
 }
 
 with scenarios
@@ -229,7 +229,7 @@ type Meanwhile = nothing | replaced | replaced_and_sent | canceled | expired | s
 test "a try that's been replaced or canceled doesn't complete its mail" {
   with_team(team => {
     set_peer("smtp", :down)
-    id = team.queue(draft_expiring(team.ann, from_now(1h)))
+    id = team.queue(post_draft(team.ann, expires_at: from_now(1h)))
     follow_up = post_follow_up(team.ann, id, "All clear.").int_at("id")
     wait(1s)
     kill()

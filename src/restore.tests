@@ -5,8 +5,8 @@ import server/scenarios {
 }
 import server/test_db
 import ./desk {
-  Team, commit, draft_expiring, from_now, mailed, post_approval, post_draft, post_follow_up,
-  river_list, sign_in_team, start_as_restored, subscribe, with_team,
+  Team, commit, from_now, mailed, post_approval, post_draft, post_follow_up, river_list,
+  sign_in_team, start_as_restored, subscribe, with_team,
 }
 
 with scenarios
@@ -101,7 +101,7 @@ test "a restore leaves refused mail to be retried, and makes mail unknown even i
     h = before.queue(post_draft(before.ann, "H"))
     expect becomes_true(10s, () => before.statuses(h) == ["refused"])
     set_peer("smtp", :down)
-    j = before.queue(draft_expiring(before.ann, from_now(5s)))
+    j = before.queue(post_draft(before.ann, expires_at: from_now(5s)))
     back_up()
     wait(5s)
 
@@ -139,7 +139,7 @@ fn Mailing.play(self, team: Team) {
     if @follows_up and newest.int_at("items.size") > 0 {
       post_follow_up(team.ann, newest.int_at("items.0.id"), "All clear.")
     } else {
-      draft_expiring(team.ann, from_now(if @expires { 2s } else { 24h }))
+      post_draft(team.ann, expires_at: from_now(if @expires { 2s } else { 24h }))
     }
   )
 

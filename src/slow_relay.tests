@@ -1,5 +1,5 @@
 import server/scenarios { becomes_true, wait }
-import ./desk { Team, draft_expiring, from_now, post_draft, post_follow_up, river_list, subscribe }
+import ./desk { Team, from_now, post_draft, post_follow_up, river_list, subscribe }
 import ./relay { Mailroom, Manner, Relay, with_relay }
 
 with scenarios, Relay = Mailroom.new()
@@ -38,7 +38,7 @@ test "an alert gets through a slow relay at its first try" {
 
 test "mail that expires while a slow relay is greeting never goes" {
   with_two_lists(Manner { greeting: 45s }, team => {
-    e = team.queue(draft_expiring(team.ann, from_now(20s)))
+    e = team.queue(post_draft(team.ann, expires_at: from_now(20s)))
     wait(2m)
     expect team.statuses(e) == ["expired", "expired"]
     for list in lists { expect Relay.received(list).is_empty() }
@@ -82,7 +82,8 @@ test "however a slow relay dawdles, no list gets an alert twice, late or after i
   manner = Manner { greeting: 1s * greeting, reply: 1s * reply, offers_pipelining: true }
   with_two_lists(manner, team => {
     time = 1s + 1s * lasts
-    first = team.queue(draft_expiring(team.ann, from_now(if is_followed { 24h } else { time })))
+    first =
+      team.queue(post_draft(team.ann, expires_at: from_now(if is_followed { 24h } else { time })))
     wait(time)
 
     // The tries that are under way go on as slowly as they began.
