@@ -22,12 +22,6 @@ fn with_areas(scene: fn(Team, TestClient)) {
   })
 }
 
-// Returns an alert's state, what it was copied from and what it follows.
-fn standing(team: Team, id: Int) -> Text {
-  shown = team.ann.get("/alerts/{id}")
-  "{shown.text_at("state")} {shown.json_at("copied_from")} {shown.json_at("follows")}"
-}
-
 test "a copy is a new draft in the caller's name, and is mailed to its own area once approved" {
   with_areas((team, al) => {
     a = team.queue(post_draft(team.ann, "Leave now."))
@@ -41,7 +35,7 @@ test "a copy is a new draft in the caller's name, and is mailed to its own area 
     shown = team.ann.get("/alerts/{b}")
     expect ["headline", "text", "area", "author"].map(field => shown.text_at("revisions.0.{field}"))
       == [headline, "Leave now.", "Hilltop", email_of("al")]
-    expect standing(team, b) == "draft {a} null" and standing(team, a) == "current null null"
+    expect team.standing(b) == "draft copied_from={a}" and team.standing(a) == "current"
     expect team.ann.get("/alerts/{a}").body == before
 
     expect post_approval(team.sam, b, 1).status() == 201
@@ -74,7 +68,7 @@ test "a copy has the latest revision's words and expiry, and none of its approva
 
     again = post_copy(al, d, "Lakeside").int_at("id")
     expect team.ann.get("/alerts/{again}").text_at("revisions.0.text") == "Use Route 9."
-    expect standing(team, again) == "draft {d} null"
+    expect team.standing(again) == "draft copied_from={d}"
     listed = team.ann.get("/alerts")
     expect [0, 1, 2].map(at => listed.json_at("items.{at}.copied_from")) == ["{d}", "{c}", "null"]
   })
@@ -120,17 +114,18 @@ test "a copy is no part of the original's chain, and a superseded alert can't be
       }
     }
 
-    expect standing(team, b) == "current {a} null"
+    expect team.standing(b) == "current copied_from={a}"
 
     since = checkpoint()
     f = team.queue(post_copy(al, e, "Lakeside"))
     wait(1s)  // The mail goes out in this time.
     expect mailed(since, k1) == ["All clear"]
-    expect standing(team, f) == "current {e} null" and standing(team, e) == "current null {a}"
+    expect team.standing(f) == "current copied_from={e}"
+      and team.standing(e) == "current follows={a}"
 
     next = post_follow_up(team.ann, b, "Go home.").int_at("id")
     expect team.ann.get("/alerts/{next}").text_at("revisions.0.area") == "Hilltop"
-    expect standing(team, next) == "draft null {b}"
+    expect team.standing(next) == "draft follows={b}"
   })
 }
 
@@ -153,7 +148,7 @@ test "an expired draft can be copied once it's edited, and both then wait out an
     for supervisor in [team.sam, team.sue] { _ = post_approval(supervisor, l, 2) }
     m = team.queue(reply)
     wait(2m)
-    expect standing(team, l) == "current null null" and standing(team, m) == "current {l} null"
+    expect team.standing(l) == "current" and team.standing(m) == "current copied_from={l}"
     expect team.statuses(l) == ["waiting", "waiting"] and team.statuses(m) == ["waiting"]
 
     set_peer("smtp", :ok)
@@ -278,7 +273,7 @@ test "an alert that expires during the request is copied with its expiry, or ref
       if reply.status() == 201 {
         expect al.get("/alerts/{reply.int_at("id")}").text_at("expires_at") == expires_at
       } else {
-        expect refusal_of(reply) == "409 expired" and standing(team, id) == "expired null null"
+        expect refusal_of(reply) == "409 expired" and team.standing(id) == "expired"
       }
     }
 

@@ -187,6 +187,25 @@ pub fn Team.statuses(self, id: Int) -> List<Text> {
   List.filled_by(shown.int_at("deliveries.size"), at => shown.text_at("deliveries.{at}.status"))
 }
 
+// Returns an alert's state and each of its links that isn't null, as in "draft follows=1".
+pub fn Team.standing(self, id: Int) -> Text {
+  shown = @ann.get("/alerts/{id}")
+  var standing = shown.text_at("state")
+  for link in ["follows", "copied_from", "superseded_by"] {
+    if shown.json_at(link) != "null" { standing.add(" {link}={shown.json_at(link)}") }
+  }
+
+  standing
+}
+
+// Returns an alert's `undelivered`, which its page and the list have to agree on.
+pub fn Team.undelivered(self, id: Int) -> Int {
+  count = @ann.get("/alerts/{id}").int_at("undelivered")
+  items = json.parse(@ann.get("/alerts").body).at("items").items()
+  expect items.any(item => item.at("id").int() == id and item.at("undelivered").int() == count)
+  count
+}
+
 pub fn sign_in_team() -> Team {
   Team { admin: sign_in("admin"), ann: sign_in("ann"), sam: sign_in("sam"), sue: sign_in("sue") }
 }

@@ -21,14 +21,6 @@ fn with_lists(scene: fn(Team)) {
   })
 }
 
-// Returns an alert's state, what it follows and what superseded it.
-fn standing(team: Team, id: Int) -> Text {
-  shown = team.ann.get("/alerts/{id}")
-  "{shown.text_at("state")} {shown.json_at("follows")} {shown.json_at("superseded_by")}"
-}
-
-fn undelivered(team: Team, id: Int) -> Int { team.ann.get("/alerts/{id}").int_at("undelivered") }
-
 test "a follow-up is approved and mailed like any alert, and then supersedes the earlier one" {
   with_lists(team => {
     (sid, since) = (hire(team.admin, "sid", :supervisor), checkpoint())
@@ -42,13 +34,14 @@ test "a follow-up is approved and mailed like any alert, and then supersedes the
     expect reply.status() == 201 and b != a
     expect reply.int_at("revision") == 1 and reply.int_at("approvals") == 0
     expect team.ann.get("/alerts/{b}").text_at("revisions.0.area") == "Riverside"
-    expect standing(team, b) == "draft {a} null" and standing(team, a) == "current null null"
+    expect team.standing(b) == "draft follows={a}" and team.standing(a) == "current"
     expect refusal_of(post_edit(team.ann, b, 1, "All clear", "Hilltop")) == "409 wrong_area"
 
     for supervisor in [sid, team.sam] { expect post_approval(supervisor, b, 1).status() == 201 }
     wait(10s)
     for address in [river_list, r2] { expect mailed(since, address) == ["Boil water", "All clear"] }
-    expect standing(team, a) == "superseded null {b}" and standing(team, b) == "current {a} null"
+    expect team.standing(a) == "superseded superseded_by={b}"
+      and team.standing(b) == "current follows={a}"
     expect team.statuses(a) == ["sent", "sent"]
 
     expect refusal_of(post_follow_up(team.ann, a, "Again")) == "409 superseded"
@@ -80,8 +73,8 @@ test "of two follow-ups that are approved at once, one is queued and supersedes 
 
     wait(2s)
     expect mailed(since, river_list) == [texts[won]]
-    expect standing(team, g) == "superseded null {winner}"
-    expect standing(team, loser) == "superseded {g} {winner}"
+    expect team.standing(g) == "superseded superseded_by={winner}"
+    expect team.standing(loser) == "superseded follows={g} superseded_by={winner}"
     shown = team.ann.get("/alerts/{loser}")
     expect shown.int_at("approvals.size") == 1 and shown.json_at("is_queued") == "false"
     expect refusal_of(post_edit(team.ann, loser, 1, "Run.")) == "409 superseded"
@@ -101,7 +94,7 @@ test "an alert can be followed once it has expired, unless it was never queued" 
     expect past.status() == 400 and past.text_at("field") == "expires_at"
     next = team.queue(post_follow_up(team.ann, queued, "B", expires_at: "2099-01-01T00:00:00Z"))
     expect team.ann.get("/alerts/{next}").text_at("expires_at") == "2099-01-01T00:00:00.000Z"
-    expect standing(team, queued) == "superseded null {next}"
+    expect team.standing(queued) == "superseded superseded_by={next}"
   })
 }
 
@@ -164,7 +157,7 @@ test "an alert can be superseded after one of its approvers has lost the role" {
       expect post_approval(supervisor, id, 1).status() == 201
     }
 
-    expect standing(team, earlier) == "superseded null {id}"
+    expect team.standing(earlier) == "superseded superseded_by={id}"
   })
 }
 
@@ -177,10 +170,10 @@ test "after an outage, each list gets only the latest word of its chain" {
     d = post_follow_up(team.ann, c, "D").int_at("id")
     _ = post_approval(team.sam, d, 1)
     wait(1s)
-    expect team.statuses(c) == ["waiting", "waiting"] and undelivered(team, c) == 2
+    expect team.statuses(c) == ["waiting", "waiting"] and team.undelivered(c) == 2
 
     _ = post_approval(team.sue, d, 1)
-    expect team.statuses(c) == ["superseded", "superseded"] and undelivered(team, c) == 0
+    expect team.statuses(c) == ["superseded", "superseded"] and team.undelivered(c) == 0
     _ = team.queue(post_follow_up(team.ann, d, "E"))
 
     kill()
@@ -281,11 +274,11 @@ test "a crash leaves the earlier mail unknown, which holds nothing back" {
     start([])
     wait(5s)
     expect [f, g, h].map(id => team.statuses(id).join(" ")) == ["sending", "superseded", "waiting"]
-    expect [f, g, h].map(id => undelivered(team, id)) == [1, 0, 1]
+    expect [f, g, h].map(id => team.undelivered(id)) == [1, 0, 1]
 
     expect becomes_true(1m, () => team.statuses(h) == ["sent"])
     expect team.statuses(f) == ["unknown"] and mailed(since, river_list) == ["H"]
-    expect [f, g, h].map(id => undelivered(team, id)) == [1, 0, 0]
+    expect [f, g, h].map(id => team.undelivered(id)) == [1, 0, 0]
   })
 }
 

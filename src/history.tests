@@ -100,14 +100,6 @@ test "alerts can be narrowed by their state and by whether any mail is undeliver
   })
 }
 
-// Returns an alert's `undelivered`, which its page and the list have to agree on.
-fn undelivered(team: Team, id: Int) -> Int {
-  count = team.ann.get("/alerts/{id}").int_at("undelivered")
-  items = json.parse(team.ann.get("/alerts").body).at("items").items()
-  expect items.any(item => item.at("id").int() == id and item.at("undelivered").int() == count)
-  count
-}
-
 test "a correction that expired unsent is undelivered, even once it has been followed" {
   with_team(team => {
     _ = subscribe(team.admin, "Riverside", "r2@lists.example")
@@ -117,7 +109,7 @@ test "a correction that expired unsent is undelivered, even once it has been fol
     j = team.queue(post_follow_up(team.ann, h, "Do not drink", expires_at: from_now(5s)))
     expect becomes_true(1m, () => team.statuses(j) == ["expired", "expired"])
 
-    expect undelivered(team, j) == 2 and undelivered(team, h) == 0
+    expect team.undelivered(j) == 2 and team.undelivered(h) == 0
     expect listed(team, "has_undelivered=true") == [j]
       and listed(team, "has_undelivered=false") == [h]
     expect refusal_of(team.sam.post("/alerts/{j}/retry", "")) == "409 expired"
@@ -125,7 +117,7 @@ test "a correction that expired unsent is undelivered, even once it has been fol
     set_peer("smtp", :ok)
     next = team.queue(post_follow_up(team.ann, j, "All clear"))
     wait(1s)
-    expect team.statuses(next) == ["sent", "sent"] and undelivered(team, j) == 2
+    expect team.statuses(next) == ["sent", "sent"] and team.undelivered(j) == 2
   })
 }
 
@@ -137,7 +129,7 @@ test "a stored mail is undelivered unless it was sent, or someone decided that i
     for status in Status.all {
       commit("update delivery set status = {status.name}")
       is_missed = status is not :sent | :superseded | :canceled
-      expect (status, undelivered(team, id)) == (status, Int(is_missed))
+      expect (status, team.undelivered(id)) == (status, Int(is_missed))
       expect listed(team, "has_undelivered={is_missed}") == [id]
       expect listed(team, "has_undelivered={not is_missed}").is_empty()
     }

@@ -6,21 +6,11 @@ import server/scenarios {
 }
 import server/test_db
 import ./desk {
-  Team, from_now, headline, mailed, post_approval, post_copy, post_draft, post_edit, post_follow_up,
+  from_now, headline, mailed, post_approval, post_copy, post_draft, post_edit, post_follow_up,
   river_list, subscribe, with_team,
 }
 
 with scenarios
-
-fn queue_alert(team: Team) -> Int {
-  id = post_draft(team.ann, "Leave now.").int_at("id")
-  for supervisor in [team.sam, team.sue] { expect post_approval(supervisor, id, 1).status() == 201 }
-  id
-}
-
-fn status_of(team: Team, id: Int) -> Text {
-  team.ann.get("/alerts/{id}").text_at("deliveries.0.status")
-}
 
 test "the approved revision is mailed once to each of its area's lists, and no sooner" {
   with_team(team => {
@@ -38,7 +28,7 @@ test "the approved revision is mailed once to each of its area's lists, and no s
 
     _ = post_approval(team.sam, id, 2)
     wait(1m)
-    expect since.outgoing_calls("MAIL").size == 2 and status_of(team, id) == "sent"
+    expect since.outgoing_calls("MAIL").size == 2 and team.statuses(id) == ["sent", "sent"]
     for address in hill_lists {
       received = last_as_reply(since.outgoing_calls("MAIL {address}"))
       expect received.header("subject") == headline
@@ -63,12 +53,12 @@ test "an alert waits out a relay's outage" {
   with_team(team => {
     since = checkpoint()
     set_peer("smtp", :down)
-    id = queue_alert(team)
+    id = team.queue(post_draft(team.ann))
     wait(1m)
-    expect status_of(team, id) == "waiting"
+    expect team.statuses(id) == ["waiting"]
 
     set_peer("smtp", :ok)
-    expect becomes_true(2m, () => status_of(team, id) == "sent")
+    expect becomes_true(2m, () => team.statuses(id) == ["sent"])
     expect since.outgoing_calls("MAIL").size == 1
   })
 }
@@ -77,7 +67,7 @@ test "an alert still goes out promptly after an outage of weeks" {
   with_team(team => {
     since = checkpoint()
     set_peer("smtp", :down)
-    _ = queue_alert(team)
+    _ = team.queue(post_draft(team.ann))
     for _ in 0..20 {
       move_clock(24h)
       wait(3s)
@@ -118,10 +108,10 @@ test "whatever fails, a list gets an alert at most once, and its status is hones
 
     // The approval may have been cut off, so Sue sends it again.
     _ = post_approval(team.sue, id, 1)
-    expect becomes_true(20m, () => status_of(team, id) is "sent" | "unknown")
+    expect becomes_true(20m, () => team.statuses(id)[0] is "sent" | "unknown")
     wait(30s)
     copies = since.outgoing_calls("MAIL").size
-    expect copies == 1 or (copies == 0 and status_of(team, id) == "unknown")
+    expect copies == 1 or (copies == 0 and team.statuses(id) == ["unknown"])
   })
 }
 
@@ -130,13 +120,13 @@ test "a list that's removed doesn't get the alerts that were waiting for it" {
     _ = subscribe(team.admin, "Riverside", "schools@lists.example")
     since = checkpoint()
     set_peer("smtp", :down)
-    id = queue_alert(team)
+    id = team.queue(post_draft(team.ann))
     expect team.admin.delete("/lists/1").status() == 204
 
     wait(1s)
     set_peer("smtp", :ok)
     wait(2m)
-    expect status_of(team, id) == "canceled"
+    expect team.statuses(id) == ["canceled", "sent"]
     expect since.outgoing_calls("MAIL").size == 1
     expect since.outgoing_calls("MAIL schools@lists.example").size == 1
   })
@@ -152,7 +142,7 @@ test "a list that's added back misses its old mail, and in two areas gets an ale
     expect subscribe(team.admin, "Riverside", river_list).status() == 201
     set_peer("smtp", :ok)
     expect becomes_true(2m, () => team.statuses(e) == ["canceled"])
-    expect team.ann.get("/alerts/{e}").int_at("undelivered") == 0
+    expect team.undelivered(e) == 0
     expect team.sam.post("/alerts/{e}/retry", "").int_at("retried") == 0
 
     expect subscribe(team.admin, "Hilltop", river_list).status() == 201
@@ -168,15 +158,15 @@ test "a list that's added back misses its old mail, and in two areas gets an ale
 test "a supervisor can retry a refused mail, but not one that was sent" {
   with_team(team => {
     set_peer("smtp", :status(552))
-    id = queue_alert(team)
-    expect becomes_true(1m, () => status_of(team, id) == "refused")
+    id = team.queue(post_draft(team.ann))
+    expect becomes_true(1m, () => team.statuses(id) == ["refused"])
 
     set_peer("smtp", :ok)
     since = checkpoint()
     expect team.ann.post("/alerts/{id}/retry", "").status() == 403
     expect team.sam.post("/alerts/{id + 1}/retry", "").status() == 404
     expect team.sam.post("/alerts/{id}/retry", "").int_at("retried") == 1
-    expect becomes_true(1m, () => status_of(team, id) == "sent")
+    expect becomes_true(1m, () => team.statuses(id) == ["sent"])
 
     expect team.sam.post("/alerts/{id}/retry", "").int_at("retried") == 0
     wait(10s)
@@ -187,14 +177,14 @@ test "a supervisor can retry a refused mail, but not one that was sent" {
 test "a retry doesn't send a refused mail to a list that's since been removed" {
   with_team(team => {
     set_peer("smtp", :status(552))
-    id = queue_alert(team)
-    expect becomes_true(1m, () => status_of(team, id) == "refused")
+    id = team.queue(post_draft(team.ann))
+    expect becomes_true(1m, () => team.statuses(id) == ["refused"])
 
     set_peer("smtp", :ok)
     since = checkpoint()
     expect team.admin.delete("/lists/1").status() == 204
     _ = team.sam.post("/alerts/{id}/retry", "")
-    expect becomes_true(1m, () => status_of(team, id) == "canceled")
+    expect becomes_true(1m, () => team.statuses(id) == ["canceled"])
     expect since.outgoing_calls("MAIL").is_empty()
   })
 }
@@ -203,13 +193,13 @@ test "a mail that the relay took but never confirmed isn't sent again" {
   with_team(team => {
     since = checkpoint()
     set_peer("smtp", :slow(5s))
-    id = queue_alert(team)
-    expect becomes_true(1m, () => status_of(team, id) == "sending")
+    id = team.queue(post_draft(team.ann))
+    expect becomes_true(1m, () => team.statuses(id) == ["sending"])
     wait(1s)
     kill()
     start([])
 
-    expect becomes_true(1m, () => status_of(team, id) == "unknown")
+    expect becomes_true(1m, () => team.statuses(id) == ["unknown"])
     expect team.sam.post("/alerts/{id}/retry", "").int_at("retried") == 0
     wait(1m)
     expect since.outgoing_calls("MAIL").size == 1
@@ -277,14 +267,14 @@ test "a try that's been replaced or canceled doesn't complete its mail" {
 test "a mail that the relay puts off is sent later, once" {
   with_team(team => {
     set_peer("smtp", :status(451))
-    id = queue_alert(team)
+    id = team.queue(post_draft(team.ann))
     wait(10s)
-    expect status_of(team, id) == "waiting"
+    expect team.statuses(id) == ["waiting"]
 
     set_peer("smtp", :ok)
     since = checkpoint()
     move_clock(5m)
-    expect becomes_true(10s, () => status_of(team, id) == "sent")
+    expect becomes_true(10s, () => team.statuses(id) == ["sent"])
     expect since.outgoing_calls("MAIL").size == 1
   })
 }
@@ -292,13 +282,13 @@ test "a mail that the relay puts off is sent later, once" {
 test "a mail that's been put off doesn't hold up a later alert to the same list" {
   with_team(team => {
     set_peer("smtp", :status(451))
-    earlier = queue_alert(team)
+    earlier = team.queue(post_draft(team.ann))
     wait(10s)
 
     set_peer("smtp", :ok)
-    later = queue_alert(team)
+    later = team.queue(post_draft(team.ann))
     wait(1s)  // The mail goes out in this time.
-    expect status_of(team, later) == "sent" and status_of(team, earlier) == "waiting"
+    expect team.statuses(later) == ["sent"] and team.statuses(earlier) == ["waiting"]
   })
 }
 
@@ -306,8 +296,8 @@ test "an alert is mailed through a relay that needs a login" {
   with_team(team => {
     kill()
     start(["SMTP_LOGIN=desk:secret@{mail_relay_address("smtp").cut(':').0}"])
-    id = queue_alert(team)
-    expect becomes_true(10s, () => status_of(team, id) == "sent")
+    id = team.queue(post_draft(team.ann))
+    expect becomes_true(10s, () => team.statuses(id) == ["sent"])
   })
 }
 
@@ -315,7 +305,7 @@ test "an alert is mailed through a relay that needs a login" {
 test "a database fault during a restart doesn't stop the server" {
   with_team(team => {
     set_peer("smtp", :down, optional: true)
-    id = queue_alert(team)
+    id = team.queue(post_draft(team.ann))
     for step in 1..=40 {
       kill()
       set_peer("sql", :slow(100ms))
@@ -333,6 +323,6 @@ test "a database fault during a restart doesn't stop the server" {
     }
 
     set_peer("smtp", :ok)
-    expect becomes_true(2m, () => status_of(team, id) == "sent")
+    expect becomes_true(2m, () => team.statuses(id) == ["sent"])
   })
 }

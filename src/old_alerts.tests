@@ -49,10 +49,7 @@ test "a stored alert that nobody can see is still mailed if it's approved" {
       expect post_approval(supervisor, id, 1).status() == 201
     }
 
-    expect becomes_true(
-      10s,
-      () => team.ann.get("/alerts/{id}").text_at("deliveries.0.status") == "sent",
-    )
+    expect becomes_true(10s, () => team.statuses(id) == ["sent"])
   })
 }
 
