@@ -1,29 +1,16 @@
 import tasks
 import server/scenarios { TestClient, checkpoint, set_peer, wait }
 import ./desk {
-  Team, email_of, from_now, headline, hire, mailed, post_approval, post_copy, post_draft, post_edit,
-  post_follow_up, refusal_of, restart_requiring, river_list, subscribe, with_team,
+  email_of, from_now, headline, hill_list, hire, lake_list, mailed, post_approval, post_copy,
+  post_draft, post_edit, post_follow_up, refusal_of, restart_requiring, river_list,
+  second_river_list, with_areas,
 }
 
 with scenarios
 
-const r2: Str = "r2@lists.example"
-const h1: Str = "h1@lists.example"
-const k1: Str = "k1@lists.example"
-
-// Like `with_team`, with two more areas. The scene is also given the author Al.
-fn with_areas(scene: fn(Team, TestClient)) {
-  with_team(team => {
-    for (area, address) in [("Riverside", r2), ("Hilltop", h1), ("Lakeside", k1)] {
-      expect subscribe(team.admin, area, address).status() == 201
-    }
-
-    scene(team, hire(team.admin, "al", :author))
-  })
-}
-
 test "a copy is a new draft in the caller's name, and is mailed to its own area once approved" {
-  with_areas((team, al) => {
+  with_areas(team => {
+    al = hire(team.admin, "al", :author)
     a = team.queue(post_draft(team.ann, "Leave now."))
     wait(1s)  // The mail goes out in this time.
     (before, since) = (team.ann.get("/alerts/{a}").body, checkpoint())
@@ -40,18 +27,19 @@ test "a copy is a new draft in the caller's name, and is mailed to its own area 
 
     expect post_approval(team.sam, b, 1).status() == 201
     wait(10s)
-    expect mailed(since, h1).is_empty()
+    expect mailed(since, hill_list).is_empty()
 
     expect post_approval(team.sue, b, 1).status() == 201
     wait(10s)
-    expect mailed(since, h1) == ["Leave now."]
+    expect mailed(since, hill_list) == ["Leave now."]
     expect since.outgoing_calls("MAIL").map(mail => mail.header("subject")) == [headline]
     expect team.ann.get("/alerts/{a}").body == before
   })
 }
 
 test "a copy has the latest revision's words and expiry, and none of its approvals or later edits" {
-  with_areas((team, al) => {
+  with_areas(team => {
+    al = hire(team.admin, "al", :author)
     c = post_draft(team.ann, "Leave now.").int_at("id")
     _ = post_edit(team.ann, c, 1, "Use Route 9.", expires_at: "2099-01-01T17:00:00Z")
     _ = post_approval(team.sam, c, 2)
@@ -75,7 +63,8 @@ test "a copy has the latest revision's words and expiry, and none of its approva
 }
 
 test "a copy that's refused adds nothing, and one that's sent again under its key is saved once" {
-  with_areas((team, al) => {
+  with_areas(team => {
+    al = hire(team.admin, "al", :author)
     a = team.queue(post_draft(team.ann, "Leave now."))
     expect refusal_of(post_copy(al, a, "Riverside")) == "409 same_area"
     for area in ["Nowhere", "hilltop"] {
@@ -103,7 +92,8 @@ test "a copy that's refused adds nothing, and one that's sent again under its ke
 }
 
 test "a copy is no part of the original's chain, and a superseded alert can't be copied" {
-  with_areas((team, al) => {
+  with_areas(team => {
+    al = hire(team.admin, "al", :author)
     a = team.queue(post_draft(team.ann, "Leave now."))
     b = team.queue(post_copy(al, a, "Hilltop"))
     rival = post_follow_up(team.ann, a, "Stay home.").int_at("id")
@@ -119,7 +109,7 @@ test "a copy is no part of the original's chain, and a superseded alert can't be
     since = checkpoint()
     f = team.queue(post_copy(al, e, "Lakeside"))
     wait(1s)  // The mail goes out in this time.
-    expect mailed(since, k1) == ["All clear"]
+    expect mailed(since, lake_list) == ["All clear"]
     expect team.standing(f) == "current copied_from={e}"
       and team.standing(e) == "current follows={a}"
 
@@ -130,7 +120,8 @@ test "a copy is no part of the original's chain, and a superseded alert can't be
 }
 
 test "an expired draft can be copied once it's edited, and both then wait out an outage" {
-  with_areas((team, al) => {
+  with_areas(team => {
+    al = hire(team.admin, "al", :author)
     l = post_draft(team.ann, expires_at: from_now(5s)).int_at("id")
     queued = team.queue(post_draft(team.ann, expires_at: from_now(5s)))
     wait(5s)
@@ -153,12 +144,14 @@ test "an expired draft can be copied once it's edited, and both then wait out an
 
     set_peer("smtp", :ok)
     wait(5m)
-    for address in [river_list, r2, h1] { expect mailed(since, address) == ["Leave now."] }
+    for address in [river_list, second_river_list, hill_list] {
+      expect mailed(since, address) == ["Leave now."]
+    }
   })
 }
 
 test "a copy and a retry of an alert that's over get the same code, each in its own words" {
-  with_areas((team, _) => {
+  with_areas(team => {
     expired = team.queue(post_draft(team.ann, expires_at: from_now(2s)))
     superseded = team.queue(post_draft(team.ann, "Leave now."))
     _ = team.queue(post_follow_up(team.ann, superseded, "All clear."))
@@ -182,7 +175,8 @@ test "a copy and a retry of an alert that's over get the same code, each in its 
 }
 
 test "a copy's own number starts at the setting, and the original's isn't raised" {
-  with_areas((team, al) => {
+  with_areas(team => {
+    al = hire(team.admin, "al", :author)
     original = post_draft(team.ann, "Leave now.").int_at("id")
     for setting in [3, 1] {
       restart_requiring(setting)
@@ -194,7 +188,8 @@ test "a copy's own number starts at the setting, and the original's isn't raised
 }
 
 test "whoever wrote, edited or copied the words can't approve a copy of them" {
-  with_areas((team, al) => {
+  with_areas(team => {
+    al = hire(team.admin, "al", :author)
     [sid, sol, sal] = ["sid", "sol", "sal"].map(name => hire(team.admin, name, :supervisor))
       else panic("three were hired")
     original = post_draft(sid, "Leave now.").int_at("id")
@@ -217,7 +212,8 @@ test "whoever wrote, edited or copied the words can't approve a copy of them" {
 }
 
 test "someone whose words weren't copied can approve the copy" {
-  with_areas((team, al) => {
+  with_areas(team => {
+    al = hire(team.admin, "al", :author)
     original = post_draft(team.ann, "Leave now.").int_at("id")
     first = post_copy(al, original, "Hilltop").int_at("id")
     _ = post_edit(team.sam, original, 1, "Stay home.")
@@ -237,7 +233,8 @@ test "someone whose words weren't copied can approve the copy" {
 }
 
 test "a copy that races with an edit has all of one revision, and knows who wrote that" {
-  with_areas((team, al) => {
+  with_areas(team => {
+    al = hire(team.admin, "al", :author)
     n = team.ann.post(
       "/alerts",
       `{"headline":"One","area":"Riverside","text":"First.","expires_at":"2099-01-01T00:00:00Z"}`,
@@ -259,7 +256,9 @@ test "a copy that races with an edit has all of one revision, and knows who wrot
 }
 
 test "an alert that expires during the request is copied with its expiry, or refused as expired" {
-  with_areas((team, al) => {
+  with_areas(team => {
+    al = hire(team.admin, "al", :author)
+
     // A copy takes 9 to 15 round trips, so the time comes at each point along them, and after.
     var statuses = Set<Int>()
     for round_trips in 1..=20 {

@@ -107,6 +107,9 @@ pub fn subscribe(admin: TestClient, area: Str, address: Str) -> Reply {
 pub const headline: Str = "Flood warning"
 
 pub const river_list: Str = "river@lists.example"
+pub const second_river_list: Str = "r2@lists.example"
+pub const hill_list: Str = "h1@lists.example"
+pub const lake_list: Str = "k1@lists.example"
 
 // Runs a scene at a desk whose area Riverside has one list. The scene is given the admin.
 pub fn with_desk(scene: fn(TestClient)) {
@@ -210,14 +213,24 @@ pub fn sign_in_team() -> Team {
   Team { admin: sign_in("admin"), ann: sign_in("ann"), sam: sign_in("sam"), sue: sign_in("sue") }
 }
 
-// Like `with_desk`, with the author Ann and the supervisors Sam and Sue.
-pub fn with_team(scene: fn(Team)) {
-  with_desk(admin => {
-    scene(Team {
-      admin,
-      ann: hire(admin, "ann", :author),
-      sam: hire(admin, "sam", :supervisor),
-      sue: hire(admin, "sue", :supervisor),
-    })
+// Hires the author Ann, and the supervisors Sam and Sue.
+pub fn hire_team(admin: TestClient) -> Team {
+  Team {
+    admin,
+    ann: hire(admin, "ann", :author),
+    sam: hire(admin, "sam", :supervisor),
+    sue: hire(admin, "sue", :supervisor),
+  }
+}
+
+// Like `with_desk`, with the team hired.
+pub fn with_team(scene: fn(Team)) { with_desk(admin => scene(hire_team(admin))) }
+
+// Like `with_team`, where Riverside has a second list, and Hilltop and Lakeside have one each.
+pub fn with_areas(scene: fn(Team)) {
+  with_team(team => {
+    more = [("Riverside", second_river_list), ("Hilltop", hill_list), ("Lakeside", lake_list)]
+    for (area, address) in more { expect subscribe(team.admin, area, address).status() == 201 }
+    scene(team)
   })
 }

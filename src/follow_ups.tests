@@ -1,28 +1,14 @@
 import tasks
 import server/scenarios { becomes_true, checkpoint, kill, set_peer, start, wait }
 import ./desk {
-  Team, from_now, give_role, hire, id_of, mailed, post_approval, post_draft, post_edit,
-  post_follow_up, refusal_of, river_list, subscribe, with_team,
+  Team, from_now, give_role, hill_list, hire, id_of, mailed, post_approval, post_draft, post_edit,
+  post_follow_up, refusal_of, river_list, second_river_list, subscribe, with_areas, with_team,
 }
 
 with scenarios
 
-const r2: Str = "r2@lists.example"
-const h1: Str = "h1@lists.example"
-
-// Like `with_team`, where Riverside has a second list and Hilltop has one.
-fn with_lists(scene: fn(Team)) {
-  with_team(team => {
-    for (area, address) in [("Riverside", r2), ("Hilltop", h1)] {
-      expect subscribe(team.admin, area, address).status() == 201
-    }
-
-    scene(team)
-  })
-}
-
 test "a follow-up is approved and mailed like any alert, and then supersedes the earlier one" {
-  with_lists(team => {
+  with_areas(team => {
     (sid, since) = (hire(team.admin, "sid", :supervisor), checkpoint())
     draft = post_draft(sid, "Boil water")
     expect refusal_of(post_follow_up(team.ann, draft.int_at("id"), "All clear")) == "409 not_queued"
@@ -39,7 +25,10 @@ test "a follow-up is approved and mailed like any alert, and then supersedes the
 
     for supervisor in [sid, team.sam] { expect post_approval(supervisor, b, 1).status() == 201 }
     wait(10s)
-    for address in [river_list, r2] { expect mailed(since, address) == ["Boil water", "All clear"] }
+    for address in [river_list, second_river_list] {
+      expect mailed(since, address) == ["Boil water", "All clear"]
+    }
+
     expect team.standing(a) == "superseded superseded_by={b}"
       and team.standing(b) == "current follows={a}"
     expect team.statuses(a) == ["sent", "sent"]
@@ -162,7 +151,7 @@ test "an alert can be superseded after one of its approvers has lost the role" {
 }
 
 test "after an outage, each list gets only the latest word of its chain" {
-  with_lists(team => {
+  with_areas(team => {
     since = checkpoint()
     set_peer("smtp", :down)
     c = team.queue(post_draft(team.ann, "C"))
@@ -180,7 +169,9 @@ test "after an outage, each list gets only the latest word of its chain" {
     start([])
     set_peer("smtp", :ok)
     wait(1m)
-    expect [river_list, r2, h1].map(address => mailed(since, address).join(" ")) == ["E", "E", "H"]
+    expect [river_list, second_river_list, hill_list].map(
+      address => mailed(since, address).join(" ")
+    ) == ["E", "E", "H"]
     expect team.statuses(d) == ["superseded", "superseded"]
   })
 }
@@ -235,14 +226,15 @@ test "mail that's sending holds back only the later mail of its chain to its add
     f = team.queue(post_draft(team.ann, "F"))
     wait(1s)
     set_peer("smtp", :ok)
-    _ = subscribe(team.admin, "Riverside", r2)
+    _ = subscribe(team.admin, "Riverside", second_river_list)
     since = checkpoint()
     g = team.queue(post_follow_up(team.ann, f, "G"))
     wait(1s)
     _ = team.queue(post_draft(team.ann, "Unrelated"))
     wait(20s)
     expect team.statuses(f) == ["sending"] and team.statuses(g) == ["waiting", "sent"]
-    expect mailed(since, river_list) == ["Unrelated"] and mailed(since, r2) == ["G", "Unrelated"]
+    expect mailed(since, river_list) == ["Unrelated"]
+      and mailed(since, second_river_list) == ["G", "Unrelated"]
 
     expect becomes_true(20s, () => team.statuses(f) == ["sent"])
     wait(2s)
@@ -254,7 +246,7 @@ test "mail that's sending holds back only the later mail of its chain to its add
 test "a mail is held by any earlier alert in its chain, even if its list has been added again" {
   with_team(team => {
     first = queue_stuck_alert(team)
-    _ = subscribe(team.admin, "Riverside", r2)
+    _ = subscribe(team.admin, "Riverside", second_river_list)
     expect team.admin.delete("/lists/1").status() == 204
     second = team.queue(post_follow_up(team.ann, first, "G"))
     _ = subscribe(team.admin, "Riverside", river_list.upper_ascii())

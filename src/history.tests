@@ -3,7 +3,7 @@ import server/scenarios { anonymous, becomes_true, set_peer, wait }
 import ./delivery { Status }
 import ./desk {
   Team, commit, email_of, from_now, hire, post_approval, post_draft, post_edit, post_follow_up,
-  refusal_of, subscribe, with_team,
+  refusal_of, subscribe, with_areas, with_team,
 }
 
 with scenarios
@@ -101,8 +101,7 @@ test "alerts can be narrowed by their state and by whether any mail is undeliver
 }
 
 test "a correction that expired unsent is undelivered, even once it has been followed" {
-  with_team(team => {
-    _ = subscribe(team.admin, "Riverside", "r2@lists.example")
+  with_areas(team => {
     h = team.queue(post_draft(team.ann, "Boil water"))
     wait(1s)  // The mail goes out in this time.
     set_peer("smtp", :down)

@@ -6,8 +6,8 @@ import server/scenarios { becomes_true, checkpoint, set_peer, wait }
 import server/test_db
 import ./database
 import ./desk {
-  Team, hire, id_of, mailed, post_approval, post_copy, post_edit, post_follow_up, sign_in,
-  subscribe, with_server_on, with_team,
+  Team, hire, hire_team, id_of, mailed, post_approval, post_copy, post_edit, post_follow_up,
+  sign_in, subscribe, with_server_on, with_team,
 }
 
 with scenarios
@@ -85,13 +85,7 @@ const queued_by_old_build: Sql = """
 test "an alert from before follow-ups can be followed, which supersedes its waiting mail" {
   with_server_on(database.Migrations.steps[..before_follow_ups], [queued_by_old_build], () => {
     admin = sign_in("admin")
-    team = Team {
-      admin,
-      ann: hire(admin, "ann", :author),
-      sam: hire(admin, "sam", :supervisor),
-      sue: hire(admin, "sue", :supervisor),
-    }
-
+    team = hire_team(admin)
     since = checkpoint()
     set_peer("smtp", :down)
     shown = team.ann.get("/alerts/1")

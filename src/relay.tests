@@ -4,7 +4,6 @@ import net
 import streams
 import tasks
 import server/scenarios { kill, start }
-import ./desk { Team, with_team }
 
 // Given a `troubled` address, it answers with `complaint`, or never if that's none.
 pub data Manner {
@@ -93,22 +92,21 @@ fn last_line_of_mail(client: net.Conn, edit lines: streams.LineReader) -> Text? 
 
 pub fn start_on_relay() { start(["SMTP=127.0.0.1:2525", "SMTP_TLS=false"]) }
 
-// Like `with_team`, where the alerts go through this relay.
-pub fn with_relay(scene: fn(Team)) {
-  with_team(team => {
-    listener = net.listen("127.0.0.1", 2525)
-    kill()
-    start_on_relay()
-    tasks.cancel_when(
-      () => scene(team),
-      () => tasks.workers(
-        () => listener.next_client(),
-        client => {
-          Relay.count_open(1)
-          converse(client) catch _ {}  // The server may hang up at any point.
-          Relay.count_open(-1)
-        },
-      ),
-    )
-  })
+// Restarts the server to mail through this relay, and runs the rest of the scene.
+pub fn through_relay(manner: Manner, scene: fn()) {
+  listener = net.listen("127.0.0.1", 2525)
+  Relay.behave(manner)
+  kill()
+  start_on_relay()
+  tasks.cancel_when(
+    () => scene(),
+    () => tasks.workers(
+      () => listener.next_client(),
+      client => {
+        Relay.count_open(1)
+        converse(client) catch _ {}  // The server may hang up at any point.
+        Relay.count_open(-1)
+      },
+    ),
+  )
 }

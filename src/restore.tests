@@ -6,7 +6,7 @@ import server/scenarios {
 import server/test_db
 import ./desk {
   Team, commit, from_now, mailed, post_approval, post_draft, post_follow_up, river_list,
-  sign_in_team, start_as_restored, subscribe, with_team,
+  second_river_list, sign_in_team, start_as_restored, with_areas, with_team,
 }
 
 with scenarios
@@ -47,9 +47,8 @@ fn restore() -> Team {
 }
 
 test "a warning that was called off since the backup isn't mailed after a restore" {
-  with_team(before => {
-    lists = [river_list, "r2@lists.example"]
-    _ = subscribe(before.admin, "Riverside", lists[1])
+  with_areas(before => {
+    lists = [river_list, second_river_list]
     since = checkpoint()
     road = before.queue(post_draft(before.ann, "Road closed"))
     wait(1s)  // The mail goes out in this time.
@@ -78,8 +77,7 @@ test "a warning that was called off since the backup isn't mailed after a restor
 }
 
 test "only the first start after a restore gives up the waiting mail" {
-  with_team(before => {
-    _ = subscribe(before.admin, "Riverside", "r2@lists.example")
+  with_areas(before => {
     back_up()
     (team, since) = (restore(), checkpoint())
     set_peer("smtp", :down)
@@ -91,7 +89,7 @@ test "only the first start after a restore gives up the waiting mail" {
 
     set_peer("smtp", :ok)
     wait(1m)
-    for list in [river_list, "r2@lists.example"] { expect mailed(since, list) == ["B"] }
+    for list in [river_list, second_river_list] { expect mailed(since, list) == ["B"] }
   })
 }
 

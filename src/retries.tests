@@ -1,7 +1,7 @@
 // However long retries take, they mustn't keep another alert's mail from its first try.
 import server/scenarios { kill, move_clock, wait }
-import ./desk { Team, commit, post_draft, river_list, subscribe }
-import ./relay { Mailroom, Manner, Relay, start_on_relay, with_relay }
+import ./desk { Team, commit, post_draft, river_list, subscribe, with_team }
+import ./relay { Mailroom, Manner, Relay, start_on_relay, through_relay }
 
 with scenarios, Relay = Mailroom.new()
 
@@ -19,7 +19,7 @@ fn tries_of(team: Team, id: Int) -> List<Int> {
 
 test "one area's stuck addresses don't hold up another's alert" {
   set_time_limit(120s)
-  with_relay(team => {
+  with_team(team => through_relay(Manner {}, () => {
     stuck = add_lists(team, "Riverside", 23) + [river_list]
     working = add_lists(team, "Hilltop", 100)
     Relay.behave(Manner { troubled: copy stuck })
@@ -37,7 +37,7 @@ test "one area's stuck addresses don't hold up another's alert" {
     wait(195s + 1m)
     for address in stuck { expect Relay.received(address) == ["K"] }
     expect Relay.most_open() <= 16
-  })
+  }))
 }
 
 // Why a mail needs another try.
@@ -83,7 +83,7 @@ test "a first try never waits for retries, however they came about" (
   extra_lists: UpToTwenty,
   pause: UpToTwenty,
 ) {
-  with_relay(team => {
+  with_team(team => through_relay(Manner {}, () => {
     stuck = add_lists(team, "Riverside", extra_lists) + [river_list]
     working = add_lists(team, "Hilltop", 10)
     earlier = setback.befall(team, stuck)
@@ -100,5 +100,5 @@ test "a first try never waits for retries, however they came about" (
     // The retries have as many connections as they ever had.
     expect Relay.open() == min(stuck.size, 8) and Relay.most_open() <= 16
     expect team.statuses(earlier) == List.filled(stuck.size, "waiting")
-  })
+  }))
 }

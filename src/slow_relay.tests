@@ -1,21 +1,13 @@
 import server/scenarios { becomes_true, wait }
-import ./desk { Team, from_now, post_draft, post_follow_up, river_list, subscribe }
-import ./relay { Mailroom, Manner, Relay, with_relay }
+import ./desk { from_now, post_draft, post_follow_up, river_list, second_river_list, with_areas }
+import ./relay { Mailroom, Manner, Relay, through_relay }
 
 with scenarios, Relay = Mailroom.new()
 
-const lists: List<Text> = [river_list, "r2@lists.example"]
-
-fn with_two_lists(manner: Manner, scene: fn(Team)) {
-  with_relay(team => {
-    expect subscribe(team.admin, "Riverside", lists[1]).status() == 201
-    Relay.behave(manner)
-    scene(team)
-  })
-}
+const lists: List<Text> = [river_list, second_river_list]
 
 fn expect_sent_at_first_try(manner: Manner) {
-  with_two_lists(manner, team => {
+  with_areas(team => through_relay(manner, () => {
     id = team.queue(post_draft(team.ann, "C"))
     wait(manner.greeting + manner.reply * 5 + 2s)
     expect team.statuses(id) == ["sent", "sent"]
@@ -23,7 +15,7 @@ fn expect_sent_at_first_try(manner: Manner) {
       expect Relay.received(list) == ["C"]
       expect team.ann.get("/alerts/{id}").int_at("deliveries.{index}.tries") == 1
     }
-  })
+  }))
 }
 
 test "an alert gets through a slow relay at its first try" {
@@ -37,23 +29,23 @@ test "an alert gets through a slow relay at its first try" {
 }
 
 test "mail that expires while a slow relay is greeting never goes" {
-  with_two_lists(Manner { greeting: 45s }, team => {
+  with_areas(team => through_relay(Manner { greeting: 45s }, () => {
     e = team.queue(post_draft(team.ann, expires_at: from_now(20s)))
     wait(2m)
     expect team.statuses(e) == ["expired", "expired"]
     for list in lists { expect Relay.received(list).is_empty() }
-  })
+  }))
 }
 
 test "mail that's superseded while a slow relay is greeting never goes" {
-  with_two_lists(Manner { greeting: 45s }, team => {
+  with_areas(team => through_relay(Manner { greeting: 45s }, () => {
     f = team.queue(post_draft(team.ann, "F"))
     wait(10s)
     _ = team.queue(post_follow_up(team.ann, f, "G"))
     wait(2m)
     expect team.statuses(f) == ["superseded", "superseded"]
     for list in lists { expect Relay.received(list) == ["G"] }
-  })
+  }))
 }
 
 type UpToAMinute = Int where 0 <= it <= 60
@@ -80,7 +72,7 @@ test "however a slow relay dawdles, no list gets an alert twice, late or after i
   is_followed: Bool,
 ) {
   manner = Manner { greeting: 1s * greeting, reply: 1s * reply, offers_pipelining: true }
-  with_two_lists(manner, team => {
+  with_areas(team => through_relay(manner, () => {
     time = 1s + 1s * lasts
     first =
       team.queue(post_draft(team.ann, expires_at: from_now(if is_followed { 24h } else { time })))
@@ -101,5 +93,5 @@ test "however a slow relay dawdles, no list gets an alert twice, late or after i
       expect Relay.received(list).size == Int(has_gone[index]) + Int(is_followed)
       expect not is_followed or Relay.received(list).last() == "All clear."
     }
-  })
+  }))
 }
