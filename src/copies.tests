@@ -3,7 +3,7 @@ import server/scenarios { TestClient, checkpoint, set_peer, wait }
 import ./desk {
   email_of, from_now, headline, hill_list, hire, lake_list, mailed, post_approval, post_copy,
   post_draft, post_edit, post_follow_up, refusal_of, restart_requiring, river_list,
-  second_river_list, with_areas,
+  second_river_list, wait_for_mailer, with_areas,
 }
 
 with scenarios
@@ -12,7 +12,7 @@ test "a copy is a new draft in the caller's name, and is mailed to its own area 
   with_areas(team => {
     al = hire(team.admin, "al", :author)
     a = team.queue(post_draft(team.ann, "Leave now."))
-    wait(1s)  // The mail goes out in this time.
+    wait_for_mailer()
     (before, since) = (team.ann.get("/alerts/{a}").body, checkpoint())
 
     reply = post_copy(al, a, "Hilltop")
@@ -108,7 +108,7 @@ test "a copy is no part of the original's chain, and a superseded alert can't be
 
     since = checkpoint()
     f = team.queue(post_copy(al, e, "Lakeside"))
-    wait(1s)  // The mail goes out in this time.
+    wait_for_mailer()
     expect mailed(since, lake_list) == ["All clear"]
     expect team.standing(f) == "current copied_from={e}"
       and team.standing(e) == "current follows={a}"

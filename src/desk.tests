@@ -4,7 +4,7 @@ import sql
 import server/db { Db, Schema }
 import server/scenarios {
   Checkpoint, Reply, TestClient, anonymous, as_user, becomes_true, checkpoint, kill, last_as_reply,
-  mail_relay_address, start,
+  mail_relay_address, start, wait,
 }
 import server/test_db
 import ./access { Role }
@@ -72,6 +72,11 @@ pub fn appoint_admin(name: Str) -> TestClient {
 
 pub fn send_invitation(admin: TestClient, name: Str, role: Role) -> Reply {
   admin.post("/people", json.object().put("email", email_of(name)).put("role", role.name).finish())
+}
+
+pub fn ask_for_code(name: Str) {
+  request = json.object().put("email", email_of(name)).finish()
+  expect anonymous().post("/password-codes", request).status() == 202
 }
 
 // Returns the code that `action` causes to be mailed to this person.
@@ -170,6 +175,9 @@ pub fn post_approval(supervisor: TestClient, id: Int, revision: Int) -> Reply {
 
 // Returns a refusal's status and code, as in "409 expired".
 pub fn refusal_of(reply: Reply) -> Text { "{reply.status()} {reply.text_at("code")}" }
+
+// Gives the server time to try the mail that's due.
+pub fn wait_for_mailer() { wait(1s) }
 
 // Returns the texts that an address has been mailed, in order.
 pub fn mailed(since: Checkpoint, address: Str) -> List<Text> {

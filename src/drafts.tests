@@ -4,8 +4,8 @@ import unicode
 import server/scenarios { Reply, TestClient, anonymous, checkpoint, wait }
 import server/test_db
 import ./desk {
-  hire, post_approval, post_draft, post_edit, refusal_of, restart_requiring, sign_in, with_desk,
-  with_team,
+  hire, post_approval, post_draft, post_edit, refusal_of, restart_requiring, sign_in,
+  wait_for_mailer, with_desk, with_team,
 }
 
 with scenarios
@@ -159,7 +159,7 @@ test "raising the setting protects old drafts, which keep the number once they'v
     untouched = post_draft(team.ann, "B").int_at("id")
     queued = post_draft(team.ann, "C").int_at("id")
     expect post_approval(team.sam, queued, 1).json_at("is_queued") == "true"
-    wait(1s)  // The mail goes out in this time.
+    wait_for_mailer()
 
     restart_requiring(3)
     since = checkpoint()

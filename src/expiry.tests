@@ -1,5 +1,7 @@
 import server/scenarios { becomes_true, checkpoint, kill, move_clock, set_peer, start, wait }
-import ./desk { from_now, post_approval, post_draft, post_edit, refusal_of, subscribe, with_team }
+import ./desk {
+  from_now, post_approval, post_draft, post_edit, refusal_of, subscribe, wait_for_mailer, with_team,
+}
 
 with scenarios
 
@@ -67,7 +69,7 @@ test "an expired draft can't be approved until an edit revives it" {
 
     since = checkpoint()
     for supervisor in [team.sam, team.sue] { _ = post_approval(supervisor, id, 2) }
-    wait(1s)  // The mail goes out in this time.
+    wait_for_mailer()
     expect team.ann.get("/alerts/{id}").text_at("state") == "current"
     expect since.outgoing_calls("MAIL").map(mail => copy mail.body.trim()) == ["Leave now."]
   })

@@ -2,7 +2,8 @@ import tasks
 import server/scenarios { becomes_true, checkpoint, kill, set_peer, start, wait }
 import ./desk {
   Team, from_now, give_role, hill_list, hire, id_of, mailed, post_approval, post_draft, post_edit,
-  post_follow_up, refusal_of, river_list, second_river_list, subscribe, with_areas, with_team,
+  post_follow_up, refusal_of, river_list, second_river_list, subscribe, wait_for_mailer, with_areas,
+  with_team,
 }
 
 with scenarios
@@ -13,7 +14,7 @@ test "a follow-up is approved and mailed like any alert, and then supersedes the
     draft = post_draft(sid, "Boil water")
     expect refusal_of(post_follow_up(team.ann, draft.int_at("id"), "All clear")) == "409 not_queued"
     a = team.queue(draft)
-    wait(1s)  // The mail goes out in this time.
+    wait_for_mailer()
 
     reply = post_follow_up(team.ann, a, "All clear")
     b = reply.int_at("id")
@@ -51,7 +52,7 @@ test "of two follow-ups that are approved at once, one is queued and supersedes 
     texts: List<Text> = ["J", "K"]
     ids = texts.map(text => post_follow_up(team.ann, g, text).int_at("id"))
     for id in ids { expect post_approval(team.sam, id, 1).status() == 201 }
-    wait(1s)  // The mail goes out in this time.
+    wait_for_mailer()
 
     (approvers, since) = ([team.sue, sid], checkpoint())
     replies =

@@ -3,7 +3,7 @@ import server/scenarios { anonymous, becomes_true, set_peer, wait }
 import ./delivery { Status }
 import ./desk {
   Team, commit, email_of, from_now, hire, post_approval, post_draft, post_edit, post_follow_up,
-  refusal_of, subscribe, with_areas, with_team,
+  refusal_of, subscribe, wait_for_mailer, with_areas, with_team,
 }
 
 with scenarios
@@ -78,7 +78,7 @@ test "alerts can be narrowed by their state and by whether any mail is undeliver
     superseded = team.queue(post_draft(team.ann, "One"))
     loser = post_follow_up(team.ann, superseded, "Two").int_at("id")
     sent = team.queue(post_follow_up(team.ann, superseded, "Three"))
-    wait(1s)  // The mail goes out in this time.
+    wait_for_mailer()
 
     set_peer("smtp", :status(552))
     refused = team.queue(post_draft(team.ann, expires_at: from_now(5s)))
@@ -103,7 +103,7 @@ test "alerts can be narrowed by their state and by whether any mail is undeliver
 test "a correction that expired unsent is undelivered, even once it has been followed" {
   with_areas(team => {
     h = team.queue(post_draft(team.ann, "Boil water"))
-    wait(1s)  // The mail goes out in this time.
+    wait_for_mailer()
     set_peer("smtp", :down)
     j = team.queue(post_follow_up(team.ann, h, "Do not drink", expires_at: from_now(5s)))
     expect becomes_true(1m, () => team.statuses(j) == ["expired", "expired"])
@@ -124,7 +124,7 @@ test "a correction that expired unsent is undelivered, even once it has been fol
 test "a stored mail is undelivered unless it was sent, or someone decided that it shouldn't go" {
   with_team(team => {
     id = team.queue(post_draft(team.ann, "Leave now."))
-    wait(1s)  // The mail goes out in this time.
+    wait_for_mailer()
     for status in Status.all {
       commit("update delivery set status = {status.name}")
       is_missed = status is not :sent | :superseded | :canceled

@@ -1,12 +1,11 @@
 // An invitation can be ended while its mail is still waiting for the relay.
-import json
 import server/scenarios {
   Checkpoint, TestClient, anonymous, checkpoint, kill, move_clock, set_peer, wait,
 }
 import ./access { Role }
 import ./desk {
-  choose_password, email_of, give_role, hire, id_of, mailed, mailed_code, password_of, refusal_of,
-  send_invitation, sign_in, start_as_restored, try_sign_in, with_server,
+  ask_for_code, choose_password, email_of, give_role, hire, id_of, mailed, mailed_code, password_of,
+  refusal_of, send_invitation, sign_in, start_as_restored, try_sign_in, with_server,
 }
 
 with scenarios
@@ -14,11 +13,6 @@ with scenarios
 // Returns the codes that have reached this person, in order.
 fn codes_of(since: Checkpoint, name: Str) -> List<Text> {
   mailed(since, email_of(name)).map(text => text.words().last() else panic("the mail is empty"))
-}
-
-fn ask_for_code(name: Str) {
-  request = json.object().put("email", email_of(name)).finish()
-  expect anonymous().post("/password-codes", request).status() == 202
 }
 
 // Mends the relay, and waits until any mail that it missed has gone.

@@ -7,7 +7,7 @@ import server/scenarios {
 import server/test_db
 import ./desk {
   from_now, headline, mailed, post_approval, post_copy, post_draft, post_edit, post_follow_up,
-  river_list, subscribe, with_team,
+  river_list, subscribe, wait_for_mailer, with_team,
 }
 
 with scenarios
@@ -103,7 +103,7 @@ test "whatever fails, a list gets an alert at most once, and its status is hones
     _ = post_approval(team.sam, id, 1)
     simulate(() => {
       _ = post_approval(team.sue, id, 1)
-      wait(1s)  // The mail goes out in this time.
+      wait_for_mailer()
     })
 
     // The approval may have been cut off, so Sue sends it again.
@@ -287,7 +287,7 @@ test "a mail that's been put off doesn't hold up a later alert to the same list"
 
     set_peer("smtp", :ok)
     later = team.queue(post_draft(team.ann))
-    wait(1s)  // The mail goes out in this time.
+    wait_for_mailer()
     expect team.statuses(later) == ["sent"] and team.statuses(earlier) == ["waiting"]
   })
 }

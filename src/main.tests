@@ -5,9 +5,9 @@ import server/scenarios { TestClient, anonymous, fill_in_path, served_routes }
 import server/two_worlds
 import ./access { Role }
 import ./desk {
-  appoint_admin, choose_password, give_role, hire, id_of, post_approval, post_copy, post_draft,
-  post_edit, post_follow_up, send_invitation, sign_in, subscribe, try_sign_in, with_server,
-  with_team,
+  appoint_admin, ask_for_code, choose_password, give_role, hire, id_of, post_approval, post_copy,
+  post_draft, post_edit, post_follow_up, send_invitation, sign_in, subscribe, try_sign_in,
+  with_server, with_team,
 }
 
 with scenarios
@@ -99,7 +99,7 @@ test "the public can't tell whether an address has an account" {
     )
     _ = try_sign_in("sam", "a wrong guess")
     _ = choose_password("a guessed code", "a thief's password")
-    _ = anonymous().post("/password-codes", `{"email":"sam@county.example"}`)
+    ask_for_code("sam")
   })
 }
 

@@ -5,7 +5,7 @@ import random
 import server/scenarios { Checkpoint, TestClient, checkpoint, kill, move_clock, set_peer, wait }
 import ./desk {
   email_of, give_role, hire, id_of, post_approval, post_copy, refusal_of, restart_requiring,
-  sign_in, start_as_restored, subscribe, with_server,
+  sign_in, start_as_restored, subscribe, wait_for_mailer, with_server,
 }
 import ./access
 
@@ -213,7 +213,7 @@ fn Model.approve(edit self, who: Int, at: Int) {
     status = if @is_relay_down { "waiting" } else { "sent" }
     alert.deliveries = lists.map(list => Delivery { address: list.address, status })
     if alert.follows is some(earlier_id) { @supersede(earlier_id, alert.id) }
-    wait(1s)  // The mail goes out in this time.
+    wait_for_mailer()
   }
 }
 

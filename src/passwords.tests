@@ -1,21 +1,15 @@
 import server/scenarios { anonymous, checkpoint, move_clock }
 import ./desk {
-  choose_password, email_of, hire, mailed_code, password_of, send_invitation, sign_in, try_sign_in,
-  with_server,
+  ask_for_code, choose_password, email_of, hire, mailed_code, password_of, send_invitation, sign_in,
+  try_sign_in, with_server,
 }
 
 with scenarios
 
-fn code_for_sam() -> Text {
-  mailed_code("sam", () => {
-    expect anonymous().post("/password-codes", `{"email":"sam@county.example"}`).status() == 202
-  })
-}
-
 test "a mailed code replaces a forgotten password once, and ends the old sessions" {
   with_server(() => {
     sam = hire(sign_in("admin"), "sam", :supervisor)
-    code = code_for_sam()
+    code = mailed_code("sam", () => ask_for_code("sam"))
     expect choose_password(code, "a better password").status() == 204
     expect choose_password(code, "a thief's password").status() == 403
     expect sam.post("/logout", "").status() == 401
@@ -27,7 +21,7 @@ test "a mailed code replaces a forgotten password once, and ends the old session
 test "a code for a forgotten password lasts an hour" {
   with_server(() => {
     _ = hire(sign_in("admin"), "sam", :supervisor)
-    code = code_for_sam()
+    code = mailed_code("sam", () => ask_for_code("sam"))
     (age, status) = each((1h - 1m, 204), (1h + 1m, 403))
     move_clock(age)
     expect choose_password(code, "a better password").status() == status

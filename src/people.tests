@@ -2,8 +2,8 @@ import tasks
 import server/scenarios { Reply, TestClient, anonymous, checkpoint, wait }
 import server/test_db
 import ./desk {
-  appoint_admin, restart_with_admin, choose_password, give_role, hire, id_of, mailed_code,
-  password_of, post_approval, post_draft, send_invitation, sign_in, try_sign_in, with_desk,
+  appoint_admin, ask_for_code, choose_password, give_role, hire, id_of, mailed_code, password_of,
+  post_approval, post_draft, restart_with_admin, send_invitation, sign_in, try_sign_in, with_desk,
   with_server, with_team,
 }
 
@@ -108,13 +108,12 @@ test "an admin can't disable themselves or change an admin's role, and a supervi
 test "a disabled admin can't get back in with a code for a forgotten password" {
   with_server(() => {
     (admin, deputy) = (sign_in("admin"), appoint_admin("deputy"))
-    request = `{"email":"admin@county.example"}`
-    code = mailed_code("admin", () => { _ = anonymous().post("/password-codes", request) })
+    code = mailed_code("admin", () => ask_for_code("admin"))
     expect deputy.post("/people/{id_of(admin)}/disable", "").status() == 204
     expect choose_password(code, "a better password").status() == 403
 
     since = checkpoint()
-    expect anonymous().post("/password-codes", request).status() == 202
+    ask_for_code("admin")
     wait(20s)
     expect since.outgoing_calls("MAIL").is_empty()
   })

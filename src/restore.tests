@@ -6,7 +6,7 @@ import server/scenarios {
 import server/test_db
 import ./desk {
   Team, commit, from_now, mailed, post_approval, post_draft, post_follow_up, river_list,
-  second_river_list, sign_in_team, start_as_restored, with_areas, with_team,
+  second_river_list, sign_in_team, start_as_restored, wait_for_mailer, with_areas, with_team,
 }
 
 with scenarios
@@ -51,7 +51,7 @@ test "a warning that was called off since the backup isn't mailed after a restor
     lists = [river_list, second_river_list]
     since = checkpoint()
     road = before.queue(post_draft(before.ann, "Road closed"))
-    wait(1s)  // The mail goes out in this time.
+    wait_for_mailer()
     set_peer("smtp", :down)
     a = before.queue(post_draft(before.ann, "Flood warning"))
     wait(1s)
@@ -141,7 +141,7 @@ fn Mailing.play(self, team: Team) {
     }
   )
 
-  wait(1s)  // The mail is tried in this time.
+  wait_for_mailer()
 }
 
 fn stored_statuses() -> List<Text> {
@@ -174,7 +174,7 @@ test "after a restore nothing is mailed, and no mail is left looking as if it wi
 fn approve_and_mail(team: Team, id: Int) -> Text {
   since = checkpoint()
   for supervisor in [team.sam, team.sue] { expect post_approval(supervisor, id, 1).status() == 201 }
-  wait(1s)  // The mail goes out in this time.
+  wait_for_mailer()
   [mail] = since.outgoing_calls("MAIL {river_list}") else panic("the list gets one mail")
   mail.header("message-id")
 }
