@@ -26,6 +26,19 @@ pub type Event =
   | cancel
   | retry
 
+// What an event did to a delivery. The first five are what `begin_try` can do.
+pub type Effect =
+  | try_begun
+  | held
+  | moved_to_retries
+  | ended_with_alert  // It's now superseded or expired.
+  | given_up          // It's now unknown, since its last try was cut short after handing it over.
+  | handed_over
+  | try_ended
+  | canceled
+  | requeued
+  | ignored  // The event doesn't apply, or an obstacle stops it.
+
 // What can keep a mail from going, besides its own status. It's held while the mail of an earlier
 // alert in its chain is sending to the same address.
 pub data Obstacles {
@@ -48,9 +61,8 @@ spec fn Delivery.is_scheduled(self) -> Bool {
   @status is not :waiting | :sending or @due_at is not none
 }
 
-// Returns false if the event doesn't apply, or an obstacle stops it. For `begin_try` and
-// `hand_over`, the mail must then be abandoned.
-pub fn Delivery.apply(edit self, event: Event, obstacles: Obstacles, now: Moment) -> Bool {
+// A try may only go ahead on `try_begun`, and may only complete its mail on `handed_over`.
+pub fn Delivery.apply(edit self, event: Event, obstacles: Obstacles, now: Moment) -> Effect {
   spec is_expired = obstacles.expires_at is some(ends) and ends <= now
   spec is_over = obstacles.is_superseded or is_expired
   spec may_go = not is_over and not obstacles.is_held
@@ -68,8 +80,8 @@ pub fn Delivery.apply(edit self, event: Event, obstacles: Obstacles, now: Moment
 
   // A mail is only handed over if no earlier one may have arrived, and then it may have.
   claim if event is :hand_over(number) {
-    result == (old @status is :waiting and number == old @tries and may_go)
-      and (not result or @status is :sending)
+    (result is :handed_over) == (old @status is :waiting and number == old @tries and may_go)
+      and (result is not :handed_over or @status is :sending)
   }
 
   // That's only forgotten when the try that handed it over knows that it wasn't accepted.
@@ -84,18 +96,19 @@ pub fn Delivery.apply(edit self, event: Event, obstacles: Obstacles, now: Moment
   claim if old @status is :sent | :unknown { @status == old @status }
 
   // No two tries have the same number, so one that's been replaced can't pass for its successor.
-  spec is_in_place = old @is_retry or old @tries == 0
-  spec begins = event is :begin_try and old @status is :waiting and may_go and is_in_place
+  spec is_ready = event is :begin_try and old @status is :waiting and may_go
+  spec is_unmarked_retry = old @tries > 0 and not old @is_retry
+  spec begins = is_ready and not is_unmarked_retry
   claim @tries == old @tries + if begins { 1 } else { 0 }
-  claim if event is :begin_try and old @status is :waiting { result == begins }
+  claim (result is :try_begun) == begins
 
   // Only first tries begin on the first tries' connections, and none is put among the retries.
   claim if @tries > old @tries { @is_retry == old @is_retry and (@is_retry or @tries == 1) }
   claim if @is_retry and not old @is_retry { old @tries > 0 }
 
-  // One that's in the wrong place is moved, and is due at once.
-  claim if event is :begin_try and old @status is :waiting and may_go and not is_in_place {
-    @is_retry and @due_at == now
+  // A retry that's still among the first tries is moved to the retries, and is due at once.
+  claim if is_ready and is_unmarked_retry {
+    result is :moved_to_retries and @is_retry and @due_at == now
   }
 
   // Nobody is told that a mail was sent unless the relay accepted it.
@@ -109,7 +122,7 @@ pub fn Delivery.apply(edit self, event: Event, obstacles: Obstacles, now: Moment
   claim if old @status is :waiting and @status is not :waiting {
     event is :cancel
       or (is_over and @status is :superseded | :expired)
-      or (event is :hand_over(_) and result)
+      or (event is :hand_over(_) and result is :handed_over)
       or (event is :end_try(number, outcome)
         and number == old @tries
         and outcome is not :deferred(_))
@@ -123,36 +136,52 @@ pub fn Delivery.apply(edit self, event: Event, obstacles: Obstacles, now: Moment
   }
 
   match (@status, event) {
-    (:waiting, :begin_try) if obstacles.ending(now) is some(status) => {
-      @settle(status)
-      return false
+    (:waiting, :begin_try) => @begin_try(obstacles, now)
+    (:sending, :begin_try) => {
+      @settle(:unknown)
+      :given_up
     }
-
-    // A held mail takes no connection, and looks again soon.
-    (:waiting, :begin_try) if obstacles.is_held => {
-      @wait_until(now + 1s)
-      return false
-    }
-
-    // Its first try was cut short, or an older build made its tries.
-    (:waiting, :begin_try) if @tries > 0 and not @is_retry => {
-      @wait_until(now)
-      return false
-    }
-    (:waiting, :begin_try) => @tries += 1
-
-    // The last try was cut short after it had handed the mail over.
-    (:sending, :begin_try) => @settle(:unknown)
-    (:waiting, :hand_over(number)) if number == @tries and obstacles.is_clear(now) =>
+    (:waiting, :hand_over(number)) if number == @tries and obstacles.is_clear(now) => {
       @status = :sending
-    (:waiting | :sending, :end_try(number, outcome)) if number == @tries =>
+      :handed_over
+    }
+    (:waiting | :sending, :end_try(number, outcome)) if number == @tries => {
       @end_try(outcome, obstacles, now)
-    (:waiting, :cancel) => @settle(:canceled)
-    (:refused, :retry) if obstacles.ending(now) is none => @wait_until(now)
-    else => return false
+      :try_ended
+    }
+    (:waiting, :cancel) => {
+      @settle(:canceled)
+      :canceled
+    }
+    (:refused, :retry) if obstacles.ending(now) is none => {
+      @wait_until(now)
+      :requeued
+    }
+    else => :ignored
+  }
+}
+
+// Begins a try at a waiting mail, unless something is in its way.
+fn Delivery.begin_try(edit self, obstacles: Obstacles, now: Moment) -> Effect {
+  if obstacles.ending(now) is some(status) {
+    @settle(status)
+    return :ended_with_alert
   }
 
-  true
+  // A held mail takes no connection, and looks again soon.
+  if obstacles.is_held {
+    @wait_until(now + 1s)
+    return :held
+  }
+
+  // Its first try was cut short, or an older build made its tries.
+  if @tries > 0 and not @is_retry {
+    @wait_until(now)
+    return :moved_to_retries
+  }
+
+  @tries += 1
+  :try_begun
 }
 
 fn Delivery.end_try(edit self, outcome: Outcome, obstacles: Obstacles, now: Moment) {

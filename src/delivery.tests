@@ -14,8 +14,8 @@ test "a mail that the relay put off is tried again, no sooner than it asked" {
 
   var delivery = after([:begin_try, :hand_over(1), :end_try(1, :deferred(5m))])
   expect delivery.due_at == start + 5m
-  expect delivery.apply(:begin_try, Obstacles {}, start)
-    and delivery.apply(:hand_over(2), Obstacles {}, start)
+  expect delivery.apply(:begin_try, Obstacles {}, start) is :try_begun
+  expect delivery.apply(:hand_over(2), Obstacles {}, start) is :handed_over
 }
 
 // After a first try that's cut short, one begin moves the mail to the retries, and the next tries
@@ -74,8 +74,22 @@ test "a superseded or expired mail doesn't go, but one that's sending runs to it
 test "a held mail uses no try, and is due again within a second" {
   held = Obstacles { is_held: true }
   var delivery = after([])
-  expect not delivery.apply(:begin_try, held, start)
+  expect delivery.apply(:begin_try, held, start) is :held
   expect delivery == Delivery { status: :waiting, tries: 0, due_at: start + 1s }
   expect meeting(held, [:begin_try], :hand_over(1)) is :waiting
   expect meeting(Obstacles { ..held, expires_at: start }, [], :begin_try) is :expired
+}
+
+fn effect_of_beginning(earlier: [Event], obstacles: Obstacles = Obstacles {}) -> Effect {
+  var delivery = after(earlier)
+  delivery.apply(:begin_try, obstacles, start)
+}
+
+test "the answer to beginning a try says what was done" {
+  expect effect_of_beginning([]) is :try_begun
+  expect effect_of_beginning([], Obstacles { is_held: true }) is :held
+  expect effect_of_beginning([], Obstacles { is_superseded: true }) is :ended_with_alert
+  expect effect_of_beginning([:begin_try]) is :moved_to_retries
+  expect effect_of_beginning([:begin_try, :hand_over(1)]) is :given_up
+  expect effect_of_beginning([:cancel]) is :ignored
 }

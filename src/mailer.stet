@@ -47,7 +47,7 @@ fn retry_refused(_: Supervisor, edit tx: Tx, id: Int) -> Retried {
   for delivery_id in tx.all<Int>(
     "select id from {outbox.deliveries()} where alert_id = {id} and status = 'refused' order by id"
   ) {
-    if outbox.apply(edit tx, delivery_id, :retry) { retried += 1 }
+    if outbox.apply(edit tx, delivery_id, :retry) is :requeued { retried += 1 }
   }
 
   Retried { retried }
@@ -93,16 +93,15 @@ fn begin(edit tx: Tx, entry: Entry, _was_cut_short: Bool) -> Try? {
   claim if succeeds and result is some(this) {
     this.delivery_id == entry.id
       and this.number == entry.delivery.tries + 1
-      and outbox.apply(id: entry.id, event: :begin_try) returned true
+      and outbox.apply(id: entry.id, event: :begin_try) returned :try_begun
   }
 
   // It goes to the delivery's own address, and is only canceled if its list has been removed.
   claim if succeeds and result is some(this) { smtp.Address.parse(entry.address) == this.address }
   claim before outbox.apply(_, _, event) { event is not :cancel or entry.list_id is none }
 
-  if entry.list_id is none and outbox.apply(edit tx, entry.id, :cancel) { return none }
-  if not outbox.apply(edit tx, entry.id, :begin_try) { return none }
-  if entry.delivery.status is not :waiting { return none }
+  if entry.list_id is none and outbox.apply(edit tx, entry.id, :cancel) is :canceled { return none }
+  if outbox.apply(edit tx, entry.id, :begin_try) is not :try_begun { return none }
 
   approved = row.required(tx.one<Approved>("""
     select headline, area, text, written_at from {alert_tables.revisions()}
@@ -159,12 +158,13 @@ fn send(relay: mail.Relay, sender: smtp.Address, this: Try) -> Report {
   verdict = mail.try_send_smtp_if(relay, this.key, message, patience, confirm: () => {
     // A try that has been replaced, or whose delivery was canceled, is told no and stops here.
     claim if succeeds and result {
-      last outbox.apply(_, id, event) returned true
+      last outbox.apply(_, id, event) returned :handed_over
         and id == this.delivery_id
         and event == :hand_over(this.number)
     }
 
-    db.transaction(tx => outbox.apply(edit tx, this.delivery_id, :hand_over(this.number)))
+    effect = db.transaction(tx => outbox.apply(edit tx, this.delivery_id, :hand_over(this.number)))
+    effect is :handed_over
   })
 
   if verdict is :retry(e) | :busy(e) | :give_up(e, _) | :outcome_unknown(e) {

@@ -4,7 +4,7 @@ import server/db { Tx }
 import server/row
 import server/tables
 import ./alert_tables
-import ./delivery { Delivery, Event, Obstacles }
+import ./delivery { Delivery, Effect, Event, Obstacles }
 import ./lineage
 import ./lists
 
@@ -99,9 +99,8 @@ fn obstacles_to(edit tx: Tx, entry: Entry) -> Obstacles {
     """))
 }
 
-// The only way to change a delivery, apart from ending its wait for good. Returns whether the event
-// applied.
-pub fn apply(edit tx: Tx, id: Int, event: Event) -> Bool {
+// The only way to change a delivery, apart from ending its wait for good.
+pub fn apply(edit tx: Tx, id: Int, event: Event) -> Effect {
   claim if succeeds {
     any Delivery.apply(_, given, _, _) returned answer { given == event and answer == result }
   }
@@ -109,7 +108,7 @@ pub fn apply(edit tx: Tx, id: Int, event: Event) -> Bool {
   entry = tx.find_for_update<Entry>(Deliveries.rows(), id) else panic("a delivery is never deleted")
   obstacles = obstacles_to(edit tx, entry)
   var changed = copy entry
-  applied = changed.delivery.apply(event, obstacles, Clock.now())
+  effect = changed.delivery.apply(event, obstacles, Clock.now())
   tx.save(Deliveries.rows(), entry, changed)
-  applied
+  effect
 }
