@@ -1,5 +1,6 @@
 // The routes that show alerts, and who wrote and approved each revision.
 import error
+import format { Flat }
 import json { Json }
 import sql { Row }
 import server/db { Page, Tx }
@@ -23,12 +24,9 @@ pub type State = superseded | expired | current | draft
 pub State is Json
 pub State is Row
 
-// An alert, with its latest revision's headline and area, and the approvals that it needs now.
-pub data Summary is Row {
-  id: Int,
-  revision: Int,
-  headline: Text,
-  area: Text,
+// Where an alert stands, as both the list and its own page show it. `required_approvals` is the
+// number that it needs now.
+pub data Standing is Row {
   required_approvals: Int,
   is_queued: Bool,
   state: State,
@@ -39,7 +37,16 @@ pub data Summary is Row {
   undelivered: Int,
 }
 
-Summary is Json { writes_null = true }
+Standing is Json { writes_null = true }
+
+// A row of the list, with the latest revision's headline and area.
+pub data Summary is Json, Row {
+  id: Int,
+  revision: Int,
+  headline: Text,
+  area: Text,
+  standing: Flat<Standing>,
+}
 
 pub fn summaries() -> sql.Rows<Summary> {
   """
@@ -61,25 +68,18 @@ pub fn summaries() -> sql.Rows<Summary> {
     """
 }
 
-data Filter is http.Query { is_queued: Bool? = none }
-
 // A Bool would take other spellings too, such as 0.
 type TrueOrFalse = Text where it is "true" | "false", "must be true or false"
 
-// Unlike an empty `is_queued`, an empty one of these is refused.
-data StandingFilter { state: State? = none, has_undelivered: TrueOrFalse? = none }
-StandingFilter is http.Query { null_is_none = false }
+// An empty `is_queued` is read as `some(none)`, and filters nothing. The others can't be empty.
+data Filter { is_queued: Bool?? = none, state: State? = none, has_undelivered: TrueOrFalse? = none }
+Filter is http.Query { null_is_none = false }
 
-fn list_alerts(
-  _: SignedIn<Text>,
-  filter: Filter,
-  standing: StandingFilter,
-  paging: owned.Wanted<100>,
-) -> Page<Summary> {
+fn list_alerts(_: SignedIn<Text>, filter: Filter, paging: owned.Wanted<100>) -> Page<Summary> {
   var rows = summaries()
-  if filter.is_queued is some(is_queued) { rows = rows.where("is_queued = {is_queued}") }
-  if standing.state is some(state) { rows = rows.where("state = {state}") }
-  if standing.has_undelivered is some(has_any) {
+  if filter.is_queued is some(some(is_queued)) { rows = rows.where("is_queued = {is_queued}") }
+  if filter.state is some(state) { rows = rows.where("state = {state}") }
+  if filter.has_undelivered is some(has_any) {
     rows = if has_any == "true" {
       rows.where("id in (select alert_id from {outbox.undelivered()})")
     } else {
@@ -112,23 +112,14 @@ data ApprovalView is Json, Row {
 
 data DeliveryView is Json, Row { address: Text, status: Status, tries: Int }
 
-data AlertView {
+data AlertView is Json {
   id: Int,
   revision: Int,
-  required_approvals: Int,
-  is_queued: Bool,
-  state: State,
-  follows: Int?,
-  copied_from: Int?,
-  superseded_by: Int?,
-  expires_at: Moment?,
-  undelivered: Int,
+  standing: Flat<Standing>,
   revisions: List<RevisionView>,
   approvals: List<ApprovalView>,
   deliveries: List<DeliveryView>,
 }
-
-AlertView is Json { writes_null = true }
 
 fn show_alert(_: SignedIn<Text>, edit tx: Tx, id: Int) -> AlertView {
   summary = error.found(tx.one<Summary>("select * from {summaries()} summary where id = {id}"))
@@ -136,14 +127,7 @@ fn show_alert(_: SignedIn<Text>, edit tx: Tx, id: Int) -> AlertView {
   AlertView {
     id,
     revision: summary.revision,
-    required_approvals: summary.required_approvals,
-    is_queued: summary.is_queued,
-    state: summary.state,
-    follows: summary.follows,
-    copied_from: summary.copied_from,
-    superseded_by: summary.superseded_by,
-    expires_at: summary.expires_at,
-    undelivered: summary.undelivered,
+    standing: summary.standing,
     revisions: tx.all<RevisionView>("""
       select number, headline, area, text, expires_at, person.name as author, written_at
       from {alert_tables.revisions()}
