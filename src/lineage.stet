@@ -17,27 +17,29 @@ pub fn links() -> sql.Rows<Link> {
     """
 }
 
-// Returns an alert as its follow-ups see it. Fails with 404 if there's no such alert.
-pub fn as_earlier(edit tx: Tx, id: Int) -> Earlier {
-  error.found(tx.one<Earlier>("""
-    select alert.id, area, is_queued, superseded_by is not null as is_superseded from {alerts()}
-    join {revisions()} on revision.alert_id = alert.id and revision.number = alert.revision
-    join {links()} link on link.alert_id = alert.id
-    where alert.id = {id}
-    """))
-}
+data Latest is Row { original: Original, is_queued: Bool }
 
-// Returns what a copy of an alert starts from. It's all from one revision, and those never change,
-// so this needs no lock. Fails with 404 if there's no such alert.
-pub fn as_original(edit tx: Tx, id: Int) -> Original {
-  error.found(tx.one<Original>("""
-    select alert.id, alert.revision, headline, area, text, expires_at,
+// The alert with its latest revision, which is what a follow-up or a copy starts from.
+fn latest(id: Int) -> sql.Rows<Latest> {
+  """
+    select alert.id, alert.revision, headline, area, text, expires_at, is_queued,
       superseded_by is not null as is_superseded
     from {alerts()}
     join {revisions()} on revision.alert_id = alert.id and revision.number = alert.revision
     join {links()} link on link.alert_id = alert.id
     where alert.id = {id}
-    """))
+    """
+}
+
+// Returns an alert as its follow-ups see it. Fails with 404 if there's no such alert.
+pub fn as_earlier(edit tx: Tx, id: Int) -> Earlier {
+  error.found(tx.one<Earlier>("select id, area, is_queued, is_superseded from {latest(id)} latest"))
+}
+
+// Returns what a copy of an alert starts from. It's all from one revision, and those never change,
+// so this needs no lock. Fails with 404 if there's no such alert.
+pub fn as_original(edit tx: Tx, id: Int) -> Original {
+  error.found(tx.one<Latest>("select * from {latest(id)} latest")).original
 }
 
 pub fn followed_by(edit tx: Tx, id: Int) -> Earlier? {
