@@ -2,8 +2,8 @@
 import maps
 import sql { Row }
 import ./access { Actor }
-import ./expiry { Expiry }
-import ./wording { Area, NewBody, NewHeadline, NewWording, Wording }
+import ./expiry
+import ./wording { Area, NewBody, NewHeadline, NewWording, Wording, can_be_seen }
 
 // Every change loads all of an alert's revisions, so their number needs a limit.
 pub const max_revisions = 100
@@ -117,7 +117,14 @@ pub type Refusal =
   | invisible_text
 
 // `seen` is the revision that the author was looking at, so they can't overwrite an edit unseen.
-pub fn Alert.revise(edit self, author: Actor, seen: Int, new: NewWording, context: Context) {
+pub fn Alert.revise(
+  edit self,
+  author: Actor,
+  seen: Int,
+  new: NewWording,
+  expires_at: Moment?,
+  context: Context,
+) {
   claim succeeds
     == (author.role is :author | :supervisor
       and not old @progress.is_queued
@@ -126,7 +133,7 @@ pub fn Alert.revise(edit self, author: Actor, seen: Int, new: NewWording, contex
       and (if context.earlier is some(earlier) {
         earlier.is_queued and not earlier.is_superseded and new.area == earlier.area
       })
-      and (if new.expires_at is some(ends) { context.now < ends.at }))
+      and (if expires_at is some(ends) { context.now < ends }))
 
   claim if succeeds { @progress.revision == seen + 1 }
   claim if succeeds {
@@ -134,14 +141,13 @@ pub fn Alert.revise(edit self, author: Actor, seen: Int, new: NewWording, contex
       and added.wording.headline == new.headline
       and added.wording.area == new.area
       and added.wording.text == new.text
-      and added.expires_at == new.expires_at?.at
+      and added.expires_at == expires_at
       and added.author_id == author.id
   }
 
   // No approval carries over to the new text.
   claim if succeeds and (old self).is_valid() { @approval_count() == 0 and not @progress.is_queued }
 
-  expires_at = new.expires_at?.at
   if author.role is :admin { fail Refusal.wrong_role }
   if expiry.has_come(expires_at, context.now) { fail Refusal.past_expiry }
   if @progress.is_queued { fail Refusal.already_queued }
@@ -153,9 +159,8 @@ pub fn Alert.revise(edit self, author: Actor, seen: Int, new: NewWording, contex
     if new.area != earlier.area { fail Refusal.wrong_area }
   }
 
-  wording = Wording { headline: new.headline, area: new.area, text: new.text }
   @progress.revision += 1
-  @revisions[@progress.revision] = Revision { author_id: author.id, wording, expires_at }
+  @revisions[@progress.revision] = Revision { author_id: author.id, wording: new, expires_at }
 }
 
 // Gives a new alert the original's words and expiry, as its first revision.
@@ -194,14 +199,9 @@ pub fn Alert.start_as_copy(
   if area == original.wording.area { fail Refusal.same_area }
 
   // An earlier build may have stored words that a new draft can't have.
-  new = NewWording {
-    headline: NewHeadline.of(original.wording.headline) else fail Refusal.invisible_headline,
-    area,
-    text: NewBody.of(original.wording.text) else fail Refusal.invisible_text,
-    expires_at: original.expires_at.map(at => Expiry { at }),
-  }
-
-  @revise(author, 0, new, context)
+  if not can_be_seen(original.wording.headline) { fail Refusal.invisible_headline }
+  if not can_be_seen(original.wording.text) { fail Refusal.invisible_text }
+  @revise(author, 0, Wording { ..original.wording, area }, original.expires_at, context)
 }
 
 // An approval names its revision, so it can't land on text that the approver hasn't seen.

@@ -3,12 +3,12 @@ import ./access { acting }
 const today = Context { now: Moment.epoch() }
 
 fn saying(text: wording.NewBody) -> NewWording {
-  NewWording { headline: "Flood", area: "Riverside", text }
+  Wording { headline: "Flood", area: "Riverside", text }
 }
 
 fn drafted_by(author: Str) -> Alert {
   var alert = unwritten(2)
-  alert.revise(acting(author), 0, saying("Leave now."), today)
+  alert.revise(acting(author), 0, saying("Leave now."), none, today)
   alert
 }
 
@@ -21,13 +21,13 @@ test "an alert is queued by its second approver, and then can't change" {
   alert.approve(acting("sue"), 1, today)
   expect alert.progress.is_queued
   expect alert.approve(acting("sid"), 1, today) fails :already_queued
-  expect alert.revise(acting("ann"), 1, saying("Stay home."), today) fails :already_queued
+  expect alert.revise(acting("ann"), 1, saying("Stay home."), none, today) fails :already_queued
 }
 
 test "an edit voids the approvals, even if it changes nothing" {
   var alert = drafted_by("ann")
   alert.approve(acting("sam"), 1, today)
-  alert.revise(acting("ann"), 1, saying(each("Leave now.", "Stay home.")), today)
+  alert.revise(acting("ann"), 1, saying(each("Leave now.", "Stay home.")), none, today)
   expect alert.approve(acting("sue"), 1, today) fails :stale_revision
   expect alert.approve(acting("sue"), each(-1, 0, 3), today) fails :no_such_revision
 
@@ -39,24 +39,30 @@ test "an edit voids the approvals, even if it changes nothing" {
 
 test "someone who wrote an earlier revision can't approve a later one" {
   var alert = drafted_by("sam")
-  alert.revise(acting("sue"), 1, saying("Stay home."), today)
-  alert.revise(acting("ann"), 2, saying("Stay upstairs."), today)
+  alert.revise(acting("sue"), 1, saying("Stay home."), none, today)
+  alert.revise(acting("ann"), 2, saying("Stay upstairs."), none, today)
   expect alert.approve(acting(each("sam", "sue", "ann")), 3, today) fails :own_text
 }
 
 test "each change needs its role" {
   var alert = unwritten(1)
-  expect alert.revise(acting("admin", :admin), 0, saying("Leave now."), today) fails :wrong_role
-  alert.revise(acting("ann", :author), 0, saying("Leave now."), today)
+  expect alert.revise(
+    acting("admin", :admin),
+    0,
+    saying("Leave now."),
+    none,
+    today,
+  ) fails :wrong_role
+  alert.revise(acting("ann", :author), 0, saying("Leave now."), none, today)
   expect alert.approve(acting("abe", each(:author, :admin)), 1, today) fails :wrong_role
 }
 
 test "an expiry has come at that very time" {
   var alert = drafted_by("ann")
-  ending = NewWording { ..saying("Stay home."), expires_at: expiry.Expiry { at: today.now + 1s } }
-  (just_before, on_time) = (Context { now: today.now + 1s - 1us }, Context { now: today.now + 1s })
-  expect alert.revise(acting("ann"), 1, ending, on_time) fails :past_expiry
-  alert.revise(acting("ann"), 1, ending, just_before)
+  (words, ends) = (saying("Stay home."), today.now + 1s)
+  (just_before, on_time) = (Context { now: ends - 1us }, Context { now: ends })
+  expect alert.revise(acting("ann"), 1, words, ends, on_time) fails :past_expiry
+  alert.revise(acting("ann"), 1, words, ends, just_before)
   expect alert.approve(acting("sam"), 2, on_time) fails :expired
   alert.approve(acting("sam"), 2, just_before)
 }
@@ -71,7 +77,13 @@ test "any steps queue an alert exactly when the spec says" (steps: List<Step>) {
     if approvers.size == 2 { break }
     match step {
       :edits(person) => {
-        alert.revise(acting(person.name), alert.progress.revision, saying("Stay home."), today)
+        alert.revise(
+          acting(person.name),
+          alert.progress.revision,
+          saying("Stay home."),
+          none,
+          today,
+        )
         writers.add(person)
         approvers = Set()
       }

@@ -9,7 +9,7 @@ import ./alert_store
 import ./expiry { Expiry }
 import ./lineage
 import ./lists
-import ./wording { Area, NewBody, NewHeadline, NewWording }
+import ./wording { Area, NewBody, NewHeadline, NewWording, Wording }
 
 pub fn add_routes(edit router: http.Router<Text>) {
   router.change("POST /alerts", draft)
@@ -37,23 +37,23 @@ fn outcome(id: Int, saved: Alert) -> Outcome {
   }
 }
 
-fn draft(writer: Writer, edit tx: Tx, wording: NewWording) -> Created<Outcome> {
+// Each body lists its own fields. Sharing them through a `format.Flat` would change which bad field
+// a 400 names.
+data Draft is Json { headline: NewHeadline, area: Area, text: NewBody, expires_at: Expiry? = none }
+
+fn draft(writer: Writer, edit tx: Tx, sent: Draft) -> Created<Outcome> {
+  wording = Wording { headline: sent.headline, area: sent.area, text: sent.text }
   id = alert_store.add(edit tx, :fresh)
-  Created(add_revision(edit tx, writer, id, 0, wording))
+  Created(add_revision(edit tx, writer, id, 0, wording, sent.expires_at))
 }
 
 data FollowUp is Json { headline: NewHeadline, text: NewBody, expires_at: Expiry? = none }
 
 fn follow_up(writer: Writer, edit tx: Tx, id: Int, sent: FollowUp) -> Created<Outcome> {
-  wording = NewWording {
-    headline: sent.headline,
-    area: lineage.as_earlier(edit tx, id).area,
-    text: sent.text,
-    expires_at: sent.expires_at,
-  }
-
+  area = lineage.as_earlier(edit tx, id).area
+  wording = Wording { headline: sent.headline, area, text: sent.text }
   new_id = alert_store.add(edit tx, :follow_up_of(id))
-  Created(add_revision(edit tx, writer, new_id, 0, wording))
+  Created(add_revision(edit tx, writer, new_id, 0, wording, sent.expires_at))
 }
 
 data Destination is Json { area: Area }
@@ -89,24 +89,25 @@ data Edit is Json {
 }
 
 fn edit_draft(writer: Writer, edit tx: Tx, id: Int, sent: Edit) -> Created<Outcome> {
-  wording = NewWording {
-    headline: sent.headline,
-    area: sent.area,
-    text: sent.text,
-    expires_at: sent.expires_at,
-  }
-
-  Created(add_revision(edit tx, writer, id, sent.replaces_revision, wording))
+  wording = Wording { headline: sent.headline, area: sent.area, text: sent.text }
+  Created(add_revision(edit tx, writer, id, sent.replaces_revision, wording, sent.expires_at))
 }
 
-fn add_revision(edit tx: Tx, writer: Writer, id: Int, seen: Int, wording: NewWording) -> Outcome {
+fn add_revision(
+  edit tx: Tx,
+  writer: Writer,
+  id: Int,
+  seen: Int,
+  wording: NewWording,
+  expires: Expiry?,
+) -> Outcome {
   claim if succeeds { lists.check_has_lists(area: wording.area) returned _ }
 
   saved = alert_store.update(
     edit tx,
     id,
     writer.actor,
-    (stored, who, context) => stored.revise(who, seen, wording, context),
+    (stored, who, context) => stored.revise(who, seen, wording, expires?.at, context),
   )
 
   // Catch a misspelled area now, since mending it later would void the approvals.

@@ -53,6 +53,17 @@ test "a new draft can't name a revision to replace" {
   })
 }
 
+test "of several bad fields, the first that was sent is the one that's named" {
+  with_team(team => {
+    id = post_draft(team.ann).int_at("id")
+    for path in ["/alerts", "/alerts/{id}/revisions", "/alerts/{id}/follow-ups"] {
+      expect team.ann.post(path, `{"text":" ","expires_at":"soon"}`).text_at("field") == "text"
+      expect team.ann.post(path, `{"expires_at":"soon","text":" "}`).text_at("field")
+        == "expires_at"
+    }
+  })
+}
+
 test "an edit is refused if its area has no lists, and then voids no approval" {
   with_team(team => {
     id = post_draft(team.ann, "Leave now.").int_at("id")

@@ -1,8 +1,6 @@
 // What people type into an alert. The limits leave out whatever mail couldn't carry unchanged.
-import json { Json }
 import sql { Row }
 import unicode
-import ./expiry { Expiry }
 
 // Mail turns a control character in a subject into a space, and drops the spaces at its ends.
 fn is_one_line(text: Str) -> Bool {
@@ -28,17 +26,16 @@ pub type Body = Text
     "must be 1 to 10,000 characters of plain text"
 
 // The words of a stored revision. These types are tested each time that one is loaded, so a new
-// rule belongs on NewWording, or older alerts could no longer be edited or mailed.
+// rule belongs on the types below, or older alerts could no longer be edited or mailed.
 pub data Wording { headline: Headline, area: Area, text: Body }
 pub Wording is Row
 
-fn can_be_seen(text: Str) -> Bool {
+pub fn can_be_seen(text: Str) -> Bool {
   text.chars.any(char => not char.is_space() and not unicode.is_default_ignorable(char))
 }
 
 pub type NewHeadline = Headline where can_be_seen(it), "must have a character that can be seen"
 pub type NewBody = Body where can_be_seen(it), "must have a character that can be seen"
 
-// The words of a draft or an edit, and when they expire.
-pub data NewWording { headline: NewHeadline, area: Area, text: NewBody, expires_at: Expiry? = none }
-pub NewWording is Json
+// The words of a revision that's about to be added.
+pub type NewWording = Wording where can_be_seen(it.headline) and can_be_seen(it.text)
