@@ -115,6 +115,8 @@ pub type Refusal =
   | same_area
   | invisible_headline
   | invisible_text
+  | retry_of_expired
+  | retry_of_superseded
 
 // `seen` is the revision that the author was looking at, so they can't overwrite an edit unseen.
 pub fn Alert.revise(

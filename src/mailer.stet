@@ -16,6 +16,7 @@ import ./alert_tables
 import ./delivery { Outcome }
 import ./history { State }
 import ./outbox { Entry }
+import ./refusals
 import ./wording { Wording }
 
 // One try at one delivery. The mail's Message-ID is made from `key`.
@@ -39,9 +40,8 @@ data Retried is Json { retried: Int }
 fn retry_refused(_: Supervisor, edit tx: Tx, id: Int) -> Retried {
   state =
     error.found(tx.one<State>("select state from {history.summaries()} summary where id = {id}"))
-  if state is :superseded | :expired {
-    fail error.conflict("The alert is {state}.", code: "{state}")
-  }
+  if state is :superseded { fail refusals.error_for(:retry_of_superseded) }
+  if state is :expired { fail refusals.error_for(:retry_of_expired) }
 
   var retried = 0
   for delivery_id in tx.all<Int>(

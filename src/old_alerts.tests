@@ -60,6 +60,7 @@ test "a stored draft that nobody can see can't be copied until it's edited" {
     id = store_invisible_draft(team, headline)
     reply = post_copy(team.ann, id, "Hilltop")
     expect reply.status() == 400 and reply.text_at("field") == field
+    expect reply.body == post_edit(team.ann, id, 1, "\u{200b}", new_headline: headline).body
     expect team.ann.get("/alerts").int_at("items.size") == 1
 
     _ = post_edit(team.ann, id, 1, "Leave now.")

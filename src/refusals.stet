@@ -2,6 +2,7 @@
 import error
 import ./alert { Refusal }
 import ./database
+import ./wording
 
 pub fn error_for(refusal: Refusal) -> error.Error {
   match refusal {
@@ -20,11 +21,15 @@ pub fn error_for(refusal: Refusal) -> error.Error {
     :not_queued => error.conflict("A draft can't be followed.", code: "{refusal}")
     :superseded => error.conflict("A follow-up has superseded the alert.", code: "{refusal}")
     :same_area => error.conflict("The alert is already for that area.", code: "{refusal}")
-    :invisible_headline =>
-      error.with_field(error.bad_request("must have a character that can be seen"), "headline")
-    :invisible_text =>
-      error.with_field(error.bad_request("must have a character that can be seen"), "text")
+    :invisible_headline => invisible("headline")
+    :invisible_text => invisible("text")
+    :retry_of_expired => error.conflict("The alert is expired.", code: "expired")
+    :retry_of_superseded => error.conflict("The alert is superseded.", code: "superseded")
   }
+}
+
+fn invisible(field: Str) -> error.Error {
+  error.with_field(error.bad_request("{wording.invisible_message}"), field)
 }
 
 // An approval that's too late only at its commit is refused by the database, which gives no code.

@@ -34,6 +34,9 @@ pub fn can_be_seen(text: Str) -> Bool {
   text.chars.any(char => not char.is_space() and not unicode.is_default_ignorable(char))
 }
 
+// A `where` only takes a literal, so the next two repeat this. A test keeps all three the same.
+pub const invisible_message: Literal = "must have a character that can be seen"
+
 pub type NewHeadline = Headline where can_be_seen(it), "must have a character that can be seen"
 pub type NewBody = Body where can_be_seen(it), "must have a character that can be seen"
 
