@@ -57,12 +57,12 @@ pub fn update(
 
   // The earlier alert's waiting mail is stopped exactly when its follow-up's is added.
   claim before outbox.supersede_waiting(_, earlier_id) {
-    last lineage.followed_by(_, _) returned some(earlier) and earlier.id == earlier_id
+    last lineage.predecessor_of(_, _) returned some(earlier) and earlier.id == earlier_id
   }
 
   claim if succeeds {
     (outbox.supersede_waiting called)
-      == (outbox.add called and lineage.followed_by returned some(_))
+      == (outbox.add called and lineage.predecessor_of returned some(_))
   }
 
   claim if succeeds {
@@ -73,7 +73,7 @@ pub fn update(
 
   (lapsed, setting) = (role_losses.lapsed_approvals(edit tx, id), policy.required_approvals())
   context = Context {
-    earlier: lineage.followed_by(edit tx, id),
+    earlier: lineage.predecessor_of(edit tx, id),
     original_writers: lineage.original_writers(edit tx, id),
     now: Clock.now(),
   }

@@ -51,11 +51,11 @@ pub data Summary is Json, Row {
 pub fn summaries() -> sql.Rows<Summary> {
   """
     select alert.id, alert.revision, latest.headline, latest.area, alert.is_queued,
-      alert.follows, alert.copied_from, link.superseded_by, latest.expires_at,
+      alert.follows, alert.copied_from, supersession.superseded_by, latest.expires_at,
       case when alert.is_queued then alert.required_approvals
         else greatest(alert.required_approvals, {policy.required_approvals()})
       end as required_approvals,
-      case when link.superseded_by is not null then 'superseded'
+      case when supersession.superseded_by is not null then 'superseded'
         when latest.expires_at <= {Clock.now()} then 'expired'
         when alert.is_queued then 'current'
         else 'draft'
@@ -64,7 +64,7 @@ pub fn summaries() -> sql.Rows<Summary> {
     from {alert_tables.alerts()}
     join {alert_tables.revisions()} latest
       on latest.alert_id = alert.id and latest.number = alert.revision
-    join {lineage.links()} link on link.alert_id = alert.id
+    join {lineage.supersessions()} supersession on supersession.alert_id = alert.id
     """
 }
 

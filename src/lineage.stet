@@ -5,11 +5,11 @@ import server/db { Tx }
 import ./alert { Earlier, Original }
 import ./alert_tables { alerts, revisions }
 
-pub data Link is Row { alert_id: Int, superseded_by: Int? }
+pub data Supersession is Row { alert_id: Int, superseded_by: Int? }
 
 // Gives each alert the follow-up that superseded it, if any. For a queued alert, that's its queued
 // follow-up. For a draft, it's the one that was queued in the draft's place.
-pub fn links() -> sql.Rows<Link> {
+pub fn supersessions() -> sql.Rows<Supersession> {
   """
     select alert.id as alert_id, successor.id as superseded_by from {alerts()}
     left join {alerts()} successor on successor.is_queued
@@ -26,7 +26,7 @@ fn latest(id: Int) -> sql.Rows<Latest> {
       superseded_by is not null as is_superseded
     from {alerts()}
     join {revisions()} on revision.alert_id = alert.id and revision.number = alert.revision
-    join {links()} link on link.alert_id = alert.id
+    join {supersessions()} supersession on supersession.alert_id = alert.id
     where alert.id = {id}
     """
 }
@@ -42,7 +42,8 @@ pub fn as_original(edit tx: Tx, id: Int) -> Original {
   error.found(tx.one<Latest>("select * from {latest(id)} latest")).original
 }
 
-pub fn followed_by(edit tx: Tx, id: Int) -> Earlier? {
+// Returns the alert that this one follows, if it's a follow-up.
+pub fn predecessor_of(edit tx: Tx, id: Int) -> Earlier? {
   follows =
     try tx.one<Int>("select follows from {alerts()} where id = {id} and follows is not null")
   as_earlier(edit tx, follows)

@@ -110,8 +110,8 @@ test "whatever fails, a list gets an alert at most once, and its status is hones
     _ = post_approval(team.sue, id, 1)
     expect becomes_true(20m, () => team.statuses(id)[0] is "sent" | "unknown")
     wait(30s)
-    copies = since.outgoing_calls("MAIL").size
-    expect copies == 1 or (copies == 0 and team.statuses(id) == ["unknown"])
+    mails = since.outgoing_calls("MAIL").size
+    expect mails == 1 or (mails == 0 and team.statuses(id) == ["unknown"])
   })
 }
 
@@ -206,7 +206,7 @@ test "a mail that the relay took but never confirmed isn't sent again" {
   })
 }
 
-// Begins a try at the only delivery, as a copy of the server would.
+// Begins a try at the only delivery, as a server would.
 fn begin_try() -> Try? {
   db.transaction(tx => {
     begin(edit tx, row.required(tx.one<Entry>("select * from {outbox.deliveries()}")), false)
@@ -258,8 +258,8 @@ test "a try that's been replaced or canceled doesn't complete its mail" {
       }
 
       expect (send(relay, sender, stalled).outcome is :accepted) == (meanwhile is :nothing)
-      copies = if meanwhile is :nothing | :replaced_and_sent { 1 } else { 0 }
-      expect since.outgoing_calls("MAIL").size == copies
+      mails = if meanwhile is :nothing | :replaced_and_sent { 1 } else { 0 }
+      expect since.outgoing_calls("MAIL").size == mails
     }
   })
 }

@@ -1,5 +1,5 @@
 // A county warning desk, where authors draft alerts, supervisors approve them, and approved alerts
-// are mailed to subscriber lists. Any number of copies can share the database.
+// are mailed to subscriber lists. Any number of servers can share the database.
 
 import backoff
 import cores
@@ -60,6 +60,9 @@ claim never uses members.disable except [people.disable]
 
 // One admin can only disable or enable another, so none can change or take over another's account.
 claim never uses members.allowed_by_app except [people.disable, people.enable]
+
+// A person's name is the address that their codes go to, so changing it would hand over their
+// account. This one caller sets the name that they already have.
 claim never uses members.set_name except [people.end_unmailed_codes]
 
 fn add_routes(edit router: http.Router<Text>, relay: mail.Relay, sender: smtp.Address) {
@@ -110,7 +113,7 @@ pub fn main() {
   account.reserve_hash_memory()
   session.bearer_only()
 
-  // Transactions behave as if they ran one at a time, across all copies of the server. So what a
+  // Transactions behave as if they ran one at a time, across all of the servers. So what a
   // handler has checked is still true when it commits.
   var opened = db.open_from_settings(db.all_serializable())
   opened.migrate<database.Migrations>()

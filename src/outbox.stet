@@ -94,7 +94,7 @@ fn obstacles_to(edit tx: Tx, entry: Entry) -> Obstacles {
       exists (select 1 from {deliveries()} where id = {entry.waits_for} and status = 'sending')
         as is_held
     from {alert_tables.revisions()}
-    join {lineage.links()} link using (alert_id)
+    join {lineage.supersessions()} supersession using (alert_id)
     where alert_id = {entry.alert_id} and number = {entry.revision}
     """))
 }

@@ -1,5 +1,5 @@
 #!/usr/bin/env python3
-"""Copying an alert, on two copies of the built server."""
+"""Copying an alert."""
 import sys
 from concurrent.futures import ThreadPoolExecutor
 from functools import partial

@@ -1,5 +1,5 @@
 #!/usr/bin/env python3
-"""Follow-ups and expiry, on two copies of the built server."""
+"""Follow-ups and expiry."""
 import queue
 import sys
 import time

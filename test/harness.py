@@ -1,5 +1,5 @@
-"""Helpers for the scripts, which run two copies of the built server on one database, beside a
-real SMTP listener."""
+"""Helpers for the scripts, each of which runs two built servers on one database, beside a real
+SMTP listener."""
 import email
 import email.policy
 import json

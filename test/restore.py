@@ -1,5 +1,5 @@
 #!/usr/bin/env python3
-"""Restores a real backup, under two copies of the built server."""
+"""Restoring a real backup."""
 import os
 import subprocess
 import sys

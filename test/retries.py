@@ -1,5 +1,5 @@
 #!/usr/bin/env python3
-"""Has two copies of the built server mail an alert while another's retries hang."""
+"""Mailing an alert while another's retries hang."""
 import socket
 import sys
 import time

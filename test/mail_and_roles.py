@@ -1,5 +1,5 @@
 #!/usr/bin/env python3
-"""Runs two copies of the built server on one database, beside a real SMTP listener."""
+"""Mailing approved alerts and taking roles away, with races and at the largest sizes."""
 import sys
 import time
 from concurrent.futures import ThreadPoolExecutor
@@ -111,21 +111,22 @@ def test_largest_alert(desk):
     wait_for(lambda: desk.statuses(later) == ["sent"])
 
 
-def add_approved_copies(model, approver, drafts, revisions):
-    """Through the routes, so many drafts would take up to an hour to write."""
-    copy_drafts = f"""
+def add_filler_drafts(model, approver, drafts, revisions):
+    """Adds drafts that have the model's words and one approval each. Through the routes, so many
+    would take up to an hour to write."""
+    statement = f"""
         with drafts as (
           insert into alert (required_approvals, revision, is_queued)
           select 2, {revisions}, false from generate_series(1, {drafts}) returning id
         ), revisions as (
           insert into revision (alert_id, number, author_id, headline, area, text)
-          select drafts.id, copy_number, author_id, headline, area, text
-          from drafts, generate_series(1, {revisions}) copy_number, revision where alert_id = {model}
+          select drafts.id, new_number, author_id, headline, area, text
+          from drafts, generate_series(1, {revisions}) new_number, revision where alert_id = {model}
         )
         insert into approval (alert_id, revision, approver_id)
         select id, {revisions}, '{approver}' from drafts
         """
-    run_sql(copy_drafts)
+    run_sql(statement)
 
 
 def test_losing_a_role_with_many_of_the_largest_drafts(desk):
@@ -133,7 +134,7 @@ def test_losing_a_role_with_many_of_the_largest_drafts(desk):
     supervisor = hire(desk.admin, "sol", "supervisor")
     person = succeed(supervisor, "GET", "/me")["id"]
     model = desk.draft("Padded", headline="🌊" * 200, text="🌊" * 10_000)
-    add_approved_copies(model, person, drafts=700, revisions=100)
+    add_filler_drafts(model, person, drafts=700, revisions=100)
     newest = succeed(supervisor, "GET", "/alerts")["items"][0]["id"]
     assert desk.show(newest)["approvals"][0]["counts"]
 
@@ -147,7 +148,7 @@ def test_losing_a_role_while_the_drafts_are_being_edited(desk):
     supervisor = hire(desk.admin, "sal", "supervisor")
     person = succeed(supervisor, "GET", "/me")["id"]
     model = desk.draft("Edited")
-    add_approved_copies(model, person, drafts=10_000, revisions=1)
+    add_filler_drafts(model, person, drafts=10_000, revisions=1)
     alert = succeed(supervisor, "GET", "/alerts")["items"][0]["id"]
 
     edit = {"replaces_revision": 1, "headline": "Flood", "area": "Edited", "text": "Stay home."}
@@ -171,7 +172,7 @@ def test_losing_a_role_while_the_last_approval_is_held_up(desk):
     succeed(supervisor, "POST", f"/alerts/{alert}/revisions/1/approvals")
 
     # With these, the two requests read different pages, so they can't conflict by accident.
-    add_approved_copies(alert, person, drafts=1_000, revisions=1)
+    add_filler_drafts(alert, person, drafts=1_000, revisions=1)
     run_sql("analyze approval")
 
     # The approval has counted the earlier one by the time that it waits for the lists.
