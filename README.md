@@ -1,99 +1,86 @@
 # Alert Desk Approvals
 
-An HTTP service on Postgres for a county warning desk. Authors draft alerts, supervisors approve
-them, and an alert with enough approvals is mailed to the subscriber lists for its area. Any number
-of copies can share the database. NOTES.md has the finer rules.
+This is an HTTP service for a county warning desk, which issues public alerts about floods, closures
+and boil-water notices. Authors draft an alert, and supervisors approve it. Once it has enough
+approvals from people who didn't write it, the service mails it to the subscriber lists for its
+area. Any edit voids the approvals that it had. The data is kept in Postgres.
 
-## Running it
-This builds it and serves it at http://127.0.0.1:8080, on a development database, with mail printed
-to the log. Postgres 14 or later has to be installed.
+Start with [a first alert](#a-first-alert). The later parts are about [using the
+desk](#using-the-desk), [operating it](#operating-the-desk), and [what's proved and what's only
+tested](#whats-proved-and-whats-only-tested). NOTES.md has the finer rules.
+
+## A first alert
+You need Stet, curl, and Postgres 14 or later. In this folder, start the server:
 
     export ADMIN_EMAIL=admin@county.example ADMIN_PASSWORD='choose a long one'
     export SMTP=log MAIL_FROM=alerts@county.example REQUIRED_APPROVALS=1
-    stet run
+    stet run 2>&1 | tee desk.log
 
-For production, `stet release` writes the program to out/. Serve it behind a proxy that does TLS and
-sends `X-Forwarded-For`, and set `STET_BEHIND_PROXY`. Otherwise all callers count as one, and a
-stranger's wrong passwords can keep a supervisor from signing in.
+It uses a development database, asks for only one approval, and prints its mail to the log instead
+of sending it. Wait until it prints `ready 8080`.
 
-| Setting | Meaning |
-|-|-|
-| `DATABASE_URL` | The Postgres database |
-| `ADMIN_EMAIL`, `ADMIN_PASSWORD` | An admin, who is added the first time that address is seen |
-| `REQUIRED_APPROVALS` | How many approvals an alert needs. The default is 2. Raising it covers old drafts too |
-| `MAIL_FROM` | The sender's address |
-| `SMTP` | The relay, as `HOST:PORT` |
-| `SMTP_LOGIN` | `user:password@HOST`, if the relay needs a login. That needs TLS |
-| `SMTP_TLS` | `false` for a relay on the same machine that has no TLS |
-| `HOST`, `PORT`, `HOSTS` | Where to listen, and the names to answer to |
-| `STET_BEHIND_PROXY` | `https` behind such a proxy |
+Open another shell in the same folder, and define three helpers. The last one invites a person,
+finds the code that was mailed to them in the log, and uses it to choose their password.
 
-When you upgrade from a build without follow-ups or copying, replace every running server before
-anyone gives an expiry, drafts a follow-up or copies an alert. That build won't start again on the
-database.
+    api() {
+      curl -s "127.0.0.1:8080$2" -H "Authorization: Bearer $1" ${3:+--json} ${3:+"$3"}
+      echo
+    }
+    log_in() {
+      api '' /login "{\"email\": \"$1@county.example\", \"password\": \"$2\"}" |
+        sed 's/.*"token":"\([^"]*\)".*/\1/'
+    }
+    invite() {
+      api $admin /people "{\"email\": \"$1@county.example\", \"role\": \"$2\"}"
+      sleep 2
+      code=$(awk '/ mail: / { last = $NF } END { print last }' desk.log)
+      api '' /password "{\"code\": \"$code\", \"password\": \"$3\"}"
+    }
 
-When you upgrade from a build that had 8 connections to the relay, stop its servers before you start
-this one. Otherwise they cut each other's tries short, which can leave mail `unknown`. That build
-won't start again either. If it ended an invitation whose mail has yet to go, end that again.
-
-## The relay
-For an alert's mail, **the relay has at least 65 seconds for its greeting and for each reply.** A try
-ends once it has waited 195 seconds for one of those, or for three replies that it pipelined, or 10
-minutes for the one that accepts the mail. Connecting and the TLS handshake get 10 seconds each.
-Invitations and codes only wait 20 seconds for the greeting.
-
-Each server opens up to 16 connections for alerts: 8 for first tries, and 8 for retries. So stuck
-addresses can hold up a new alert during their own first tries, but not after.
-
-## Restoring a backup
-A backup brings back the roles, passwords and sessions of its time, and can't tell what was mailed
-since.
-1. Before any server starts on it, run `update st_origin set is_copy = true` there.
-2. Start this build, since an older one would use up that mark. The first start makes every
-   `waiting` or `sending` delivery `unknown`, before any mail goes. It also ends the sessions, codes
-   and invitations, whether or not they were mailed.
-3. Repeat any later demotions and disablings, which are in the log, and send again any invitations
-   that you still want.
-4. **Look over the `unknown` mail, and follow it up.** None of it will go, and the lists may or may
-   not have had it. `GET /alerts?has_undelivered=true` finds those alerts.
-
-Approving a restored draft, or retrying restored mail that was `refused`, may repeat a mail that
-went after the backup was taken.
-
-## Replacing an admin
-1. Restart with the new admin's address in `ADMIN_EMAIL`, and their password in `ADMIN_PASSWORD`.
-   The address can't already have an account.
-2. Sign in as the new admin, and find the old one's `id` in `GET /people`.
-3. `POST /people/:id/disable`. That ends their sessions and keeps them out, even if a server starts
-   with their address in `ADMIN_EMAIL`. If they disable the new admin first, begin again with
-   another address.
-4. Look over who has a role in `GET /people`, including the other admins and anyone who is only
-   invited. The people whom the old admin invited or promoted keep their roles, so disable any that
-   you can't vouch for. Look over `GET /lists` too.
-
-## A first alert
-In another shell, sign in as the admin, add a list, and invite two people:
-
-    api() { curl -s "127.0.0.1:8080$2" -H "Authorization: Bearer $1" ${3:+--json "$3"}; }
-    log_in() { api '' /login "{\"email\": \"$1@county.example\", \"password\": \"$2\"}" |
-      sed 's/.*"token":"\([^"]*\)".*/\1/'; }
+As the admin, give the area Riverside a list, and invite an author and a supervisor:
 
     admin=$(log_in admin 'choose a long one')
     api $admin /lists '{"area": "Riverside", "address": "riverside@lists.example"}'
-    api $admin /people '{"email": "ann@county.example", "role": "author"}'
-    api $admin /people '{"email": "sam@county.example", "role": "supervisor"}'
+    invite ann author 'chosen by ann'
+    invite sam supervisor 'chosen by sam'
 
-Each is mailed a code. Copy those from the log into `ann_code` and `sam_code`, and go on:
+Now Ann drafts an alert, and Sam approves its first revision:
 
-    api '' /password "{\"code\": \"$ann_code\", \"password\": \"chosen by ann\"}"
-    api '' /password "{\"code\": \"$sam_code\", \"password\": \"chosen by sam\"}"
     ann=$(log_in ann 'chosen by ann') sam=$(log_in sam 'chosen by sam')
-
     api $ann /alerts '{"headline": "Flood warning", "area": "Riverside", "text": "Leave now."}'
     api $sam /alerts/1/revisions/1/approvals '{}'
-    api $ann /alerts/1
 
-## Following up, and expiry
+The reply to Sam says that the alert is queued:
+
+```text
+{"id":1,"revision":1,"approvals":1,"required_approvals":1,"is_queued":true}
+```
+
+Within a second, the mail appears in the first shell, with the time before each line. It says "not
+sent" only because `SMTP` is `log`.
+
+```text
+mail: not sent, to "riverside@lists.example": "Flood warning"
+mail:   "Leave now."
+```
+
+The alert's page shows who wrote and approved each revision, and what became of the mail:
+
+    sleep 1; api $ann /alerts/1
+
+It ends with `"deliveries":[{"address":"riverside@lists.example","status":"sent","tries":1}]}`.
+
+Stop the server with Ctrl-C. To run the example again, first remove the database's folder, which
+`stet run` names as it starts.
+
+## Using the desk
+### Who may approve
+Only a supervisor approves. Nobody can approve an alert that they wrote or edited, or a copy that
+was made of it afterward. Words aren't traced from one alert to another in any other way. So if
+someone else retypes or pastes a supervisor's words into a new alert, that supervisor can approve
+it.
+
+### Following up, and expiry
 To correct a queued alert or call it off, draft a follow-up. It's a new alert for the same area, and
 needs its own approvals. Once it's queued, the earlier alert is superseded: its waiting mail is
 never sent, and nor is any other follow-up of it. To say more after that, follow the follow-up.
@@ -111,18 +98,8 @@ approved with the words, so repeat it in each edit. From that time on, the draft
 until it's edited, and no more of the alert's mail begins to go. The mail doesn't mention it, so say
 in the text when the alert ends.
 
-The list and an alert's page show where it stands:
-
-| Field | Meaning |
-|-|-|
-| `state` | The first that applies of `superseded`, `expired`, `current` (it's queued) and `draft` |
-| `follows` | The earlier alert's id, or null |
-| `superseded_by` | The id of the follow-up that superseded it, or null |
-| `expires_at` | In UTC, or null. Each revision shows its own too |
-| `undelivered` | How many of its deliveries are `waiting`, `sending`, `refused`, `unknown` or `expired` |
-
-## Copying to another area
-To give another area the same warning, copy the alert:
+### Copying to another area
+To give another area the same warning, copy the alert. This goes on from the example above:
 
     api $admin /lists '{"area": "Hilltop", "address": "hilltop@lists.example"}'
     api $ann /alerts/1/copies '{"area": "Hilltop"}'
@@ -134,13 +111,22 @@ which is null for any other alert. A superseded or expired alert can't be copied
 The two are separate from then on. **Following one doesn't correct or call off the other,** so
 follow each. The words are copied exactly, so edit any that name the first area.
 
-## Limits
-- A list that's in two areas gets both an alert and its copy, even after the other is called off.
-- Adding a removed list back doesn't bring back its mail.
-- If the relay's login is wrong, each mail tries it for itself, so the relay may see many failures.
-- Losing the database for a while can leave mail `unknown`.
+### Where an alert stands
+The list of alerts and each alert's own page have these fields:
 
-## Routes
+| Field | Meaning |
+|-|-|
+| `state` | The first that applies of `superseded`, `expired`, `current` (it's queued) and `draft` |
+| `follows` | The earlier alert's id, or null |
+| `superseded_by` | The id of the follow-up that superseded it, or null |
+| `expires_at` | In UTC, or null. Each revision shows its own too |
+| `undelivered` | How many of its deliveries are `waiting`, `sending`, `refused`, `unknown` or `expired` |
+
+A delivery is `waiting`, `sending`, `sent` (the relay accepted it), `refused`, `canceled` (its list
+was removed), `superseded` or `expired` (its alert was, before it could go) or `unknown` (it may
+have gone, so it's never sent again).
+
+### Routes
 Bodies are JSON. Send the token from `/login` as `Authorization: Bearer TOKEN`.
 
 | Route | Who | Body, or what it does |
@@ -169,15 +155,108 @@ or a list safe to repeat, send an `Idempotency-Key` header. An error has an `err
 `code`, such as `own_text`, `already_approved`, `stale_revision`, `already_queued`, `no_lists`,
 `not_queued`, `wrong_area`, `same_area`, `superseded` or `expired`.
 
-A delivery is `waiting`, `sending`, `sent` (the relay accepted it), `refused`, `canceled` (its list
-was removed), `superseded` or `expired` (its alert was, before it could go) or `unknown` (it may
-have gone, so it's never sent again).
+## Operating the desk
+### Running it in production
+The command `stet release` writes the program to out/. Serve it behind a proxy that does TLS and
+sends `X-Forwarded-For`, and set `STET_BEHIND_PROXY`. Otherwise all callers count as one, and a
+stranger's wrong passwords can keep a supervisor from signing in.
 
-Nobody can approve an alert that they wrote or edited, or a copy that was made of it afterward.
-Words aren't traced from one alert to another in any other way. So if someone else retypes or pastes
-a supervisor's words into a new alert, that supervisor can approve it.
+Any number of servers can share the database. Each reads these environment variables:
 
-## What's proved
+| Setting | Meaning |
+|-|-|
+| `DATABASE_URL` | The Postgres database |
+| `ADMIN_EMAIL`, `ADMIN_PASSWORD` | An admin, who is added the first time that address is seen |
+| `REQUIRED_APPROVALS` | How many approvals an alert needs. The default is 2. Raising it covers old drafts too |
+| `MAIL_FROM` | The sender's address |
+| `SMTP` | The relay, as `HOST:PORT` |
+| `SMTP_LOGIN` | `user:password@HOST`, if the relay needs a login. That needs TLS |
+| `SMTP_TLS` | `false` for a relay on the same machine that has no TLS |
+| `HOST`, `PORT`, `HOSTS` | Where to listen, and the names to answer to |
+| `STET_BEHIND_PROXY` | `https` behind such a proxy |
+
+### The relay
+For an alert's mail, **the relay has at least 65 seconds for its greeting and for each reply.** A
+try ends once it has waited 195 seconds for one of those, or for three replies that it pipelined, or
+10 minutes for the one that accepts the mail. Connecting and the TLS handshake get 10 seconds each.
+Invitations and codes only wait 20 seconds for the greeting.
+
+Each server opens up to 16 connections for alerts: 8 for first tries, and 8 for retries. So
+addresses at which the relay gets stuck can hold up a new alert during their own first tries, but
+not after. Every 8 of them add 195 seconds, so on one server **24 stuck addresses hold up a new
+alert for nearly 10 minutes.** If the relay only gets stuck once it has the whole mail, every 8 add
+10 minutes.
+
+### Restoring a backup
+A backup brings back the roles, passwords and sessions of its time, and can't tell what was mailed
+since.
+1. Before any server starts on it, run `update st_origin set is_copy = true` there.
+2. Start this build, since an older one would use up that mark. The first start makes every
+   `waiting` or `sending` delivery `unknown`, before any mail goes. It also ends the sessions, codes
+   and invitations, whether or not they were mailed.
+3. Repeat any later demotions and disablings, which are in the log, and send again any invitations
+   that you still want.
+4. **Look over the `unknown` mail, and follow it up.** None of it will go, and the lists may or may
+   not have had it. `GET /alerts?has_undelivered=true` finds those alerts.
+
+Approving a restored draft, or retrying restored mail that was `refused`, may repeat a mail that
+went after the backup was taken.
+
+### Replacing an admin
+1. Restart with the new admin's address in `ADMIN_EMAIL`, and their password in `ADMIN_PASSWORD`.
+   The address can't already have an account.
+2. Sign in as the new admin, and find the old one's `id` in `GET /people`.
+3. `POST /people/:id/disable`. That ends their sessions and keeps them out, even if a server starts
+   with their address in `ADMIN_EMAIL`. If they disable the new admin first, begin again with
+   another address.
+4. Look over who has a role in `GET /people`, including the other admins and anyone who is only
+   invited. The people whom the old admin invited or promoted keep their roles, so disable any that
+   you can't vouch for. Look over `GET /lists` too.
+
+### Upgrading
+When you upgrade from a build without follow-ups or copying, replace every running server before
+anyone gives an expiry, drafts a follow-up or copies an alert. That build won't start again on the
+database.
+
+When you upgrade from a build that had 8 connections to the relay, stop its servers before you start
+this one. Otherwise they cut each other's tries short, which can leave mail `unknown`. That build
+won't start again either. If it ended an invitation whose mail has yet to go, end that again.
+
+### Limits
+- A list that's in two areas gets both an alert and its copy, even after the other is called off.
+- Adding a removed list back doesn't bring back its mail.
+- If the relay's login is wrong, each mail tries it for itself, so the relay may see many failures.
+- Losing the database for a while can leave mail `unknown`.
+
+## What's proved and what's only tested
+### The rules in SPEC.md
+1. **An alert is sent only after it has the required number of approvals, all from different
+   people.** It's proved that an alert is queued exactly when its latest revision has that many
+   approvals, from different accounts and not withdrawn, and that its mail is only asked for once
+   it's queued. Reading the setting and finding who is signed in are only tested.
+2. **None of the approvers wrote or edited the text.** It's proved that no approval counts if it's
+   from the author of any of the alert's revisions. It's also proved that those who were found to
+   have written a copy's original can't approve the copy. Finding them is only tested.
+3. **Every edit makes a new revision, and earlier approvals no longer count.** It's proved that new
+   words are always the next revision, that they start with no approvals, and that only approvals of
+   the latest revision count.
+4. **The text that's mailed is exactly the approved revision's.** This is proved in part. No
+   revision is rewritten, and only the approved one is asked to be mailed. A mail has the headline
+   and text that were loaded for it, and nothing else. Loading the right words, and their arriving
+   unchanged over SMTP, are only tested.
+5. **An alert is mailed at most once to each list, even when a send is retried.** This is proved for
+   one delivery. A try sends one mail at most, and only hands it to the relay if the delivery has
+   become `sending` for that try. Only a `waiting` delivery becomes `sending`, and only for its
+   latest try. It can only go again if that same try learns that the relay didn't accept it. The
+   database refuses a second delivery of an alert to one address. That the mail library obeys, and
+   reads the relay's replies rightly, is only tested. So is the whole rule from end to end, with
+   crashes, lost replies, outages and a try that's been replaced.
+6. **A supervisor's sessions end at once when their role is taken away.** It's proved that a
+   demotion or a disabling always runs the step that ends them. What that step does is only tested.
+7. **Everyone can see who approved which revision.** It's proved that no approval is erased, or
+   moved to another person or revision. What an alert's page shows is only tested.
+
+### Where the proofs stop
 The proofs cover the rules that decide what may happen to an alert or a mail. **What's given to
 those rules, and saving what they decide, is only tested.** That includes:
 - Passing on a request's words, expiry and revision number, the caller, the time and the setting.
@@ -186,21 +265,17 @@ those rules, and saving what they decide, is only tested.** That includes:
 - Adding a new alert, with its `follows` and `copied_from`, and locking, loading and saving one. The
   proofs start from a stored alert that keeps the rules.
 
+### What else is proved
 Whichever route changes an alert:
-- It's queued exactly when its latest revision has the required number of approvals. They're all
-  from different accounts, and none is withdrawn or from the author of any of its revisions.
 - It's never queued on fewer approvals than the setting or its own number. That number rises to the
   setting, and never falls.
 - It isn't queued once its expiry has come.
 - Only a supervisor adds an approval, in their own name and to the latest revision.
-- Nobody approves a copy if they had written or edited its original when it was copied.
 - A draft's approval is withdrawn exactly when its giver has lost the role since, and it stays so.
-- New words are always the next revision, in their writer's name, and start with no approvals. An
-  admin never writes one.
-- No revision is rewritten, and no approval is erased or moved to another person or revision. Once
-  the alert is queued, its revisions and approvals don't change at all.
-- It only asks for deliveries of the approved revision, to that revision's area. That every list
-  there gets one is only tested.
+- A revision is always in its writer's name, and an admin never writes one.
+- Once the alert is queued, its revisions and approvals don't change at all.
+- Its mail is only asked for in the approved revision's area. That every list there gets a delivery
+  is only tested.
 - A follow-up has the earlier alert's area, and can only be written if that alert was queued. Once
   one follow-up is queued, the others can't be edited, approved or queued.
 - Queuing a follow-up always runs two steps: one supersedes the earlier alert's waiting mail, and
@@ -216,12 +291,7 @@ For an edit, an approval and a copy:
 - Copying only changes the new alert, which follows nothing.
 
 For mail:
-- A mail has the headline and text that were loaded for it, and nothing else. It goes to the
-  delivery's address alone. **That those are the approved revision's words is only tested.**
-- A try sends one mail at most, and only hands it to the relay if the delivery has become `sending`
-  for that try.
-- Only a `waiting` delivery becomes `sending`, and only for its latest try. It can only go again if
-  that same try learns that the relay didn't accept it.
+- A mail goes to its delivery's address alone.
 - No try begins, and no mail becomes `sending`, while its alert is superseded or expired, or while
   it's held behind an earlier mail.
 - A delivery that's `superseded` or `expired` is never tried again, and a `refused` one stays so
@@ -234,15 +304,14 @@ For mail:
 - A try only cancels a mail if its list has been removed.
 - Nothing else sends mail, apart from invitations and password codes.
 
-That the mail library obeys, and reads the relay's replies rightly, is only tested. So is marking
-all of an alert's waiting mail as superseded or expired at once.
+Marking all of an alert's waiting mail as superseded or expired at once is only tested.
 
 For people:
-- A demotion or a disabling always runs three steps, which end the person's sessions, end any code
-  that has yet to be mailed to them, and withdraw their approvals. What they do is only tested.
+- A demotion or a disabling always runs two more steps, which end any code that has yet to be mailed
+  to the person, and withdraw their approvals. What they do is only tested.
 - An admin can't disable their own account.
 
-## What's checked as it runs
+### What's checked as it runs
 At each commit, whoever makes it, the database refuses:
 - To change an alert to queued with no delivery, or without enough approvals of its latest revision
   from different people who are supervisors at that moment and aren't disabled, or on an approval
@@ -259,9 +328,9 @@ At each commit, whoever makes it, the database refuses:
 It doesn't stop someone who changes a delivery by hand from sending it again, or from pointing it at
 a revision that wasn't approved.
 
-## What's only tested
-- Signing in, finding the caller's role, and the ending of sessions. How long sessions, invitations
-  and codes last.
+### What else is only tested
+The tests cover each of these, and the proofs don't:
+- Signing in, finding the caller's role, and how long sessions, invitations and codes last.
 - That an invitation works exactly until it's ended, even if the relay is down or slow.
 - Who may call each route. A new route fails the tests until it's in src/main.tests's table.
 - That a disabled admin can do nothing, that no admin's role changes, and that only one of two
@@ -271,12 +340,10 @@ a revision that wasn't approved.
   work however many drafts they approved, and succeeds with 10,000 that are being edited.
 - That a new headline or text has something that can be seen, and that older ones without still
   open.
-- Finding an area's lists, loading the approved text, and that it arrives unchanged over SMTP.
 - Reading the setting, and what the list of alerts and an alert's history show. Those and the mail
   are compared with a plain model of the desk, after each step of generated days, which include
   follow-ups, copies, expiry, relay outages, restores, and restarts with other settings.
 - Locking and saving, with requests that race on one server and on two.
-- "At most once" from end to end, with crashes, lost replies, outages and a try that's been replaced.
 - That a list never gets an alert after its follow-up, with crashes, races and two servers, and that
   only the chain's later mail to that address waits.
 - Reading `expires_at`, that waiting mail shows `expired` within a minute, which mail counts as
@@ -292,5 +359,6 @@ a revision that wasn't approved.
 - That `/healthz` tells of a database that refuses, hangs or hangs up, and recovers with it.
 - That generated requests never get a 500.
 
+### Running the checks
 `stet prove --thorough` and `stet test --thorough --scripts` run the proofs and the tests. The
 scripts need Python 3, `psql` and `pg_dump`.
